@@ -1,0 +1,2 @@
+// The things that people care about. Every choice offers some of them.
+pub type Wish = food | music | mischief | applause | calm | haste
