@@ -1,0 +1,54 @@
+// What the dragon votes on. Every question has two answers, a left one and a right one.
+import ./people { Folk, Person }
+import ./places { Place }
+import ./wishes { Wish }
+
+pub type Side = left | right
+
+pub table Side.other(self) -> Side {
+  :left  => :right
+  :right => :left
+}
+
+// One thing for each answer to a question.
+pub data Pair<T: Copy> { left: T, right: T }
+
+pub fn Pair.on(self, side: Side) -> T {
+  if side == :left { @left } else { @right }
+}
+
+pub data Road { to: Place, minutes: Int }
+
+// For an adventure, the left answer is to stop and the right one is to press on.
+pub type Question = recruit(Pair<Person>) | turn(Pair<Road>) | adventure(Place)
+
+// Lists the wishes that an answer would satisfy. A recruit brings their own tastes along.
+pub fn Question.wishes(self, side: Side) -> List<Wish> {
+  match self {
+    :recruit(bystanders) => [bystanders.on(side).loves, bystanders.on(side).likes]
+    :turn(roads) => {
+      road = roads.on(side)
+      is_shorter = road.minutes < roads.on(side.other()).minutes
+      if is_shorter { road.to.wishes() + [Wish.haste] } else { road.to.wishes() }
+    }
+    :adventure(place) => if side == :left { place.wishes() } else { [:haste] }
+  }
+}
+
+// Gives the place whose errands an answer keeps alive.
+pub fn Question.serves(self, side: Side) -> Place? {
+  match self {
+    :recruit(_) => none
+    :turn(roads) => roads.on(side).to
+    :adventure(place) => if side == :left { place } else { none }
+  }
+}
+
+// An answer rules out an errand if only the other answer would have served it.
+pub fn Question.rules_out(self, side: Side, errand: Place?) -> Bool {
+  errand is not none and @serves(side.other()) == errand and @serves(side) != errand
+}
+
+pub fn Question.recruits(self, side: Side) -> Folk? {
+  if self is :recruit(bystanders) { bystanders.on(side).folk } else { none }
+}

@@ -1,0 +1,100 @@
+// How a vote is taken and counted.
+import ./dragon { Dragon, Guest, Member }
+import ./opinion { Heard, Motive, opinion }
+import ./people { Person }
+import ./questions { Question, Side }
+import ./wishes { Wish }
+
+// The head gets one plea for each vote.
+pub type Plea = silence | appeal(Wish) | promise(Person)
+
+pub data Ballot { key voter: Member, side: Side, motive: Motive? = none }
+
+pub data Tally { ballots: List<Ballot>, head: Side, plea: Plea }
+
+pub fn Tally.votes_for(self, side: Side) -> Int { @ballots.count(ballot => ballot.side == side) }
+
+pub fn Tally.is_tied(self) -> Bool { @votes_for(:left) == @votes_for(:right) }
+
+pub fn Tally.winner(self) -> Side {
+  claim @votes_for(result) >= @votes_for(result.other())
+  claim if @is_tied() { result == @head }
+
+  if @votes_for(@head.other()) > @votes_for(@head) { @head.other() } else { @head }
+}
+
+pub fn Tally.ballot_of(self, member: Member) -> Ballot? {
+  @ballots.first_where(ballot => ballot.voter == member)
+}
+
+pub fn take_vote(dragon: Dragon, question: Question, head: Side, plea: Plea) -> Tally {
+  // Everyone inside has exactly one vote, and nobody else has any.
+  claim every member: Member {
+    result.ballots.count(ballot => ballot.voter == member) == if dragon.has(member) { 1 } else { 0 }
+  }
+
+  claim result.votes_for(:left) + result.votes_for(:right) == dragon.size()
+  claim result.head == head and result.ballots[0] == Ballot { voter: :head, side: head }
+  claim every at, guest in dragon.guests {
+    result.ballots[at + 1] == cast(guest, question, head, plea)
+  }
+
+  var ballots: List<Ballot> = [Ballot { voter: :head, side: head }]
+  for at, guest in dragon.guests {
+    invariant ballots.count(ballot => ballot.voter == :head) == 1
+    invariant every person: Person {
+      ballots.count(ballot => ballot.voter == :guest(person))
+        == dragon.guests[..at].count(other => other.person == person)
+    }
+
+    ballots.push(cast(guest, question, head, plea))
+  }
+
+  Tally { ballots, head, plea }
+}
+
+fn cast(guest: Guest, question: Question, head: Side, plea: Plea) -> Ballot {
+  heard: Heard = match plea {
+    :appeal(wish) => :appeal(wish)
+    :promise(person) if person == guest.person => :bargain(head)
+    else => :nothing
+  }
+
+  decided = opinion(guest, question, heard)
+  Ballot { voter: :guest(guest.person), side: decided.side, motive: decided.motive }
+}
+
+// Unless a guest is the one who's given a promise, the head's own vote makes no difference to
+// theirs, and a promise to someone else is as good as silence.
+pub proof fn guests_think_for_themselves(guest: Guest, question: Question, plea: Plea) {
+  claim if plea != :promise(guest.person) {
+    cast(guest, question, :left, plea) == cast(guest, question, :right, plea)
+  }
+
+  claim every head: Side {
+    if plea is :promise(other) and other != guest.person {
+      cast(guest, question, head, plea) == cast(guest, question, head, :silence)
+    }
+  }
+}
+
+// Lists what the head may say for an answer. An appeal has to name a wish that tells the two
+// answers apart. A promise has to be new, and can't be one that this very answer would break.
+pub fn pleas(dragon: Dragon, question: Question, head: Side) -> List<Plea> {
+  var allowed: List<Plea> = [:silence]
+  if dragon.guests.is_empty() { return allowed }
+  for wish in Wish.all {
+    if question.wishes(:left).has(wish) != question.wishes(:right).has(wish) {
+      allowed.push(:appeal(wish))
+    }
+  }
+
+  for guest in dragon.guests {
+    errand = guest.person.errand
+    if guest.errand == :wanted and errand is not none and not question.rules_out(head, errand) {
+      allowed.push(:promise(guest.person))
+    }
+  }
+
+  allowed
+}
