@@ -41,10 +41,11 @@ pub fn take_vote(dragon: Dragon, question: Question, head: Side, plea: Plea) -> 
 
   var ballots: List<Ballot> = [Ballot { voter: :head, side: head }]
   for at, guest in dragon.guests {
-    invariant ballots.count(ballot => ballot.voter == :head) == 1
-    invariant every person: Person {
-      ballots.count(ballot => ballot.voter == :guest(person))
-        == dragon.guests[..at].count(other => other.person == person)
+    invariant every member: Member {
+      ballots.count(ballot => ballot.voter == member) == match member {
+        :head => 1
+        :guest(person) => dragon.guests[..at].count(other => other.person == person)
+      }
     }
 
     ballots.push(cast(guest, question, head, plea))

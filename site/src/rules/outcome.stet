@@ -1,0 +1,33 @@
+// How well the afternoon has gone.
+import ./parade { Parade }
+import ./places { Place }
+
+pub const legs_to_reach_window = 12
+pub const errands_for_lantern = 3
+
+// Grandmother lights a lantern for each of these.
+pub type Lantern = by_dusk | tall_enough | good_neighbor
+
+pub fn is_lit(lantern: Lantern, parade: Parade) -> Bool {
+  match lantern {
+    :by_dusk => not parade.is_past_dusk()
+    :tall_enough => parade.dragon.legs().size >= legs_to_reach_window
+    :good_neighbor => errands_run(parade) >= errands_for_lantern and promises_broken(parade) == 0
+  }
+}
+
+pub fn errands_run(parade: Parade) -> Int { parade.events.count(event => event is :ran_errand(_)) }
+
+pub fn promises_broken(parade: Parade) -> Int {
+  parade.events.count(event => event is :parted(_, :promise_broken))
+}
+
+pub fn votes_taken(parade: Parade) -> Int { parade.events.count(event => event is :voted(_)) }
+
+pub fn votes_lost(parade: Parade) -> Int {
+  parade.events.count(event => event is :voted(tally) and tally.winner() != tally.head)
+}
+
+pub fn adventures(parade: Parade) -> List<Place> {
+  parade.events.filter_map(event => if event is :stopped_at(place) { place } else { none })
+}

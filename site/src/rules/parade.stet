@@ -1,0 +1,156 @@
+// One afternoon's journey, from the doorstep to Grandmother's window.
+import ./aftermath { settle }
+import ./dragon { Dragon, Guest, Member }
+import ./events { Event }
+import ./obstacles { Obstacle }
+import ./people { Person }
+import ./places { Place }
+import ./questions { Question, Road, Side }
+import ./town { Town, block_count }
+import ./voting { Plea, Tally, pleas, take_vote }
+
+pub const minutes_until_dusk = 150
+pub const minutes_from_last_block = 10
+
+pub type Move = vote(Side, Plea) | go_on
+
+// Each block asks for a recruit, then offers its adventure, and then forks.
+pub type Step = recruiting | stopping | turning | arrived
+
+pub type Parade {
+  pub readonly town: Town,
+  pub readonly dragon: Dragon = Dragon(),
+  pub readonly step: Step = :recruiting,
+  pub readonly minutes: Int = 0,
+  // This has the place in each block so far, apart from the first, which has only the doorstep.
+  pub readonly route: List<Place> = [],
+  // A vote that has been counted waits here until the dragon goes on.
+  pub readonly tally: Tally? = none,
+  pub readonly events: List<Event>,
+  // The events from here on have happened since the dragon last went on.
+  news_from: Int = 0,
+}
+  // The count that's on show has one ballot from everyone who is inside now, and no others.
+  claim if @tally is some(tally) {
+    every member: Member {
+      tally.ballots.count(ballot => ballot.voter == member)
+        == if @dragon.has(member) { 1 } else { 0 }
+    }
+  }
+
+pub fn Parade.new(town: Town) -> Parade {
+  Parade { town, events: [:set_out, :blocked(Obstacle.all[0], is_short_of_legs: true)] }
+}
+
+pub fn Parade.block(self) -> Int { @route.size }
+
+pub fn Parade.obstacle(self) -> Obstacle { Obstacle.all[@block()] }
+
+pub fn Parade.news(self) -> [Event] { @events[@news_from..] }
+
+pub fn Parade.is_past_dusk(self) -> Bool { @minutes > minutes_until_dusk }
+
+pub fn Parade.question(self) -> Question? {
+  match @step {
+    :recruiting => Question.recruit(@town.bystanders[@block()])
+    :stopping => Question.adventure(@route[@block() - 1])
+    :turning => Question.turn(@town.forks[@block()])
+    :arrived => none
+  }
+}
+
+// Returns false, and changes nothing, if the move can't be made now.
+pub fn Parade.play(edit self, move: Move) -> Bool {
+  claim result or identical(self, old self)
+
+  // The head can't have a vote taken again, or go anywhere without one.
+  claim if result { (move is :go_on) == (old @tally is not none) }
+
+  question = @question() else return false
+  match move {
+    :vote(side, plea) => {
+      if @tally is not none or not pleas(@dragon, question, side).has(plea) { return false }
+      if plea is :promise(person) { make_promise(edit @dragon, person) }
+      @tally = take_vote(@dragon, question, side, plea)
+    }
+    :go_on => {
+      if @tally is none { return false }
+      tally = @tally.take() else panic("there is a tally")
+      @carry_out(question, tally)
+    }
+  }
+
+  true
+}
+
+fn make_promise(edit dragon: Dragon, person: Person) {
+  guest = dragon.guest(person) else panic("a promise is only offered to someone inside")
+  dragon.update(Guest { ..guest, errand: :promised })
+}
+
+fn Parade.carry_out(edit self, question: Question, tally: Tally) {
+  proved require @tally is none
+
+  was_past_dusk = @is_past_dusk()
+  @news_from = @events.size
+  @events.push(:voted(tally))
+  match question {
+    :recruit(bystanders) => @recruit(bystanders.on(tally.winner()))
+    :adventure(place) => if tally.winner() == :left {
+      @stop_at(place)
+    } else {
+      @events.push(:passed_by(place))
+    }
+    :turn(roads) => @take_road(roads.on(tally.winner()))
+  }
+
+  @events.append(settle(edit @dragon, question, tally))
+  next = @advance()
+  if @is_past_dusk() and not was_past_dusk { @events.push(:dusk_fell) }
+  @events.push(next)
+}
+
+fn Parade.recruit(edit self, person: Person) {
+  proved require @tally is none
+
+  @dragon.admit(person)
+  @events.push(:joined(person, is_only_guest: @dragon.size() == 2))
+  delay = @obstacle().delay(@dragon.legs().size)
+  @minutes += delay
+  @events.push(
+    if delay == 0 { :cleared(@obstacle()) } else { :delayed(@obstacle(), minutes: delay) }
+  )
+}
+
+fn Parade.stop_at(edit self, place: Place) {
+  @minutes += place.minutes
+  @events.push(:stopped_at(place))
+}
+
+fn Parade.take_road(edit self, road: Road) {
+  @minutes += road.minutes
+  @route.push(road.to)
+  @events.push(:turned(road))
+}
+
+// Moves on to the next step, and returns what the dragon finds there.
+fn Parade.advance(edit self) -> Event {
+  if @step == :turning {
+    @step = :recruiting
+    return :blocked(@obstacle(), is_short_of_legs: @dragon.legs().size < @obstacle().legs)
+  }
+
+  if @step == :recruiting and @route.last() is some(place) {
+    @step = :stopping
+    return :reached(place)
+  }
+
+  if @block() < block_count - 1 {
+    @step = :turning
+    return :came_to_fork(@town.forks[@block()])
+  }
+
+  @step = :arrived
+  @minutes += minutes_from_last_block
+  :arrived
+}

@@ -1,0 +1,73 @@
+import ./outcome { Lantern, is_lit, promises_broken, votes_taken }
+import ./walks { random_walk }
+
+test "every afternoon ends at the window, with a recruit from each block" (town: Int, seed: Int) {
+  parade = random_walk(town, seed).last() else panic("a walk has a start")
+  partings = parade.events.count(event => event is :parted(_, _))
+  expect parade.step == :arrived and votes_taken(parade) == 19
+  expect parade.dragon.legs().size == 2 + 2 * 7 - 2 * partings
+}
+
+test "the clock is the sum of the roads, the stops and the delays" (town: Int, seed: Int) {
+  for parade in random_walk(town, seed) {
+    expect parade.minutes == parade.events.sum(event => match event {
+      :turned(road) => road.minutes
+      :stopped_at(place) => place.minutes
+      :delayed(_, minutes) => minutes
+      :arrived => 10
+      else => 0
+    })
+
+    expect parade.events.count(event => event is :dusk_fell)
+      == if parade.minutes > 150 { 1 } else { 0 }
+  }
+}
+
+test "every promise is either kept or paid for with a pair of legs" (town: Int, seed: Int) {
+  parade = random_walk(town, seed).last() else panic("a walk has a start")
+  for event in parade.events {
+    if event is :voted(tally) and tally.plea is :promise(person) {
+      expect parade.events.has(:ran_errand(person))
+        != parade.events.has(:parted(person, :promise_broken))
+    }
+  }
+}
+
+test "an obstacle takes ten minutes for each pair of legs that's missing" {
+  expect [12, 10, 6, 16].map(legs => Obstacle.ox.delay(legs)) == [0, 10, 30, 0]
+}
+
+test "moves that come out of turn are refused" {
+  var parade = Parade(Town(1))
+  expect not parade.play(:go_on)
+  expect not parade.play(:vote(:left, :promise(:ada)))
+  expect parade.play(:vote(:left, :silence))
+  expect not parade.play(:vote(:right, :silence))
+  expect parade.play(:go_on)
+  expect not parade.play(:go_on)
+}
+
+// Searches for a way to light every lantern, trying the first plea that carries each answer.
+fn can_light_all(parade: Parade) -> Bool {
+  question = parade.question() else return Lantern.all.all(lantern => is_lit(lantern, parade))
+  is_too_late = parade.minutes + 10 * (block_count - parade.block()) > minutes_until_dusk
+  is_too_short = parade.events.count(event => event is :parted(_, _)) > 2
+  if is_too_late or is_too_short or promises_broken(parade) > 0 { return false }
+  for side in Side.all {
+    plea = pleas(parade.dragon, question, side).first_where(plea => {
+      take_vote(parade.dragon, question, side, plea).winner() == side
+    })
+
+    var next = copy parade
+    if next.play(:vote(side, plea else continue)) and next.play(:go_on) and can_light_all(next) {
+      return true
+    }
+  }
+
+  false
+}
+
+test "all three lanterns can be lit in each of the first twenty towns" {
+  set_time_limit(120s)
+  expect can_light_all(Parade(Town(each(1..=20))))
+}
