@@ -1,0 +1,101 @@
+// Tells a line of the script in the voice of whoever is inside the dragon.
+import ../rules/dragon { Dragon, Member }
+import ../rules/people { Folk, Person }
+import ./vocabulary { Pronoun, Term }
+
+pub type Token = fixed(Text) | pronoun(Pronoun) | term(Term)
+
+// A folk's word can only be written together with the person who lent it.
+pub type Wording = own(Text) | borrowed(Term, lender: Person)
+
+pub data Phrase { wording: Wording, is_capital: Bool }
+
+pub fn Phrase.text(self) -> Text {
+  words: Text = match @wording {
+    :own(text) => text
+    :borrowed(term, lender) => term.as_said_by(lender.folk)
+  }
+
+  if @is_capital { words[..1].upper_ascii() + words[1..] } else { words }
+}
+
+pub fn headcount(dragon: Dragon, folk: Folk) -> Int {
+  dragon.guests.count(guest => guest.person.folk == folk)
+}
+
+// The head belongs to no folk, and so is a group of one.
+fn group_size(dragon: Dragon, member: Member) -> Int {
+  if member is :guest(person) { headcount(dragon, person.folk) } else { 1 }
+}
+
+// Lists the members of the largest group, or of all the groups that tie for largest.
+pub fn voices(dragon: Dragon) -> List<Member> {
+  claim not result.is_empty()
+  claim every voice in result { dragon.has(voice) }
+  claim every voice in result {
+    every folk: Folk { group_size(dragon, voice) >= headcount(dragon, folk) }
+  }
+
+  members = dragon.members()
+  leader = members.max_by(member => group_size(dragon, member)) else panic("there is always a head")
+  prove every folk: Folk { group_size(dragon, leader) >= headcount(dragon, folk) } by {
+    if dragon.guests.first_where(guest => guest.person.folk == folk) is some(guest) {
+      prove members.has(:guest(guest.person))
+    }
+  }
+
+  members.filter(member => group_size(dragon, member) == group_size(dragon, leader))
+}
+
+// The voices take turns to fill the gaps.
+pub fn tell(line: Str, dragon: Dragon) -> List<Phrase> {
+  // The narrator borrows only from people who are inside, and only from the largest groups.
+  claim every phrase in result {
+    if phrase.wording is :borrowed(_, lender) {
+      dragon.has(:guest(lender))
+        and every folk: Folk { headcount(dragon, lender.folk) >= headcount(dragon, folk) }
+    }
+  }
+
+  speakers = voices(dragon)
+  var phrases = List<Phrase>(), turn = 0
+  for (token, is_capital) in tokens(line) {
+    if token is :term(_) { turn += 1 }
+    wording = word(token, speakers[turn % speakers.size], dragon)
+    phrases.push(Phrase { wording, is_capital })
+  }
+
+  phrases
+}
+
+fn word(token: Token, voice: Member, dragon: Dragon) -> Wording {
+  claim if token == :pronoun(:we) {
+    result == :own(if dragon.size() == 1 { "I" } else { "we" })
+  }
+
+  match token {
+    :fixed(text) => :own(text)
+    :pronoun(pronoun) =>
+      :own(if dragon.guests.is_empty() { pronoun.alone } else { pronoun.together })
+    :term(term) => if voice is :guest(lender) { :borrowed(term, lender) } else { :own(term.plain) }
+  }
+}
+
+// Splits a line at its gaps. A gap that's written with a capital, as in [We], is filled with one.
+pub fn tokens(line: Str) -> List<(Token, Bool)> {
+  var found = List<(Token, Bool)>()
+  for part in line.split(']') {
+    (text, gap) = part.cut('[')
+    if not text.is_empty() { found.push((:fixed(text), false)) }
+    if gap is some(name) {
+      found.push((token_named(name.lower_ascii()), name != name.lower_ascii()))
+    }
+  }
+
+  found
+}
+
+fn token_named(name: Str) -> Token {
+  if Pronoun.from_name(name) is some(pronoun) { return :pronoun(pronoun) }
+  :term(Term.from_name(name) else panic("the script has an unknown gap"))
+}

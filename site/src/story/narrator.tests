@@ -1,0 +1,35 @@
+fn told_by(people: [Person], without: Person? = none) -> Text {
+  var dragon = Dragon()
+  for person in people { dragon.admit(person) }
+  if without is some(person) { dragon.let_out(person) }
+  tell("[We] [went] on [our] [legs]. [Sun] shone.", dragon).map(phrase => phrase.text()).join("")
+}
+
+test "alone, the narrator says I, in plain words" {
+  expect told_by([]) == "I walked on my legs. The sun shone."
+}
+
+test "one guest makes it we, and shares the words with the head" {
+  expect told_by([:ada]) == "We sailed on our legs. The masthead lamp shone."
+}
+
+test "the largest group has all the words" {
+  expect told_by([:ada, :hobbs, :wen])
+    == "We proceeded on our lower limbs. The sun (Exhibit A) shone."
+}
+
+test "groups that tie take turns" {
+  expect told_by([:ada, :pip, :finn, :zuzu, :wen]) == "We zoomed on our sea legs. Mister Sun shone."
+}
+
+test "someone who leaves takes their words with them" {
+  expect told_by([:ada], without: :ada) == "I walked on my legs. The sun shone."
+  expect told_by([:ada, :pip, :finn, :zuzu], without: :pip)
+    == "We sailed on our sea legs. The masthead lamp shone."
+}
+
+test "no two folks share a word, so a word always shows who lent it" {
+  for term in Term.all {
+    expect Set.of(Folk.all.map(folk => term.as_said_by(folk)) + [term.plain]).size == 6
+  }
+}
