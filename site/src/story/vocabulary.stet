@@ -14,7 +14,7 @@ pub table Term | plain: Str             | sailor: Str                       | co
   good         | "lovely"               | "shipshape"                       | "delicious"                | "mega brilliant"             | "wholly satisfactory"        | "sublime"
   bad          | "awful"                | "scurvy"                          | "half-baked"               | "stinky"                     | "inadmissible"               | "tragic"
   happy        | "as happy as could be" | "happy as gulls behind a trawler" | "puffed up like a soufflé" | "happier than two birthdays" | "content, without prejudice" | "drunk on bravos"
-  wow          | "Well!"                | "Blow me down!"                   | "Sweet mustard!"           | "No WAY!"                    | "Let the record show it."    | "Encore!"
+  wow          | "Well!"                | "Great gales!"                    | "Sweet mustard!"           | "No WAY!"                    | "Let the record show it."    | "Encore!"
   alas         | "Oh dear."             | "Barnacles!"                      | "Burnt toast!"             | "Not FAIR!"                  | "Objection!"                 | "O, woe!"
   trouble      | "a problem"            | "a reef"                          | "a real pickle"            | "a boss level"               | "an impediment"              | "a plot twist"
   dragon       | "dragon"               | "good ship"                       | "long sausage"             | "mega-dragon"                | "aforesaid dragon"           | "noble beast"

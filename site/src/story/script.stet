@@ -1,0 +1,147 @@
+// Writes up the latest events, with gaps for the narrator to fill.
+import ../rules/events { Event, Parting }
+import ../rules/obstacles { Obstacle }
+import ../rules/outcome { adventures, is_lit }
+import ../rules/parade { Parade }
+import ../rules/people { Person }
+import ../rules/questions { Pair, Road }
+import ../rules/voting { Tally }
+import ./cast
+import ./narrator { Phrase, tell }
+import ./sights
+
+const opening = "[We] made the [dragon] out of a cardboard box and three bedsheets. [Grandmother] "
+  + "can't get down to the parade any more, so [we] meant to take the parade to her window, by "
+  + "dusk. [We] put the box over [our] head and [went] out, on both [our] [legs]."
+
+pub data Paragraph { phrases: List<Phrase> }
+
+// Tells the news in the voice of the dragon as it is now, so someone who has just left has no say
+// in how that's told.
+pub fn passage(parade: Parade) -> List<Paragraph> {
+  claim every paragraph in result {
+    every phrase in paragraph.phrases {
+      if phrase.wording is :borrowed(_, lender) { parade.dragon.has(:guest(lender)) }
+    }
+  }
+
+  lines(parade).map(line => Paragraph { phrases: tell(line, parade.dragon) })
+}
+
+// The first paragraph is what came of the last vote, and the rest is what the dragon faces now.
+fn lines(parade: Parade) -> List<Text> {
+  written = parade.news().map(event => write(event, parade)).filter(line => not line.is_empty())
+  last = written.size - 1
+  paragraphs: List<Text> = [written[..last].join(" "), written[last]]
+  if parade.step == :arrived { paragraphs + [farewell(parade)] } else { paragraphs }
+}
+
+fn write(event: Event, parade: Parade) -> Text {
+  match event {
+    :set_out => opening
+    :blocked(obstacle, is_short_of_legs) => write_obstacle(obstacle, is_short_of_legs)
+    :voted(tally) => write_vote(tally)
+    :joined(person, is_only_guest) => write_welcome(person, is_only_guest)
+    :cleared(obstacle) => sights.triumph(obstacle)
+    :delayed(obstacle, minutes) => {
+      "[Alas] Still too few [legs]. {sights.setback(obstacle)} It cost {minutes} minutes."
+    }
+    :reached(place) => sights.approach(place)
+    :stopped_at(place) => sights.adventure(place)
+    :passed_by(place) => "[We] [hurried], and the {place.title} had to manage without the [dragon]."
+    :ran_errand(person) => cast.errand_done(person)
+    :parted(person, why) => write_parting(person, why)
+    :came_to_fork(roads) => "{write_sun(parade.minutes)} {write_fork(roads)}"
+    :turned(road) if road.minutes > 10 => "[We] [went] the long way, to the {road.to.title}."
+    :turned(road) => "[We] [hurried], by the short way to the {road.to.title}."
+    :dusk_fell => "[Alas] [Sun] went down, and the lamps came on along the [street]."
+    :arrived => write_arrival(parade)
+  }
+}
+
+fn write_obstacle(obstacle: Obstacle, is_short_of_legs: Bool) -> Text {
+  remedy: Text = if is_short_of_legs {
+    "It would take {obstacle.legs} [legs]. Two of the [crowd] stood watching, with a pair each."
+  } else {
+    "[We] had the [legs] for it, but two of the [crowd] were already lifting the hem."
+  }
+
+  "{sights.warning(obstacle)} {remedy}"
+}
+
+fn write_welcome(person: Person, is_only_guest: Bool) -> Text {
+  change = if is_only_guest { ", and just like that, there was a [we]" } else { "" }
+  "{person.title} crawled under the sheet{change}. [Our] new [friend] had {cast.errand(person)}."
+}
+
+fn write_fork(roads: Pair<Road>) -> Text {
+  "At the corner [we] [saw] a signpost, with the {roads.left.to.title} one way and the "
+    + "{roads.right.to.title} the other."
+}
+
+fn write_vote(tally: Tally) -> Text {
+  if tally.ballots.size == 1 { return "" }
+  winner = tally.winner()
+  score = "[We] [voted], {tally.votes_for(winner)} to {tally.votes_for(winner.other())}"
+  if tally.is_tied() { return "{score}, and the head had the last word." }
+  if winner != tally.head { return "{score}, and the head was carried along backward." }
+  if tally.votes_for(winner.other()) == 0 {
+    "[We] [voted], and nobody disagreed."
+  } else {
+    "{score}."
+  }
+}
+
+fn write_parting(person: Person, why: Parting) -> Text {
+  match why {
+    :errand_done => "With that, {person.title} thanked [us] and [left]."
+    :promise_broken => "[Alas] {person.title} had been promised, and said so, and [left]."
+    :outvoted => "{person.title}, outvoted three times running, [left] with great dignity."
+  }
+}
+
+table write_sun(minutes: Int) -> Str {
+  ..30      => "[Sun] was still high."
+  30..70    => "[Sun] had begun to lean."
+  70..110   => "[Sun] hung just over the chimneys."
+  110..=150 => "[Sun] was sinking, and it wasn't waiting for a vote."
+  else      => "The stars were coming out."
+}
+
+fn write_arrival(parade: Parade) -> Text {
+  sight = if is_lit(:by_dusk, parade) {
+    "And there was the window, gold in the last of the light, and there in it was [grandmother]."
+  } else {
+    "[We] came to the window in the dark. But a lamp was lit, for [grandmother] had waited up."
+  }
+
+  reach = if is_lit(:tall_enough, parade) {
+    "[We] braced all [our] [legs], and hoisted the head until it was nose to nose with her. [Wow]"
+  } else {
+    "[We] hadn't the [legs] to reach so high, so she let down a basket."
+  }
+
+  visitors = parade.dragon.guests.filter(guest => guest.person.errand is none)
+  visits = visitors.map(guest => " {cast.errand_done(guest.person)}").join("")
+  "{sight} {reach}{visits}"
+}
+
+fn farewell(parade: Parade) -> Text {
+  keepsakes = adventures(parade).map(place => sights.keepsake(place))
+  gift = if keepsakes.is_empty() {
+    "[We] had brought her nothing but the [dragon], and she said that it was plenty."
+  } else {
+    "[We] gave her {list_in_words(keepsakes)}, and she was [happy]."
+  }
+
+  if parade.dragon.size() == 1 {
+    "{gift} “All by yourself?” she asked. “Not all the way,” [we] said."
+  } else {
+    "{gift} “And which of you is the grandchild?” she asked. [We] put it to a vote."
+  }
+}
+
+pub fn list_in_words(items: [Str]) -> Text {
+  last = items.size - 1
+  if last < 1 { items.join("") } else { "{items[..last].join(", ")} and {items[last]}" }
+}

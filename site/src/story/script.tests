@@ -1,0 +1,59 @@
+import ../rules/people { Folk }
+import ../rules/places { Place }
+import ../rules/town { Town }
+import ../rules/walks { random_walk }
+import ./narrator { tokens }
+import ./vocabulary { Term }
+
+fn text_of(parade: Parade) -> Text {
+  passage(parade).flat_map(paragraph => paragraph.phrases).map(phrase => phrase.text()).join("")
+}
+
+// Spaces the words out, so that a search for one doesn't find it inside another.
+fn spaced(text: Str) -> Text {
+  var words = " {text.lower_ascii()} "
+  for mark in [".", ",", "!", ":", "?"] { words = words.replace(mark, " ") }
+  words
+}
+
+test "the story starts with I, and turns to we with the first recruit" {
+  var parade = Parade(Town(1))
+  expect text_of(parade).starts_with("I made the dragon")
+  expect parade.play(:vote(:left, :silence)) and parade.play(:go_on)
+  expect text_of(parade).contains("there was a we.")
+}
+
+test "nothing that's told has the wrong pronoun, or a word of a folk who aren't inside" (
+  town: Int,
+  seed: Int,
+) {
+  set_time_limit(120s)
+  for parade in random_walk(town, seed).filter(parade => parade.tally is none) {
+    words = spaced(text_of(parade))
+    wrong = if parade.dragon.size() == 1 {
+      [" we ", " us ", " our "]
+    } else {
+      [" i ", " me ", " my "]
+    }
+
+    expect not wrong.any(pronoun => words.contains(pronoun))
+    for folk in Folk.all {
+      if parade.dragon.guests.any(guest => guest.person.folk == folk) { continue }
+      for term in Term.all { expect not words.contains(spaced(term.as_said_by(folk))) }
+    }
+  }
+}
+
+test "every gap in the script is one that the narrator can fill" {
+  for place in Place.all {
+    expect tokens("{sights.approach(place)}{sights.adventure(place)}").size > 0
+  }
+
+  for person in Person.all { expect tokens(cast.errand_done(person)).size > 0 }
+  for it in Obstacle.all {
+    expect tokens("{sights.warning(it)}{sights.triumph(it)}{sights.setback(it)}").size > 0
+  }
+}
+
+expect list_in_words(["a duck"]) == "a duck"
+expect list_in_words(["a duck", "a spear", "a cake"]) == "a duck, a spear and a cake"
