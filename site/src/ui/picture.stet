@@ -1,0 +1,60 @@
+// The canvas, and the loop that keeps it moving.
+import browser
+import ../art/brush { Brush }
+import ../art/scene
+import ../art/stage { Stage }
+import ../game
+
+var size = fit(Window.size())
+
+// The picture is as wide as the window, and leaves most of its height for the story.
+fn fit(window_size: (Int, Int)) -> (Int, Int) {
+  (width, height) = window_size
+  (max(width, 1), min(height * 2 / 5, width * 3 / 5).clamp(150, 460))
+}
+
+task follow_window {
+  loop {
+    await Window.wait_for(["resize"])
+    @size = fit(Window.size())
+  }
+}
+
+fn animate(canvas: HTMLCanvasElement) {
+  brush = Brush { pen: canvas.get_context("2d") else return }
+  var stage = Stage.settled(game.parade)
+  var last_frame = await Window.next_frame()
+  loop {
+    now = await Window.next_frame()
+    if Window.matches_media("(prefers-reduced-motion: reduce)") {
+      stage = Stage.settled(game.parade)
+    } else {
+      // A hidden tab gets no frames, so a long gap counts as a short one.
+      stage.advance(game.parade, min(now - last_frame, 250.0) / 1000.0)
+    }
+
+    last_frame = now
+    sharpen(canvas)
+    scene.paint(brush, F64(canvas.width), F64(canvas.height), game.parade, stage)
+  }
+}
+
+// Gives the canvas a pixel for each of the screen's, up to two to one.
+fn sharpen(canvas: HTMLCanvasElement) {
+  density = min(window.device_pixel_ratio, 2.0)
+  width = (F64(@size.0) * density).to_int_clamped(1, 8192)
+  height = (F64(@size.1) * density).to_int_clamped(1, 8192)
+  if canvas.width != width { canvas.width = width }
+  if canvas.height != height { canvas.height = height }
+}
+
+pub view Picture() {
+  live legs = game.parade.dragon.legs().size
+
+  <canvas
+    role="img"
+    aria-label="A parade dragon on {@legs} legs"
+    style.aspect-ratio="{@size.0} / {@size.1}"
+    on.mount={await animate(element)}
+  ></canvas>
+}
