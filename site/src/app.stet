@@ -1,5 +1,16 @@
+import widgets/tooltips
+import ./game
 import ./ui/picture { Picture }
+import ./ui/story { Story }
+import ./ui/vote { Vote }
 
 view Page() {
-  <main><Picture/></main>
+  <main class="light">
+    <Picture/>
+    <div class="desk">
+      <Story/>
+      if game.parade.question() is some(question) { <Vote question={question}/> }
+    </div>
+    <tooltips.Tooltips/>
+  </main>
 }

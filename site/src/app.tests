@@ -1,8 +1,127 @@
-import test_tabs { open_tab, role }
+import test_tabs { css, role, wait }
+import ./player {
+  call_vote, decide, open_page, reach_baths, reach_fireworks, status, story, supporters, vote,
+}
 
 with test_tabs
 
-test "the dragon sets out on two legs" {
-  tab = open_tab("/")
-  expect tab.is_visible(role(:img, "A parade dragon on 2 legs"))
+test "the first recruit turns I into we, and lends the narrator some words" {
+  tab = open_page()
+  expect story(tab).starts_with("I made the dragon") and tab.count(css("#story mark")) == 0
+  expect tab.is_disabled("Decide")
+  decide(tab, "Tenor Luca")
+  expect story(tab).contains("there was a we. Our new co-star had to steam his high C.")
+  expect tab.texts(css("#story mark")) == ["co-star", "The great spotlight"]
+  expect tab.is_visible("With words from the actors") and tab.is_focused(css("#story"))
+}
+
+test "the cards say what each answer offers and costs" {
+  tab = open_page()
+  expect tab.texts(css(".answer .errand")) == [
+    "Wants to restock the distress flares, at the Firework Shop in block 2.",
+    "Wants to steam his high C, at the Bathhouse in block 3.",
+  ]
+  decide(tab, "Tenor Luca")
+  expect tab.texts(css(".answer small")) == ["20 min", "10 min"]
+  expect tab.texts(css(".answer .wish")) == ["mischief", "applause", "food", "calm", "haste"]
+}
+
+test "the head breaks a tie" {
+  tab = open_page()
+  decide(tab, "Tenor Luca")
+  call_vote(tab, "To the Firework Shop")
+  expect status(tab) == "It's 1 to 1, and you break the tie for A."
+  tab.click("Go on")
+  expect story(tab).contains("the long way, to the Firework Shop")
+}
+
+test "the dragon goes where the majority wants, and not where the head does" {
+  tab = reach_fireworks()
+  vote(tab, "Press on")
+  call_vote(tab, "To the Bell Tower")
+  expect supporters(tab, 1) == ["Tenor Luca has an errand there", "Old Finn has an errand there"]
+  expect supporters(tab, 2) == ["You"]
+  expect status(tab) == "A wins, 2 to 1. You're outvoted."
+  tab.click("Go on")
+  expect story(tab).contains("to the Bathhouse")
+}
+
+test "a promise brings someone over" {
+  tab = reach_fireworks()
+  expect supporters(tab, 1) == ["Old Finn hates haste"]
+  expect supporters(tab, 2) == ["Tenor Luca hates mischief"]
+  call_vote(tab, "Press on", plea: "Promise Old Finn")
+  expect supporters(tab, 2)
+    == ["You", "Tenor Luca hates mischief", "Old Finn takes your word swayed"]
+  expect status(tab) == "B wins, 3 to 0."
+}
+
+test "mentioning a wish sways someone who cares about it" {
+  tab = reach_baths()
+  vote(tab, "Give the dragon a bath")
+  vote(tab, "To the Dumpling Market")
+
+  // For Luca, Odile is a fellow actor (2), and Zuzu brings music (3) but also mischief (-2).
+  expect supporters(tab, 1).has("Tenor Luca wants another actor")
+  tab.click(role(:radio, "Zuzu"))
+  tab.click(role(:radio, "Mention music"))
+  expect status(tab).starts_with("“Think of the music!”")
+  expect status(tab).ends_with("music will count triple with Tenor Luca and Bailiff Stig.")
+  tab.click("Call the vote")
+  expect supporters(tab, 1) == ["Bailiff Stig hates music"]
+  expect supporters(tab, 2) == ["You", "Tenor Luca loves music swayed"]
+}
+
+test "changing sides forgets the plea, and withdraws promises that couldn't be kept" {
+  tab = reach_fireworks()
+  vote(tab, "Press on")
+  tab.click(role(:radio, "To the Bathhouse"))
+  tab.click(role(:radio, "Promise Old Finn"))
+  tab.click(role(:radio, "To the Bell Tower"))
+  expect tab.is_checked(role(:radio, "Say nothing"))
+  expect tab.texts(css(".plea"))
+    == ["Say nothing", "Mention mischief", "Mention calm", "Mention haste"]
+}
+
+test "a double click doesn't skip the count, and a reload doesn't undo it" {
+  tab = reach_fireworks()
+  tab.click(role(:radio, "Press on"))
+  tab.double_click("Call the vote")
+  expect status(tab) == "B wins, 2 to 1."
+  tab.reload()
+  expect status(tab) == "B wins, 2 to 1." and tab.is_disabled(role(:radio, "Try breathing fire"))
+}
+
+test "a vote can be taken from the keyboard" {
+  tab = open_page()
+  tab.focus(role(:radio, "Deckhand Lu"))
+  tab.press("space")
+  tab.press("enter")
+  expect story(tab).starts_with("Deckhand Lu crawled")
+}
+
+test "two tabs show the same afternoon, and a half-made vote doesn't carry over" {
+  first = open_page()
+  second = open_page()
+  first.click(role(:radio, "Deckhand Lu"))
+  decide(second, "Tenor Luca")
+  wait(1s)
+  expect story(first).starts_with("Tenor Luca crawled") and first.is_disabled("Call the vote")
+}
+
+test "a damaged save starts the afternoon again" {
+  tab = reach_fireworks()
+  tab.store(:local, "afternoon", each("nonsense", `{"town":0}`, `{"moves":["go_on"]}`))
+  tab.reload()
+  expect story(tab).starts_with("I made the dragon")
+  decide(tab, "Tenor Luca")
+  expect story(tab).starts_with("Tenor Luca crawled")
+}
+
+test "the game can be played when nothing can be saved" {
+  tab = open_page()
+  tab.set_storage_full(true)
+  decide(tab, "Tenor Luca")
+  vote(tab, "To the Bakery")
+  expect story(tab).contains("to the Bakery")
 }

@@ -1,5 +1,62 @@
-// The afternoon that's being played.
-import ./rules/parade { Parade }
-import ./rules/town { Town }
+// The afternoon that's being played, and the vote that the player is getting ready.
+import storage
+import ./rules/diary { Diary, TownNumber }
+import ./rules/parade { Move }
+import ./rules/questions { Side }
+import ./rules/voting { Plea, pleas }
 
-pub var parade = Parade(Town(1))
+live saved = storage.slot("afternoon", Diary {}, on.outside_change: clear_draft())
+
+pub live diary = @saved.value
+pub live parade = @diary.parade()
+pub live dragon_before_plea = (@diary.chapters().last() else @parade).dragon
+
+var drafted_side: Side? = none
+var drafted_plea = Plea.silence
+
+// Once the vote has been counted, these two are what the head did.
+pub live side: Side? = if @parade.tally is some(tally) { tally.head } else { @drafted_side }
+pub live plea: Plea = if @parade.tally is some(tally) { tally.plea } else { @drafted_plea }
+
+pub live allowed_pleas: List<Plea> = if @parade.question() is some(question)
+    and @side is some(side) {
+  pleas(@parade.dragon, question, side)
+} else {
+  []
+}
+
+// A plea is made for one answer, so it's forgotten when the player changes sides.
+pub fn choose_side(side: Side) {
+  @drafted_side = side
+  @drafted_plea = :silence
+}
+
+pub fn choose_plea(plea: Plea) { @drafted_plea = plea }
+
+pub fn call_vote() {
+  head = @drafted_side else return
+  vote: Move = :vote(head, @drafted_plea)
+
+  // Alone, there's no count to look at.
+  play(if @parade.dragon.size() == 1 { [vote, :go_on] } else { [vote] })
+}
+
+pub fn go_on() { play([:go_on]) }
+
+pub fn start(town: TownNumber) {
+  @saved.set(Diary { town })
+  clear_draft()
+}
+
+// If another tab has moved on meanwhile, these moves were meant for an old question, and are
+// dropped.
+fn play(moves: List<Move>) {
+  seen = @diary
+  @saved.change(newest => if newest == seen { newest.moves.extend(moves) })
+  clear_draft()
+}
+
+fn clear_draft() {
+  @drafted_side = none
+  @drafted_plea = :silence
+}

@@ -1,4 +1,5 @@
 // One afternoon's journey, from the doorstep to Grandmother's window.
+import json { Json }
 import ./aftermath { settle }
 import ./dragon { Dragon, Guest, Member }
 import ./events { Event }
@@ -13,6 +14,7 @@ pub const minutes_until_dusk = 150
 pub const minutes_from_last_block = 10
 
 pub type Move = vote(Side, Plea) | go_on
+pub Move is Json
 
 // Each block asks for a recruit, then offers its adventure, and then forks.
 pub type Step = recruiting | stopping | turning | arrived

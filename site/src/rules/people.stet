@@ -1,4 +1,5 @@
 // Everyone who might be asked inside.
+import json { Json }
 import ./places { Place }
 import ./wishes { Wish }
 
@@ -45,6 +46,8 @@ pub table Person | title: Str | folk: Folk | loves: Wish | likes: Wish | hates: 
   fausto  | "Signor Fausto"  | :actor  | :music    | :applause | :food     | none
   sam     | "Prompter Sam"   | :actor  | :calm     | :music    | :applause | none
 }
+
+pub Person is Json
 
 claim every person: Person {
   person.loves != person.likes and person.hates != person.loves and person.hates != person.likes

@@ -1,9 +1,11 @@
 // What the dragon votes on. Every question has two answers, a left one and a right one.
+import json { Json }
 import ./people { Folk, Person }
 import ./places { Place }
 import ./wishes { Wish }
 
 pub type Side = left | right
+pub Side is Json
 
 pub table Side.other(self) -> Side {
   :left  => :right

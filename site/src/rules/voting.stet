@@ -1,4 +1,5 @@
 // How a vote is taken and counted.
+import json { Json }
 import ./dragon { Dragon, Guest, Member }
 import ./opinion { Heard, Motive, opinion }
 import ./people { Person }
@@ -7,6 +8,7 @@ import ./wishes { Wish }
 
 // The head gets one plea for each vote.
 pub type Plea = silence | appeal(Wish) | promise(Person)
+pub Plea is Json
 
 pub data Ballot { key voter: Member, side: Side, motive: Motive? = none }
 

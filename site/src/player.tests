@@ -1,0 +1,58 @@
+// Steps that the page tests share. They play in town 1, whose first blocks are:
+//
+//     Block 1  Deckhand Lu or Tenor Luca      then the Firework Shop (20 min) or the Bakery (10)
+//     Block 2  Old Finn or Tariq              then the Bathhouse (20) or the Bell Tower (10)
+//     Block 3  Bailiff Stig or Captain Obi    then the Harbor (10) or the Dumpling Market (20)
+//     Block 4  Dame Odile or Zuzu             then the Bandstand (10) or the Portrait Studio (15)
+import test_tabs { BrowserTab, css, open_tab, role, wait }
+
+pub fn open_page() -> BrowserTab {
+  tab = open_tab("/")
+  tab.set_frame_rate(4)
+  tab
+}
+
+pub fn decide(tab: BrowserTab, answer: Str) {
+  tab.click(role(:radio, answer))
+  tab.click("Decide")
+}
+
+pub fn call_vote(tab: BrowserTab, answer: Str, plea: Str = "Say nothing") {
+  tab.click(role(:radio, answer))
+  tab.click(role(:radio, plea))
+  tab.click("Call the vote")
+  wait(400ms)
+}
+
+pub fn vote(tab: BrowserTab, answer: Str, plea: Str = "Say nothing") {
+  call_vote(tab, answer, plea: plea)
+  tab.click("Go on")
+}
+
+// Leaves Luca and Finn inside, outside the Firework Shop, 20 minutes in.
+pub fn reach_fireworks() -> BrowserTab {
+  tab = open_page()
+  decide(tab, "Tenor Luca")
+  vote(tab, "To the Firework Shop")
+  vote(tab, "Old Finn")
+  tab
+}
+
+// Leaves Luca, Finn and Stig inside, outside the Bathhouse, 40 minutes in. Luca has been promised
+// it.
+pub fn reach_baths() -> BrowserTab {
+  tab = reach_fireworks()
+  vote(tab, "Press on", plea: "Promise Tenor Luca")
+  vote(tab, "To the Bathhouse")
+  vote(tab, "Bailiff Stig")
+  tab
+}
+
+pub fn story(tab: BrowserTab) -> Text { tab.texts(css("#story p")).join(" ") }
+
+pub fn status(tab: BrowserTab) -> Text { tab.texts(css(".vote [role=status]")).join("") }
+
+// Lists who is for the first or the second answer.
+pub fn supporters(tab: BrowserTab, answer: Int) -> List<Text> {
+  tab.texts(css(".answer:nth-child({answer}) .supporter"))
+}

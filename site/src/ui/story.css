@@ -1,0 +1,12 @@
+.story { outline: none; scroll-margin-top: 100vh }
+
+p { margin: 0.4rem 0 0.7rem; font: 1.08rem/1.5 var(--serif) }
+
+mark {
+  padding: 0;
+  background: none;
+  font-weight: 700;
+  text-decoration: underline dotted;
+  text-underline-offset: 0.2em;
+  cursor: help;
+}

@@ -1,0 +1,39 @@
+// The narration, in which each borrowed word wears the color of the person who lent it.
+import ../art/figures { color_of }
+import ../game
+import ../rules/dragon { Dragon }
+import ../rules/people { Folk }
+import ../story/narrator { voices }
+import ../story/script { Paragraph, list_in_words, passage }
+
+pub view Story() {
+  <section id="story" class="story" aria-label="The story" tabindex="-1">
+    <h2 class="eyebrow">{byline(game.parade.dragon)}</h2>
+    <Passage paragraphs={passage(game.parade)}/>
+  </section>
+}
+
+pub view Passage(paragraphs: List<Paragraph>) {
+  for i, paragraph in paragraphs key i {
+    <p>
+      for j, phrase in paragraph.phrases key j {
+        if phrase.wording is :borrowed(_, lender) {
+          <mark style.color={color_of(lender.folk)} data-tip="Borrowed from {lender.title}">
+            {phrase.text()}
+          </mark>
+        } else {
+          {phrase.text()}
+        }
+      }
+    </p>
+  }
+}
+
+fn byline(dragon: Dragon) -> Text {
+  if dragon.size() == 1 { return "In your own words" }
+  speakers = voices(dragon)
+  folks =
+    Folk.all.filter(folk => speakers.any(voice => voice is :guest(person) and person.folk == folk))
+  names = list_in_words(folks.map(folk => folk.plural))
+  if speakers.has(:head) { "With words from the {names}" } else { "In the words of the {names}" }
+}

@@ -1,0 +1,81 @@
+// The form in which the player votes, pleads and sees the count.
+import icons { Icon }
+import ../game
+import ../rules/opinion { cares_about }
+import ../rules/questions { Question, Side }
+import ../rules/voting { Plea }
+import ../story/script { list_in_words }
+import ./answers { Answer }
+import ./wishes { WishIcon }
+import ./words
+
+pub view Vote(question: Question) {
+  live is_alone = game.parade.dragon.size() == 1
+
+  <form class="vote" aria-labelledby="question" on.submit={await submit()}>
+    <h2 id="question">{words.heading(question)}</h2>
+    <div class="answers" role="radiogroup" aria-labelledby="question">
+      for side in Side.all { <Answer question={question} side={side}/> }
+    </div>
+    if not @is_alone and game.parade.tally is none and game.side is not none { <Pleas/> }
+    <footer>
+      <p role="status" class.verdict={game.parade.tally is not none}>{advice(question)}</p>
+      <button class="primary" disabled={game.side is none}>
+        if game.parade.tally is not none {
+          "Go on"
+        } else if @is_alone {
+          "Decide"
+        } else {
+          "Call the vote"
+        }
+      </button>
+    </footer>
+  </form>
+}
+
+// The form ignores presses while this waits, so a double click doesn't skip past the count.
+fn submit() {
+  if game.parade.tally is none { game.call_vote() } else { game.go_on() }
+  if game.parade.tally is none { Window.focus("story") } else { await sleep(400ms) }
+}
+
+view Pleas() {
+  <div class="pleas" role="radiogroup" aria-label="Your plea">
+    <span class="eyebrow">"Your plea"</span>
+    for plea in game.allowed_pleas key plea {
+      <label class="plea">
+        <input
+          type="radio"
+          name="plea"
+          checked={game.plea == plea}
+          on.change={game.choose_plea(plea)}
+        />
+        match plea {
+          :silence => "Say nothing"
+          :appeal(wish) => { <WishIcon wish={wish}/> "Mention {wish.name}" }
+          :promise(person) => { <Icon name={icons.handshake}/> "Promise {person.title}" }
+        }
+      </label>
+    }
+  </div>
+}
+
+fn advice(question: Question) -> Text {
+  if game.parade.tally is some(tally) { return words.verdict(tally) }
+  if game.parade.dragon.size() == 1 {
+    return "You're alone in here, so it's up to you. Choose A or B."
+  }
+
+  side = game.side else return "Choose A or B. You have one vote, like everyone else."
+  speech = words.speech(game.plea, question, side) else return "You may make one short plea."
+  "“{speech}” {effect(game.plea)}"
+}
+
+fn effect(plea: Plea) -> Text {
+  :appeal(wish) =
+    plea else return "That wins this vote of theirs. Break your word, and they'll leave."
+  listeners = game.parade.dragon.guests.filter(guest => cares_about(guest, wish))
+  if listeners.is_empty() { return "Nobody inside cares about {wish.name}." }
+  names = list_in_words(listeners.map(guest => guest.person.title))
+  "For or against, {wish.name} will count triple with {names}."
+}
