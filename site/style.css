@@ -11,10 +11,10 @@
   --red: #c4301f;
   --gold: #ffc53d;
   --serif: "Iowan Old Style", "Palatino Linotype", Palatino, Georgia, serif;
-  --font-heading: var(--serif);
 }
 
-body { margin: 0; background: var(--paper); color: var(--ink) }
+body, main { margin: 0; background: var(--paper); color: var(--ink) }
+h1, h2, h3 { font-family: var(--serif) }
 
 canvas { display: block; width: 100% }
 
@@ -33,6 +33,7 @@ canvas { display: block; width: 100% }
   font: 700 0.7rem/1.6 var(--font-sans);
   letter-spacing: 0.08em;
   text-transform: uppercase;
+  text-wrap: wrap;
   color: var(--soft-ink);
 }
 

@@ -1,0 +1,60 @@
+import test_tabs { BrowserTab, TestColor, css, wait }
+import ../player { decide, open_page, reach_baths, vote }
+
+with test_tabs
+
+fn distance(a: TestColor, b: TestColor) -> Int {
+  (a.r - b.r).abs() + (a.g - b.g).abs() + (a.b - b.b).abs()
+}
+
+// Counts the stretches that aren't road, along a line at the height of the dragon's shins. The
+// tests use a window in which the canvas is 354 pixels high, so that a pixel is one of the street's
+// units.
+fn legs_drawn(tab: BrowserTab) -> Int {
+  shins = 354.0 - 36.0 - 14.0
+  road = tab.color_at(css("canvas"), 2.0, shins)
+  var legs = 0, was_leg = false
+  for x in 100..900 by 4 {
+    is_leg = distance(tab.color_at(css("canvas"), F64(x), shins), road) > 40
+    if is_leg and not was_leg { legs += 1 }
+    was_leg = is_leg
+  }
+
+  legs
+}
+
+test "the canvas shows two legs for the head, and two more as soon as someone joins" {
+  set_time_limit(120s)
+  tab = open_page()
+  tab.resize(1100, 824)
+  wait(1s)
+  expect legs_drawn(tab) == 2
+  decide(tab, "Tenor Luca")
+  wait(250ms)
+  expect legs_drawn(tab) == 4
+}
+
+test "the canvas loses two legs when someone leaves" {
+  set_time_limit(120s)
+  tab = reach_baths()
+  tab.resize(1100, 824)
+  wait(8s)
+  expect legs_drawn(tab) == 8
+
+  // Finn's errand is here, and he gets off.
+  vote(tab, "Give the dragon a bath")
+  wait(250ms)
+  expect legs_drawn(tab) == 6
+}
+
+test "the sky warms as the minutes are spent" {
+  start = open_page()
+  wait(1s)
+  early = start.color_at(css("canvas"), 2.0, 2.0)
+  start.close()
+  tab = reach_baths()
+  vote(tab, "Give the dragon a bath")
+  wait(4s)
+  later = tab.color_at(css("canvas"), 2.0, 2.0)
+  expect later.b < early.b and later.r > early.r
+}
