@@ -2,7 +2,7 @@
 
 // This much room is kept for the tail, for whatever the dragon faces, and for the tallest building.
 const behind = 125.0
-const ahead = 400.0
+const ahead = 430.0
 const above = 318.0
 const below = 36.0
 

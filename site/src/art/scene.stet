@@ -1,32 +1,70 @@
 // Paints one frame, from the back to the front.
+import ../rules/outcome { Lantern, is_lit }
 import ../rules/parade { Parade }
-import ./brush { Brush }
+import ../rules/questions { Side }
+import ../rules/town { block_count }
+import ./brush { Brush, gold, paper, red }
 import ./camera { Camera }
 import ./costume
+import ./homes
 import ./landmarks
+import ./paddles
+import ./props
 import ./sky
 import ./stage { Stage, spot }
 import ./street { sidewalk }
 
-pub fn paint(brush: Brush, width: F64, height: F64, parade: Parade, stage: Stage) {
-  camera = Camera(width, height, stage.head_x, stage.length())
+// This is how the head is voting and what it's saying, whether or not the vote has been called.
+pub data Stance { side: Side?, speech: Text? }
+
+const doorstep_x = -210.0
+const grandmothers_x = spot(block_count - 1, :arrived) + 245.0
+
+pub fn paint(brush: Brush, size: (F64, F64), parade: Parade, stance: Stance, stage: Stage) {
+  camera = Camera(size.0, size.1, stage.head_x, stage.length())
   brush.at(-camera.left * camera.scale, -camera.top * camera.scale, scale: camera.scale, () => {
     paint_town(brush, camera, parade, stage)
-    brush.at(stage.head_x, 0, () => costume.draw(brush, parade.dragon, stage))
+    if camera.sees(grandmothers_x) { paint_grandmothers(brush, parade, stage) }
+    props.draw(brush, camera, parade, stage)
+    brush.at(stage.head_x, 0, () => paint_dragon(brush, camera, parade, stance, stage))
   })
+}
+
+fn paint_dragon(brush: Brush, camera: Camera, parade: Parade, stance: Stance, stage: Stage) {
+  if parade.tally is some(tally) {
+    paddles.draw_count(brush, tally, stage)
+  } else if stance.side is some(side) {
+    paddles.draw_paddle(brush, :head, side, 1.0, stage)
+  }
+
+  costume.draw(brush, parade.dragon, stage)
+  if stance.speech is some(speech) { paddles.draw_speech(brush, speech, camera, stage) }
+}
+
+// With every lantern lit, there are fireworks.
+fn paint_grandmothers(brush: Brush, parade: Parade, stage: Stage) {
+  lit = Lantern.all.filter(lantern => parade.step == :arrived and is_lit(lantern, parade))
+  brush.at(grandmothers_x, sidewalk - 8.0, () => homes.draw_grandmothers(brush, lit, stage.seconds))
+  if lit.size < Lantern.all.size { return }
+  for i in 0..6 {
+    age = (stage.seconds * 0.5 + sky.scatter(i)).floor_mod(1.0)
+    (x, y) = (grandmothers_x - 260.0 - 95.0 * F64(i), -235.0 - 45.0 * sky.scatter(i + 9))
+    landmarks.burst(brush, x, y, age, [gold, paper, red][i % 3])
+  }
 }
 
 fn landmark_x(block: Int) -> F64 { spot(block, :stopping) + 240.0 }
 
 fn paint_town(brush: Brush, camera: Camera, parade: Parade, stage: Stage) {
   darkness = sky.darkness(stage.minutes)
-  gaps = List.filled_by(parade.route.size, i => landmark_x(i + 1))
+  gaps = List.filled_by(parade.route.size, i => landmark_x(i + 1)) + [doorstep_x, grandmothers_x]
   sky.draw(brush, camera, stage.minutes, stage.seconds)
   street.draw_houses(brush, camera, gaps, darkness)
 
   // A haze keeps the houses in the background.
   haze = "rgb(255 240 215 / {(0.3 * (1.0 - darkness)).to_fixed(3)})"
   wash(brush, camera, haze)
+  brush.at(doorstep_x, sidewalk - 8.0, () => homes.draw_doorstep(brush))
   for i, place in parade.route {
     x = landmark_x(i + 1)
     if camera.sees(x) {

@@ -12,6 +12,11 @@ pub table Side.other(self) -> Side {
   :right => :left
 }
 
+pub table Side.letter(self) -> Str {
+  :left  => "A"
+  :right => "B"
+}
+
 // One thing for each answer to a question.
 pub data Pair<T: Copy> { left: T, right: T }
 

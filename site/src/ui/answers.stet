@@ -27,7 +27,7 @@ pub view Answer(question: Question, side: Side) {
       on.change={game.choose_side(side)}
     />
     <span class="title">
-      <span class="paddle paddle-{side.name}">{words.letter(side)}</span>
+      <span class="paddle paddle-{side.name}">{side.letter()}</span>
       <strong>{words.answer(question, side)}</strong>
       <small>{caption(question, side)}</small>
     </span>

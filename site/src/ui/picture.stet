@@ -1,11 +1,18 @@
 // The canvas, and the loop that keeps it moving.
 import browser
+import ./words
 import ../art/brush { Brush }
 import ../art/scene
 import ../art/stage { Stage }
 import ../game
 
 var size = fit(Window.size())
+
+live stance = scene.Stance { side: game.side, speech: speech() }
+
+fn speech() -> Text? {
+  words.speech(game.plea, try game.parade.question(), try game.side)
+}
 
 // The picture is as wide as the window, and leaves most of its height for the story.
 fn fit(window_size: (Int, Int)) -> (Int, Int) {
@@ -35,7 +42,7 @@ fn animate(canvas: HTMLCanvasElement) {
 
     last_frame = now
     sharpen(canvas)
-    scene.paint(brush, F64(canvas.width), F64(canvas.height), game.parade, stage)
+    scene.paint(brush, (F64(canvas.width), F64(canvas.height)), game.parade, @stance, stage)
   }
 }
 

@@ -1,5 +1,5 @@
 import test_tabs { BrowserTab, TestColor, css, wait }
-import ../player { decide, open_page, reach_baths, vote }
+import ../player { call_vote, decide, open_page, reach_baths, reach_fireworks, vote }
 
 with test_tabs
 
@@ -45,6 +45,23 @@ test "the canvas loses two legs when someone leaves" {
   vote(tab, "Give the dragon a bath")
   wait(250ms)
   expect legs_drawn(tab) == 6
+}
+
+test "each member holds up the paddle that they voted with" {
+  tab = reach_fireworks()
+  tab.resize(1100, 824)
+  call_vote(tab, "Press on")
+  wait(8s)
+
+  // The head's feet are at x = 459.5. A column through each paddle misses its letter.
+  paddles = [501.5, 373.5, 311.5].map(x => paddle_at(tab, x + 11.0))
+  expect paddles == ["B", "B", "A"]
+}
+
+fn paddle_at(tab: BrowserTab, x: F64) -> Str {
+  color = tab.color_at(css("canvas"), x, 128.0)
+  if distance(color, TestColor { r: 255, g: 197, b: 61 }) < 10 { return "A" }
+  if distance(color, TestColor { r: 43, g: 29, b: 46 }) < 10 { "B" } else { "no paddle" }
 }
 
 test "the sky warms as the minutes are spent" {

@@ -6,11 +6,6 @@ import ../rules/voting { Plea, Tally }
 import ../rules/wishes { Wish }
 import ../story/sights
 
-pub table letter(side: Side) -> Str {
-  :left  => "A"
-  :right => "B"
-}
-
 pub table heading(question: Question) -> Str {
   :recruit(_)   => "Who comes inside?"
   :turn(_)      => "Which way?"
@@ -67,12 +62,12 @@ pub fn verdict(tally: Tally) -> Text {
   winner = tally.winner()
   score = "{tally.votes_for(winner)} to {tally.votes_for(winner.other())}"
   if tally.is_tied() {
-    return "It's {score}, and you break the tie for {letter(winner)}."
+    return "It's {score}, and you break the tie for {winner.letter()}."
   }
 
   if winner == tally.head {
-    "{letter(winner)} wins, {score}."
+    "{winner.letter()} wins, {score}."
   } else {
-    "{letter(winner)} wins, {score}. You're outvoted."
+    "{winner.letter()} wins, {score}. You're outvoted."
   }
 }
