@@ -9,14 +9,39 @@
   --sheet: #fffdf7;
   --rule: #e3d2b2;
   --red: #c4301f;
+  --dark-red: #9e2420;
   --gold: #ffc53d;
   --serif: "Iowan Old Style", "Palatino Linotype", Palatino, Georgia, serif;
 }
 
-body, main { margin: 0; background: var(--paper); color: var(--ink) }
+:root, body, main { margin: 0; background: var(--paper); color: var(--ink) }
 h1, h2, h3 { font-family: var(--serif) }
 
 canvas { display: block; width: 100% }
+
+/* On a wide screen the masthead floats in the sky. */
+.masthead {
+  position: absolute;
+  inset: 0 0 auto;
+  display: flex;
+  flex-wrap: wrap;
+  align-items: center;
+  gap: 0.4rem;
+  padding: 0.6rem 1.5rem;
+}
+
+.masthead h1 {
+  margin: 0 auto 0 0;
+  padding: 0.2rem 0.8rem;
+  border-radius: 0.3rem;
+  background: var(--red);
+  color: var(--paper);
+  font-size: 1.35rem;
+  line-height: 1.3;
+  rotate: -1.5deg;
+}
+
+aside { display: grid; gap: 0.9rem }
 
 .desk {
   display: grid;
@@ -42,5 +67,7 @@ canvas { display: block; width: 100% }
 .wish svg { color: var(--red) }
 
 @media (max-width: 1050px) {
+  .masthead { position: static; padding: 0.5rem 1rem }
+  .masthead h1 { font-size: 1.1rem }
   .desk { grid-template-columns: minmax(0, 1fr); gap: 1.25rem; max-width: 44rem; padding: 1rem }
 }

@@ -1,5 +1,5 @@
 // The ordinary houses, the lanterns between them, and the road.
-import ./brush { Brush, gold, ink }
+import ./brush { Brush, ink }
 import ./camera { Camera }
 import ./sky { scatter }
 
@@ -82,7 +82,7 @@ pub fn draw_lanterns(brush: Brush, camera: Camera, gaps: [F64], darkness: F64, s
         angle: sway,
         scale: 0.7,
         () => {
-          draw_lantern(brush, if step % 2 == 0 { gold } else { "#e8674f" }, darkness)
+          draw_lantern(brush, if step % 2 == 0 { "#f2a07b" } else { "#e8796a" }, darkness)
         },
       )
     }

@@ -52,6 +52,13 @@ pub fn Parade.news(self) -> [Event] { @events[@news_from..] }
 
 pub fn Parade.is_past_dusk(self) -> Bool { @minutes > minutes_until_dusk }
 
+// Gives the minutes to the window by the short roads, with no more stops or delays.
+pub fn Parade.shortest_walk_left(self) -> Int {
+  if @step == :arrived { return 0 }
+  roads = @town.forks[@block()..].sum(fork => min(fork.left.minutes, fork.right.minutes))
+  roads + minutes_from_last_block
+}
+
 pub fn Parade.question(self) -> Question? {
   match @step {
     :recruiting => Question.recruit(@town.bystanders[@block()])

@@ -1,0 +1,47 @@
+// Who is inside, what they want, and how near each is to leaving.
+import ../art/figures { color_of }
+import ../game
+import ../rules/aftermath { patience }
+import ../rules/dragon { Guest }
+import ./wishes { Tastes }
+
+pub view Roster() {
+  live dragon = game.parade.dragon
+
+  <section class="roster" aria-labelledby="inside">
+    <h2 id="inside" class="eyebrow">
+      "Inside: {@dragon.size().with_noun("vote", "votes")}, {@dragon.legs().size} legs"
+    </h2>
+    <ul>
+      <li><span class="name"><b>"You"</b> " " <small>"the head, who breaks ties"</small></span></li>
+      for guest in @dragon.guests { <Row guest={guest}/> }
+    </ul>
+  </section>
+}
+
+view Row(guest: Guest) {
+  <li style.border-color={color_of(guest.person.folk)}>
+    <span class="name">
+      <b style.color={color_of(guest.person.folk)}>{guest.person.title}</b>
+      " "
+      <small>{guest.person.folk.singular}</small>
+      " "
+      <small class="errand errand-{guest.errand.name}">{describe_errand(guest)}</small>
+    </span>
+    <Tastes person={guest.person}/>
+    if guest.losses >= patience - 1 and guest.errand != :promised {
+      <span class="restless">"Will leave if outvoted once more"</span>
+    }
+  </li>
+}
+
+fn describe_errand(guest: Guest) -> Text {
+  place = guest.person.errand else return "going to Grandmother's"
+  getting_off = if guest.person.gets_off() { "off at " } else { "" }
+  match guest.errand {
+    :wanted => "{getting_off}{place.title}"
+    :promised => "{getting_off}{place.title}, promised"
+    :done => "errand run"
+    :missed => "errand missed"
+  }
+}

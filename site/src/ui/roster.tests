@@ -1,0 +1,59 @@
+import test_tabs { css }
+import ../player { decide, open_page, reach_baths, story, vote }
+
+with test_tabs
+
+test "alone, the roster has only the head" {
+  tab = open_page()
+  expect tab.is_visible("Inside: 1 vote, 2 legs") and tab.count(css(".roster li")) == 1
+  expect tab.texts(css(".clock")) == ["3:30 Dusk at 6:00 · 80 min to spare"]
+}
+
+test "the roster and the map follow each errand until it's run" {
+  tab = reach_baths()
+  expect tab.is_visible("Inside: 4 votes, 8 legs")
+  expect tab.texts(css(".roster .errand"))
+    == ["Bathhouse, promised", "off at Bathhouse", "Dumpling Market"]
+  expect tab.texts(css(".roster .tastes"))[1] == "Loves calm, likes music, hates haste"
+  expect tab.texts(css(".place:has(.pin)")) == ["Bathhouse", "Dumpling Market 20′"]
+  expect tab.count(css(".pin")) == 3 and tab.count(css(".pin.promised")) == 1
+  vote(tab, "Give the dragon a bath")
+  expect tab.texts(css(".roster .name")) == [
+    "You the head, who breaks ties",
+    "Tenor Luca actor errand run",
+    "Bailiff Stig lawyer Dumpling Market",
+  ]
+  expect tab.count(css(".pin")) == 1
+}
+
+test "the map shows the way that the dragon came, and the clock what that cost" {
+  tab = reach_baths()
+  expect tab.texts(css(".place.taken")) == ["Your doorstep", "Firework Shop", "Bathhouse"]
+  expect tab.texts(css(".place.missed")) == ["Bakery", "Bell Tower"]
+  expect tab.texts(css("[aria-current] .block")) == ["Block 3 8 legs"]
+
+  // Two long roads have taken 40 minutes, and four short ones and the last stretch would take 50.
+  expect tab.texts(css(".clock")) == ["4:10 Dusk at 6:00 · 60 min to spare"]
+}
+
+test "breaking a promise loses the guest, and their words go with them" {
+  tab = reach_baths()
+  vote(tab, "Press on", plea: "Promise Bailiff Stig")
+  expect story(tab).contains("Tenor Luca had been promised")
+  expect tab.texts(css(".roster .errand")) == ["errand missed", "Dumpling Market, promised"]
+  expect tab.is_visible("With words from the sailors and lawyers")
+  expect tab.count(css(`mark[data-tip="Borrowed from Old Finn"]`)) > 0
+  expect tab.count(css(`mark[data-tip="Borrowed from Tenor Luca"]`)) == 0
+}
+
+test "a guest who keeps losing gives fair warning, and then leaves" {
+  tab = open_page()
+  decide(tab, "Tenor Luca")
+  vote(tab, "To the Firework Shop")
+  expect tab.count(css(".restless")) == 0
+  vote(tab, "Tariq")
+  expect tab.texts(css("li:has(.restless) .name b")) == ["Tenor Luca"]
+  vote(tab, "Try breathing fire", plea: "Mention mischief")
+  expect story(tab).contains("Tenor Luca, outvoted three times running")
+  expect tab.is_visible("Inside: 2 votes, 4 legs")
+}

@@ -1,0 +1,59 @@
+// The map: every block, the places in it, and whose errands are there.
+import ../art/figures { color_of }
+import ../game
+import ../rules/obstacles { Obstacle }
+import ../rules/outcome { legs_to_reach_window }
+import ../rules/questions { Road, Side }
+
+pub view Route() {
+  live parade = game.parade
+
+  <ol class="route" aria-label="The way to Grandmother's" tabindex="0">
+    for block, obstacle in Obstacle.all key block {
+      <li
+        aria-current={
+          if @parade.block() == block and @parade.step != :arrived { "step" } else { none }
+        }
+      >
+        <span class="block">"Block {block + 1} " <small>"{obstacle.legs} legs"</small></span>
+        if block == 0 {
+          <span class="place taken">"Your doorstep"</span>
+        } else {
+          for side in Side.all {
+            <Stop road={@parade.town.forks[block - 1].on(side)} block={block}/>
+          }
+        }
+      </li>
+    }
+    <li aria-current={if @parade.step == :arrived { "step" } else { none }}>
+      <span class="block">"The window " <small>"{legs_to_reach_window} legs"</small></span>
+      <span class="place">"Grandmother"</span>
+    </li>
+  </ol>
+}
+
+view Stop(road: Road, block: Int) {
+  live is_taken = game.parade.route.has(road.to)
+  live waiting = game.parade.dragon.guests.filter(guest => {
+    guest.person.errand == road.to and guest.errand is :wanted | :promised
+  })
+
+  <span
+    class="place"
+    class.taken={@is_taken}
+    class.missed={block <= game.parade.block() and not @is_taken}
+  >
+    {road.to.title}
+    for guest in @waiting {
+      <span
+        class="pin"
+        class.promised={guest.errand == :promised}
+        role="img"
+        aria-label="{guest.person.title}'s errand"
+        data-tip="{guest.person.title}'s errand"
+        style.background-color={color_of(guest.person.folk)}
+      ></span>
+    }
+    if block > game.parade.block() { <small>" {road.minutes}′"</small> }
+  </span>
+}
