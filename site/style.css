@@ -41,6 +41,10 @@ canvas { display: block; width: 100% }
   rotate: -1.5deg;
 }
 
+.tools { display: flex; gap: 0.3rem }
+.tools button { border: none; border-radius: 50%; background: var(--paper); color: var(--ink) }
+.tools button:hover { background: var(--gold) }
+
 aside { display: grid; gap: 0.9rem }
 
 .desk {
@@ -51,6 +55,11 @@ aside { display: grid; gap: 0.9rem }
   max-width: 92rem;
   margin: 0 auto;
   padding: 1rem 1.5rem 1.5rem;
+}
+
+/* The last chapter is the longest, and has no vote to make room for. */
+@media (min-width: 1051px) {
+  .desk:has(.ending) { grid-template-columns: minmax(0, 7.5fr) minmax(0, 6.5fr) minmax(0, 4.6fr) }
 }
 
 .eyebrow {

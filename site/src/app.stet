@@ -1,26 +1,70 @@
-import widgets/tooltips
+// The Dragon Votes. The rules are in rules/, the narrator in story/, the drawing in art/, and the
+// parts of the page in ui/.
+import icons { Icon }
+import widgets/dialog
 import widgets/tooltips
 import ./game
 import ./ui/clock { Time }
+import ./ui/dialogs { Help, WholeStory }
+import ./ui/ending { Ending, Goals }
 import ./ui/picture { Picture }
 import ./ui/roster { Roster }
 import ./ui/route { Route }
 import ./ui/story { Story }
 import ./ui/vote { Vote }
 
+type Reading = whole_story | help
+
+var reading: Reading? = none
+
 view Page() {
   <main class="light">
-    <header class="masthead">
-      <h1>"The Dragon Votes"</h1>
-      <Time/>
-    </header>
+    <Masthead/>
     <Picture/>
     <Route/>
     <div class="desk">
       <Story/>
-      if game.parade.question() is some(question) { <Vote question={question}/> }
-      <aside><Roster/></aside>
+      if game.parade.question() is some(question) {
+        <Vote question={question}/>
+      } else {
+        <Ending on.read={@reading = :whole_story}/>
+      }
+      <aside>
+        <Roster/>
+        if game.parade.step != :arrived { <Goals/> }
+      </aside>
     </div>
+    if @reading == :whole_story { <WholeStory on.close={@reading = none}/> }
+    if @reading == :help { <Help on.close={@reading = none}/> }
+    <dialog.ConfirmDialog/>
     <tooltips.Tooltips/>
   </main>
+}
+
+view Masthead() {
+  <header class="masthead">
+    <h1>"The Dragon Votes"</h1>
+    <Time/>
+    <div class="tools">
+      <Tool label="The story so far" icon={icons.book_open} on.click={@reading = :whole_story}/>
+      <Tool label="How to play" icon={icons.circle_help} on.click={@reading = :help}/>
+      <Tool label="Start again" icon={icons.rotate_ccw} on.click={await start_again()}/>
+    </div>
+  </header>
+}
+
+view Tool(label: Str, icon: icons.Drawing, ...button) {
+  <button class="icon" aria-label={label} data-tip={label} ...><Icon name={icon}/></button>
+}
+
+fn start_again() {
+  detail = "Everyone will climb out, and the story so far will be lost."
+  if await dialog.confirm(
+    "Go back to your doorstep?",
+    detail: detail,
+    accept: "Go back",
+    is_destructive: true,
+  ) {
+    game.start(game.diary.town)
+  }
 }

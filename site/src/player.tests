@@ -56,3 +56,39 @@ pub fn status(tab: BrowserTab) -> Text { tab.texts(css(".vote [role=status]")).j
 pub fn supporters(tab: BrowserTab, answer: Int) -> List<Text> {
   tab.texts(css(".answer:nth-child({answer}) .supporter"))
 }
+
+// Runs the errands of Lu, Finn and Winnie, and loses only Finn. The roads take 90 minutes, and the
+// stops 55.
+pub fn light_every_lantern() -> BrowserTab {
+  tab = open_page()
+  decide(tab, "Deckhand Lu")
+  for answer in ["To the Firework Shop", "Old Finn", "Try breathing fire", "To the Bathhouse"] {
+    vote(tab, answer)
+  }
+
+  vote(tab, "Bailiff Stig", plea: "Mention food")
+  for answer in ["Give the dragon a bath", "To the Harbor", "Dame Odile", "Press on"] {
+    vote(tab, answer)
+  }
+
+  for answer in ["To the Bandstand", "Winnie", "Press on", "To the Tea Garden"] {
+    vote(tab, answer)
+  }
+
+  for answer in ["Understudy Kit", "Press on", "To the Library", "Signor Fausto"] {
+    vote(tab, answer)
+  }
+
+  vote(tab, "Tiptoe through", plea: "Mention mischief")
+  tab
+}
+
+// Opens an afternoon in which the head has voted for A, without a word, this many times.
+pub fn open_after_voting_a(times: Int, town: Int = 1) -> BrowserTab {
+  moves = List.filled(times, `{"vote":["left","silence"]},"go_on"`).join(",")
+  tab = open_page()
+  tab.store(:local, "afternoon", "\{\"town\":{town},\"moves\":[{moves}]}")
+  tab.reload()
+  tab.set_frame_rate(4)
+  tab
+}

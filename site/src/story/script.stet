@@ -118,7 +118,7 @@ fn write_arrival(parade: Parade) -> Text {
   reach = if is_lit(:tall_enough, parade) {
     "[We] braced all [our] [legs], and hoisted the head until it was nose to nose with her. [Wow]"
   } else {
-    "[We] hadn't the [legs] to reach so high, so she let down a basket."
+    "[We] hadn't the [legs] to reach so high, so she leaned out as far as she dared."
   }
 
   visitors = parade.dragon.guests.filter(guest => guest.person.errand is none)
@@ -131,7 +131,7 @@ fn farewell(parade: Parade) -> Text {
   gift = if keepsakes.is_empty() {
     "[We] had brought her nothing but the [dragon], and she said that it was plenty."
   } else {
-    "[We] gave her {list_in_words(keepsakes)}, and she was [happy]."
+    "[We] handed up {list_in_words(keepsakes)}, and she was [happy]."
   }
 
   if parade.dragon.size() == 1 {

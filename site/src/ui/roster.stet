@@ -29,11 +29,13 @@ view Row(guest: Guest) {
       <small class="errand errand-{guest.errand.name}">{describe_errand(guest)}</small>
     </span>
     <Tastes person={guest.person}/>
-    if guest.losses >= patience - 1 and guest.errand != :promised {
+    if is_restless(guest) and game.parade.step != :arrived {
       <span class="restless">"Will leave if outvoted once more"</span>
     }
   </li>
 }
+
+fn is_restless(guest: Guest) -> Bool { guest.losses >= patience - 1 and guest.errand != :promised }
 
 fn describe_errand(guest: Guest) -> Text {
   place = guest.person.errand else return "going to Grandmother's"

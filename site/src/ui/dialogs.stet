@@ -1,0 +1,56 @@
+// The story so far, and how to play.
+import icons { Icon }
+import widgets/dialog
+import ../game
+import ../rules/aftermath { patience }
+import ../story/script { passage }
+import ./story { Passage }
+
+// Each chapter keeps the voice of those who were inside when it was told.
+pub view WholeStory(on.close) {
+  <Reader title="The story so far" on.close={on.close()}>
+    for i, chapter in game.diary.chapters() key i { <Passage paragraphs={passage(chapter)}/> }
+  </Reader>
+}
+
+pub view Help(on.close) {
+  <Reader title="How to play" on.close={on.close()}>
+    <p>
+      "You're the head of a parade dragon, seven blocks from your grandmother's window. A bystander joins at every block, and from then on has as much say as you do."
+    </p>
+    <dl>
+      <dt>"Votes"</dt>
+      <dd>
+        "Everyone inside has one vote, and you break ties. Each card shows who leans its way, and why."
+      </dd>
+      <dt>"Wishes"</dt>
+      <dd>
+        "What someone loves is worth 3 to them, what they like 2, and what they hate −2. Their errand is worth 4, and a recruit of their own kind 2. Once their errand is run, or if they're going to Grandmother's too, haste is worth 3 more."
+      </dd>
+      <dt>"Your plea"</dt>
+      <dd>
+        "Mention a wish, and it counts triple for everyone, including those who hate it. Or promise one person their errand. That wins their vote this once, but if the dragon then turns away or doesn't stop, they walk out."
+      </dd>
+      <dt>"Legs"</dt>
+      <dd>
+        "An obstacle costs 10 minutes for each pair of legs that you're short. Some people get off at their errand, and anyone who is outvoted {patience} times running leaves, unless a promise holds them."
+      </dd>
+      <dt>"The story"</dt>
+      <dd>
+        "It's told in the words of the largest group inside, and groups that tie take turns. Point at a colored word to see who lent it."
+      </dd>
+    </dl>
+  </Reader>
+}
+
+view Reader(title: Str, on.close, children: view()) {
+  <dialog.Dialog class="reader" aria-label={title} on.close={on.close()}>
+    <header>
+      <h2>{title}</h2>
+      <button class="icon ghost" aria-label="Close" on.click={on.close()}>
+        <Icon name={icons.x}/>
+      </button>
+    </header>
+    <div>children()</div>
+  </dialog.Dialog>
+}

@@ -1,0 +1,72 @@
+import test_tabs { css, role }
+import ../player { light_every_lantern, open_after_voting_a, open_page, reach_baths, story, vote }
+
+with test_tabs
+
+test "a whole afternoon, played well, lights every lantern and leads on to the next town" {
+  set_time_limit(120s)
+  tab = light_every_lantern()
+  expect tab.is_visible("Grandmother lights all three lanterns!")
+  expect tab.texts(css(".results .lit b")) == ["5:55", "14 legs", "3 errands"]
+  expect tab.is_visible("In town 1, you were outvoted in 0 of 19 votes.")
+  expect story(tab).contains("gold in the last of the light")
+  expect story(tab).contains("a singed whisker, a rubber duck and a book due back on Tuesday")
+  tab.click("On to the next town")
+  expect story(tab).starts_with("I made the dragon")
+  expect tab.texts(css(".route li:nth-child(2) .place"))
+    == ["Bell Tower 15′", "Dumpling Market 10′"]
+}
+
+test "a dragon that stops for everything is late and short of legs" {
+  // The roads take 95 minutes, the stops 130, and four missing pairs of legs 40.
+  tab = open_after_voting_a(19)
+  expect tab.is_visible("Grandmother lights one lantern")
+  expect tab.texts(css(".results li:not(.lit) b")) == ["7:55", "8 legs"]
+  expect tab.texts(css(".clock")) == ["7:55 Dusk at 6:00 · 115 min late"]
+  expect tab.is_visible("In town 1, you were outvoted in 1 of 19 votes.")
+  expect story(tab).contains("in the dark") and story(tab).contains("she leaned out")
+  tab.click("Try this town again")
+  expect tab.is_visible(role(:radio, "Deckhand Lu"))
+}
+
+test "the goals count errands, and say when a promise has been broken" {
+  tab = reach_baths()
+  expect tab.texts(css(".goals small")) == ["0 so far"]
+  if each(true, false) {
+    vote(tab, "Give the dragon a bath")
+    expect tab.texts(css(".goals small")) == ["2 so far"]
+  } else {
+    vote(tab, "Press on", plea: "Promise Bailiff Stig")
+    expect tab.texts(css(".goals small")) == ["broken"]
+  }
+}
+
+test "the story so far keeps each chapter in the voice that it was told in" {
+  tab = reach_baths()
+  tab.click("The story so far")
+  paragraphs = tab.texts(css("dialog p"))
+  expect paragraphs.size == 2 * 7
+  expect paragraphs[0].starts_with("I made the dragon") and paragraphs[2].contains("co-star")
+  expect paragraphs[12..].join(" ") == story(tab)
+  tab.press("escape")
+  expect tab.count(css("dialog")) == 0
+}
+
+test "starting again asks first" {
+  tab = reach_baths()
+  tab.click("Start again")
+  tab.click("Cancel")
+  expect tab.is_visible("Inside: 4 votes, 8 legs")
+  tab.click("Start again")
+  tab.click("Go back")
+  expect tab.is_visible("Inside: 1 vote, 2 legs")
+}
+
+test "the help opens and closes, and leaves a half-made vote alone" {
+  tab = open_page()
+  tab.click(role(:radio, "Tenor Luca"))
+  tab.click("How to play")
+  expect tab.texts(css("dt")) == ["Votes", "Wishes", "Your plea", "Legs", "The story"]
+  tab.click("Close")
+  expect tab.is_checked(role(:radio, "Tenor Luca"))
+}
