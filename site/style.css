@@ -80,3 +80,17 @@ aside { display: grid; gap: 0.9rem }
   .masthead h1 { font-size: 1.1rem }
   .desk { grid-template-columns: minmax(0, 1fr); gap: 1.25rem; max-width: 44rem; padding: 1rem }
 }
+
+@media (max-width: 640px) {
+  .masthead { padding-bottom: 0.2rem }
+  .masthead .clock { order: 1; width: 100%; padding: 0 }
+}
+
+/* On a phone the dragon stays in sight, so that the paddles can be seen going up. */
+@media (max-width: 640px) and (min-height: 600px) {
+  canvas { position: sticky; top: 0; z-index: 1 }
+}
+
+@media (min-width: 1700px) and (min-height: 950px) {
+  :root { font-size: 120% }
+}

@@ -1,6 +1,7 @@
 import test_tabs { css, role, wait }
 import ./player {
-  call_vote, decide, open_page, reach_baths, reach_fireworks, status, story, supporters, vote,
+  call_vote, decide, open_after_voting_a, open_page, reach_baths, reach_fireworks, status, story,
+  supporters, vote,
 }
 
 with test_tabs
@@ -124,4 +125,22 @@ test "the game can be played when nothing can be saved" {
   decide(tab, "Tenor Luca")
   vote(tab, "To the Bakery")
   expect story(tab).contains("to the Bakery")
+}
+
+test "on a phone, nothing overflows, and going on brings the story and the block into view" {
+  tab = open_after_voting_a(10)
+  tab.resize(360, 640)
+  call_vote(tab, "To the Bandstand")
+  expect not tab.overflows_horizontally(css("html"))
+  tab.click("Go on")
+  wait(1s)
+  picture = tab.bounding_box(css("canvas"))
+  expect picture.y + picture.height <= tab.bounding_box(css("#story")).y < 400.0
+  expect 0.0 <= tab.bounding_box(css("[aria-current]")).x < 200.0
+}
+
+test "nothing that a careless player does breaks the page" {
+  set_time_limit(120s)
+  tab = reach_fireworks()
+  expect tab.run_random_steps(60) succeeds
 }

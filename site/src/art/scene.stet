@@ -1,4 +1,5 @@
 // Paints one frame, from the back to the front.
+import browser
 import ../rules/outcome { Lantern, is_lit }
 import ../rules/parade { Parade }
 import ../rules/questions { Side }
@@ -22,6 +23,7 @@ const grandmothers_x = spot(block_count - 1, :arrived) + 245.0
 
 pub fn paint(brush: Brush, size: (F64, F64), parade: Parade, stance: Stance, stage: Stage) {
   camera = Camera(size.0, size.1, stage.head_x, stage.length())
+  brush.pen.clear_rect(0, 0, size.0, size.1)
   brush.at(-camera.left * camera.scale, -camera.top * camera.scale, scale: camera.scale, () => {
     paint_town(brush, camera, parade, stage)
     if camera.sees(grandmothers_x) { paint_grandmothers(brush, parade, stage) }
@@ -58,7 +60,7 @@ fn landmark_x(block: Int) -> F64 { spot(block, :stopping) + 240.0 }
 fn paint_town(brush: Brush, camera: Camera, parade: Parade, stage: Stage) {
   darkness = sky.darkness(stage.minutes)
   gaps = List.filled_by(parade.route.size, i => landmark_x(i + 1)) + [doorstep_x, grandmothers_x]
-  sky.draw(brush, camera, stage.minutes, stage.seconds)
+  sky.draw_hills(brush, camera)
   street.draw_houses(brush, camera, gaps, darkness)
 
   // A haze keeps the houses in the background.
@@ -75,10 +77,14 @@ fn paint_town(brush: Brush, camera: Camera, parade: Parade, stage: Stage) {
   street.draw_ground(brush, camera)
 
   // Night falls on the town, and not on the lanterns or on anything that's painted later.
-  wash(brush, camera, "rgb(40 22 80 / {(0.5 * darkness).to_fixed(3)})")
+  wash(brush, camera, "rgb(40 22 80 / {(0.62 * darkness).to_fixed(3)})")
+  sky.draw_behind(brush, camera, stage.minutes, stage.seconds)
   street.draw_lanterns(brush, camera, gaps, darkness, stage.seconds)
 }
 
+// Tints what has been painted so far, and leaves the empty sky alone.
 fn wash(brush: Brush, camera: Camera, color: Str) {
+  brush.pen.global_composite_operation = :source_atop
   brush.box(camera.left - 2.0, camera.top - 2.0, camera.width() + 4.0, 50.0 - camera.top, color)
+  brush.pen.global_composite_operation = :source_over
 }

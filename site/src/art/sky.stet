@@ -30,26 +30,29 @@ fn blend(colors: [Rgb], late: F64) -> Text {
 // Gives a number from 0 to 1 that looks random, and is always the same for the same `n`.
 pub fn scatter(n: Int) -> F64 { ((F64(n) * 12.9898).sin() * 43758.5453).floor_mod(1.0) }
 
-pub fn draw(brush: Brush, camera: Camera, minutes: F64, seconds: F64) {
+// The sky is slipped in behind what's already painted, so its parts go from the front to the back.
+pub fn draw_behind(brush: Brush, camera: Camera, minutes: F64, seconds: F64) {
   late = lateness(minutes)
-  gradient = brush.pen.create_linear_gradient(0, camera.top, 0, -120)
-  gradient.add_color_stop(0, blend(zeniths, late))
-  gradient.add_color_stop(1, blend(horizons, late))
-  brush.pen.fill_style = gradient
-  brush.pen.fill_rect(camera.left - 2.0, camera.top - 2.0, camera.width() + 4.0, -camera.top)
+  brush.pen.global_composite_operation = :destination_over
+  draw_clouds(brush, camera, 0.75 - 0.65 * darkness(minutes), seconds)
+  if late < 1.4 { draw_sun(brush, camera, late) }
   if late > 0.9 {
     draw_stars(brush, camera, min((late - 0.9) * 4.0, 1.0), seconds)
   }
 
-  // The sun sinks behind the hills.
-  (x, y) = (camera.left + camera.width() * (0.3 + 0.1 * late), -278.0 + 92.0 * late.pow(2.0))
-  brush.glow(x, y, 110, 0.5 * (1.0 - darkness(minutes)))
-  if late < 1.4 {
-    brush.disc(x, y, 27, if late < 0.75 { "#fff3b8" } else { "#ffd066" })
-  }
+  gradient = brush.pen.create_linear_gradient(0, camera.top, 0, -140)
+  gradient.add_color_stop(0, blend(zeniths, late))
+  gradient.add_color_stop(1, blend(horizons, late))
+  brush.pen.fill_style = gradient
+  brush.pen.fill_rect(camera.left - 2.0, camera.top - 2.0, camera.width() + 4.0, 50.0 - camera.top)
+  brush.pen.global_composite_operation = :source_over
+}
 
-  draw_clouds(brush, camera, 0.75 - 0.62 * darkness(minutes), seconds)
-  draw_hills(brush, camera)
+fn draw_sun(brush: Brush, camera: Camera, late: F64) {
+  x = camera.left + camera.width() * (0.3 + 0.1 * late)
+  y = -278.0 + 100.0 * late * late
+  brush.disc(x, y, 27, if late < 0.75 { "#fff8d0" } else { "#ffdf7e" })
+  brush.glow(x, y, 110, 0.5)
 }
 
 fn draw_stars(brush: Brush, camera: Camera, brightness: F64, seconds: F64) {
@@ -78,7 +81,7 @@ fn draw_clouds(brush: Brush, camera: Camera, opacity: F64, seconds: F64) {
   brush.pen.global_alpha = 1
 }
 
-fn draw_hills(brush: Brush, camera: Camera) {
+pub fn draw_hills(brush: Brush, camera: Camera) {
   for (i, x) in camera.repeats(260.0, drift: camera.left * 0.8) {
     brush.dome(x, -40, 290, 120.0 + 24.0 * scatter(i), "#b9c8b8")
   }

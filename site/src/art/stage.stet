@@ -70,7 +70,7 @@ pub fn Stage.advance(edit self, parade: Parade, seconds: F64) {
   // A newcomer starts out close behind the member in front, with both legs already showing.
   var seats = Map<Member, F64>(), in_front = 0.0
   for member, seat in goal.seats {
-    in_front = approach(@seats.get(member) else (in_front - 0.8 * spacing), seat, 4.0 * seconds)
+    in_front = approach(@seats.get(member) else (in_front - 0.9 * spacing), seat, 4.0 * seconds)
     seats[member] = in_front
   }
 

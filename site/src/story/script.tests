@@ -55,5 +55,17 @@ test "every gap in the script is one that the narrator can fill" {
   }
 }
 
+test "no gap follows a or an, since the word that fills it may need the other" {
+  var written = Place.all.map(place => "{sights.approach(place)} {sights.adventure(place)}")
+  for it in Obstacle.all {
+    written.push("{sights.warning(it)} {sights.triumph(it)} {sights.setback(it)}")
+  }
+
+  for person in Person.all { written.push(cast.errand_done(person)) }
+  for line in written {
+    expect not spaced(line).contains(" a [") and not spaced(line).contains(" an [")
+  }
+}
+
 expect list_in_words(["a duck"]) == "a duck"
 expect list_in_words(["a duck", "a spear", "a cake"]) == "a duck, a spear and a cake"

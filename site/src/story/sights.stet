@@ -87,7 +87,7 @@ pub table setback(obstacle: Obstacle) -> Str {
   :flood     => "[We] had to bail the [street] out with a shoe."
   :geese     => "[We] had to negotiate with the geese, whose terms were [bad]."
   :piano     => "[We] had to wait until the movers had finished their pudding."
-  :inspector => "[We] had to fill in a [bad] form, in triplicate, without hands."
+  :inspector => "[We] had to fill in some [bad] form, in triplicate, without hands."
   :gate      => "[We] had to thread the [dragon] [slowly] through the bars."
   :ox        => "[We] had to climb over the ox, [slowly], in socks."
 }

@@ -20,5 +20,6 @@ pub view Time() {
 }
 
 fn describe(spare: Int) -> Text {
-  if spare < 0 { "{-spare} min late" } else { "{spare} min to spare" }
+  if spare >= 0 { return "{spare} min to spare" }
+  if game.parade.step == :arrived { "{-spare} min late" } else { "running {-spare} min late" }
 }

@@ -17,7 +17,7 @@ fn speech() -> Text? {
 // The picture is as wide as the window, and leaves most of its height for the story.
 fn fit(window_size: (Int, Int)) -> (Int, Int) {
   (width, height) = window_size
-  (max(width, 1), min(height * 43 / 100, width * 3 / 5).clamp(150, 460))
+  (max(width, 1), min(height * 43 / 100, width / 2).clamp(150, 560))
 }
 
 task follow_window {

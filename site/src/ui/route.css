@@ -1,6 +1,6 @@
 .route {
   display: grid;
-  grid-auto-columns: minmax(9.3rem, 12rem);
+  grid-auto-columns: minmax(156px, 12.5rem);
   grid-auto-flow: column;
   justify-content: safe center;
   margin: 0;

@@ -5,10 +5,22 @@ import ../rules/obstacles { Obstacle }
 import ../rules/outcome { legs_to_reach_window }
 import ../rules/questions { Road, Side }
 
+// This is in pixels, as in route.css.
+const narrowest_column = 156
+
 pub view Route() {
   live parade = game.parade
+  live block_number = @parade.block()
 
-  <ol class="route" aria-label="The way to Grandmother's" tabindex="0">
+  // On a narrow screen the map scrolls, and keeps up with the dragon.
+  task follow_dragon {
+    restart on @block_number
+
+    await next_draw()
+    Window.scroll("route", @block_number * narrowest_column - 20, 0)
+  }
+
+  <ol id="route" class="route" aria-label="The way to Grandmother's" tabindex="0">
     for block, obstacle in Obstacle.all key block {
       <li
         aria-current={

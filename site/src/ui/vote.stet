@@ -72,8 +72,7 @@ fn advice(question: Question) -> Text {
 }
 
 fn effect(plea: Plea) -> Text {
-  :appeal(wish) =
-    plea else return "That wins this vote of theirs. Break your word, and they'll leave."
+  :appeal(wish) = plea else return "They'll back you this once, and walk out if it isn't kept."
   listeners = game.parade.dragon.guests.filter(guest => cares_about(guest, wish))
   if listeners.is_empty() { return "Nobody inside cares about {wish.name}." }
   names = list_in_words(listeners.map(guest => guest.person.title))
