@@ -6,6 +6,7 @@ import widgets/tooltips
 import ./game
 import ./ui/clock { Time }
 import ./ui/dialogs { Help, WholeStory }
+import ./ui/drums
 import ./ui/ending { Ending, Goals }
 import ./ui/picture { Picture }
 import ./ui/roster { Roster }
@@ -47,6 +48,12 @@ view Masthead() {
     <Time/>
     <div class="tools">
       <Tool label="The story so far" icon={icons.book_open} on.click={@reading = :whole_story}/>
+      <Tool
+        label="Drums"
+        icon={if drums.is_on { icons.volume_2 } else { icons.volume_x }}
+        aria-pressed={drums.is_on}
+        on.click={drums.toggle()}
+      />
       <Tool label="How to play" icon={icons.circle_help} on.click={@reading = :help}/>
       <Tool label="Start again" icon={icons.rotate_ccw} on.click={await start_again()}/>
     </div>

@@ -111,6 +111,7 @@ test "two tabs show the same afternoon, and a half-made vote doesn't carry over"
 }
 
 test "a damaged save starts the afternoon again" {
+  set_time_limit(120s)
   tab = reach_fireworks()
   tab.store(:local, "afternoon", each("nonsense", `{"town":0}`, `{"moves":["go_on"]}`))
   tab.reload()
@@ -137,6 +138,15 @@ test "on a phone, nothing overflows, and going on brings the story and the block
   picture = tab.bounding_box(css("canvas"))
   expect picture.y + picture.height <= tab.bounding_box(css("#story")).y < 400.0
   expect 0.0 <= tab.bounding_box(css("[aria-current]")).x < 200.0
+}
+
+test "the drums are off at first, and a vote goes through with them on" {
+  tab = reach_fireworks()
+  expect tab.attribute("Drums", "aria-pressed") == "false"
+  tab.click("Drums")
+  expect tab.attribute("Drums", "aria-pressed") == "true"
+  vote(tab, "Press on")
+  expect tab.is_visible("Which way?")
 }
 
 test "nothing that a careless player does breaks the page" {

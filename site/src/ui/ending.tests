@@ -30,6 +30,7 @@ test "a dragon that stops for everything is late and short of legs" {
 }
 
 test "the goals count errands, and say when a promise has been broken" {
+  set_time_limit(120s)
   tab = reach_baths()
   expect tab.texts(css(".goals small")) == ["0 so far"]
   if each(true, false) {

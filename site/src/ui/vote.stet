@@ -6,6 +6,7 @@ import ../rules/questions { Question, Side }
 import ../rules/voting { Plea }
 import ../story/script { list_in_words }
 import ./answers { Answer }
+import ./drums
 import ./wishes { WishIcon }
 import ./words
 
@@ -36,7 +37,13 @@ pub view Vote(question: Question) {
 // The form ignores presses while this waits, so a double click doesn't skip past the count.
 fn submit() {
   if game.parade.tally is none { game.call_vote() } else { game.go_on() }
-  if game.parade.tally is none { Window.focus("story") } else { await sleep(400ms) }
+  if game.parade.tally is some(tally) {
+    drums.count(tally)
+    await sleep(400ms)
+  } else {
+    drums.march()
+    Window.focus("story")
+  }
 }
 
 view Pleas() {
