@@ -75,6 +75,15 @@ pub fn Parade.play(edit self, move: Move) -> Bool {
   // The head can't have a vote taken again, or go anywhere without one.
   claim if result { (move is :go_on) == (old @tally is not none) }
 
+  // The count is the one that `take_vote` gives, and the dragon takes the road that wins it.
+  claim if result and move is :vote(side, plea) and old @question() is some(asked) {
+    @tally == take_vote(@dragon, asked, side, plea)
+  }
+
+  claim if result and old @tally is some(count) and old @question() is some(:turn(roads)) {
+    @route == old @route + [roads.on(count.winner()).to]
+  }
+
   question = @question() else return false
   match move {
     :vote(side, plea) => {
@@ -83,8 +92,7 @@ pub fn Parade.play(edit self, move: Move) -> Bool {
       @tally = take_vote(@dragon, question, side, plea)
     }
     :go_on => {
-      if @tally is none { return false }
-      tally = @tally.take() else panic("there is a tally")
+      tally = @tally.take() else return false
       @carry_out(question, tally)
     }
   }

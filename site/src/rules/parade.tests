@@ -33,6 +33,20 @@ test "every promise is either kept or paid for with a pair of legs" (town: Int, 
   }
 }
 
+test "the dragon does what wins each vote" (town: Int, seed: Int) {
+  states = random_walk(town, seed)
+  for at, before in states {
+    tally = before.tally else continue
+    is_left = tally.winner() == :left
+    after = states[at + 1]
+    match before.question() else panic("a count has a question") {
+      :recruit(two) => expect after.dragon.has(:guest(if is_left { two.left } else { two.right }))
+      :turn(two) => expect after.route.last() == if is_left { two.left.to } else { two.right.to }
+      :adventure(place) => expect after.news().has(:stopped_at(place)) == is_left
+    }
+  }
+}
+
 test "an obstacle takes ten minutes for each pair of legs that's missing" {
   expect [12, 10, 6, 16].map(legs => Obstacle.ox.delay(legs)) == [0, 10, 30, 0]
 }
