@@ -122,5 +122,7 @@ fn ox(brush: Brush, seconds: F64) {
   }
 
   snore = (seconds * 0.4).floor_mod(1.0)
-  brush.write("z", -44.0 + 20.0 * snore, -78.0 - 34.0 * snore, 14.0 + 14.0 * snore, ink)
+  brush.at(-44.0 + 20.0 * snore, -78.0 - 34.0 * snore, scale: 0.8 + snore, () => {
+    brush.line(paper, 2, [(-4, -4), (4, -4), (-4, 4), (4, 4)])
+  })
 }
