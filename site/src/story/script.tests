@@ -1,6 +1,8 @@
 import ../rules/people { Folk }
 import ../rules/places { Place }
+import ../rules/questions { Side }
 import ../rules/town { Town }
+import ../rules/voting { Ballot }
 import ../rules/walks { random_walk }
 import ./narrator { tokens }
 import ./vocabulary { Term }
@@ -42,6 +44,21 @@ test "nothing that's told has the wrong pronoun, or a word of a folk who aren't 
       for term in Term.all { expect not words.contains(spaced(term.as_said_by(folk))) }
     }
   }
+}
+
+// The head votes left, and the guests vote as given.
+fn vote_with(sides: [Side]) -> Text {
+  var ballots: List<Ballot> = [Ballot { voter: :head, side: :left }]
+  for i, side in sides { ballots.push(Ballot { voter: :guest(Person.all[i]), side }) }
+  write_vote(Tally { ballots, head: :left, plea: :silence })
+}
+
+test "the story gives the score, and says how the head fared" {
+  expect vote_with([]) == ""
+  expect vote_with([:left]) == "[We] [voted], and nobody disagreed."
+  expect vote_with([:right]) == "[We] [voted], 1 to 1, and the head had the last word."
+  expect vote_with([:left, :right]) == "[We] [voted], 2 to 1."
+  expect vote_with([:right, :right]).ends_with("2 to 1, and the head was carried along backward.")
 }
 
 test "every gap in the script is one that the narrator can fill" {

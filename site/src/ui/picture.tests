@@ -64,6 +64,18 @@ fn paddle_at(tab: BrowserTab, x: F64) -> Str {
   if distance(color, TestColor { r: 43, g: 29, b: 46 }) < 10 { "B" } else { "no paddle" }
 }
 
+test "each bystander stands under the letter of their own card" {
+  tab = open_page()
+  tab.resize(1100, 824)
+  wait(1s)
+
+  // A is a sailor, in blue, and B is an actor, in magenta.
+  expect distance(tab.color_at(css("canvas"), 565.0, 223.0), TestColor { r: 31, g: 99, b: 184 })
+    < 10
+  expect distance(tab.color_at(css("canvas"), 633.0, 223.0), TestColor { r: 184, g: 42, b: 124 })
+    < 10
+}
+
 test "the sky warms as the minutes are spent" {
   start = open_page()
   wait(1s)
