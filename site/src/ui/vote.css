@@ -23,7 +23,14 @@ h2 { margin: 0; font-size: 1.3rem; line-height: 1.1 }
 .plea:has(:checked) { border-color: var(--ink); background: var(--ink); color: var(--paper) }
 .plea:has(:focus-visible) { outline: 2px solid var(--ink); outline-offset: 2px }
 
-/* The button stays within reach when the cards are taller than the window. */
+/* The pleas and the button stay within reach when the cards are taller than the window. */
+.actions { position: sticky; bottom: 0; display: grid; gap: 0.5rem; padding-top: 0.3rem; background: var(--paper) }
+
+/* A phone has room to keep only the button in sight. */
+@media (max-width: 640px) {
+  .actions { display: contents }
+}
+
 footer {
   position: sticky;
   bottom: 0;
@@ -33,6 +40,7 @@ footer {
   gap: 1rem;
   margin: 0;
   padding: 0.35rem 0;
+  border-top: 1px solid var(--rule);
   background: var(--paper);
 }
 

@@ -18,19 +18,21 @@ pub view Vote(question: Question) {
     <div class="answers" role="radiogroup" aria-labelledby="question">
       for side in Side.all { <Answer question={question} side={side}/> }
     </div>
-    if not @is_alone and game.parade.tally is none and game.side is not none { <Pleas/> }
-    <footer>
-      <p role="status" class.verdict={game.parade.tally is not none}>{advice(question)}</p>
-      <button class="primary" disabled={game.side is none}>
-        if game.parade.tally is not none {
-          "Go on"
-        } else if @is_alone {
-          "Decide"
-        } else {
-          "Call the vote"
-        }
-      </button>
-    </footer>
+    <div class="actions">
+      if not @is_alone and game.parade.tally is none and game.side is not none { <Pleas/> }
+      <footer>
+        <p role="status" class.verdict={game.parade.tally is not none}>{advice(question)}</p>
+        <button class="primary" disabled={game.side is none}>
+          if game.parade.tally is not none {
+            "Go on"
+          } else if @is_alone {
+            "Decide"
+          } else {
+            "Call the vote"
+          }
+        </button>
+      </footer>
+    </div>
   </form>
 }
 
