@@ -88,6 +88,10 @@ pub fn wish_behind(motive: Motive, guest: Guest) -> Wish? {
 }
 
 pub fn cares_about(guest: Guest, wish: Wish) -> Bool {
+  spec is_a_taste = [guest.person.loves, guest.person.likes, guest.person.hates].has(wish)
+  spec is_in_a_hurry = guest.errand == :done or guest.person.errand is none
+  claim result == (is_a_taste or (wish == :haste and is_in_a_hurry))
+
   Motive.all.any(motive => wish_behind(motive, guest) == wish)
 }
 

@@ -53,6 +53,12 @@ pub fn Question.serves(self, side: Side) -> Place? {
 
 // An answer rules out an errand if only the other answer would have served it.
 pub fn Question.rules_out(self, side: Side, errand: Place?) -> Bool {
+  claim result == match self {
+    :recruit(_) => false
+    :turn(roads) => errand == roads.on(side.other()).to and errand != roads.on(side).to
+    :adventure(place) => errand == place and side == :right
+  }
+
   errand is not none and @serves(side.other()) == errand and @serves(side) != errand
 }
 

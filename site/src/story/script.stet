@@ -3,11 +3,11 @@ import ../rules/events { Event, Parting }
 import ../rules/obstacles { Obstacle }
 import ../rules/outcome { adventures, is_lit }
 import ../rules/parade { Parade }
-import ../rules/people { Person }
+import ../rules/people { Folk, Person }
 import ../rules/questions { Pair, Road }
 import ../rules/voting { Tally }
 import ./cast
-import ./narrator { Phrase, tell }
+import ./narrator { Phrase, headcount, tell }
 import ./sights
 
 const opening = "[We] made the [dragon] out of a cardboard box and three bedsheets. [Grandmother] "
@@ -21,7 +21,11 @@ pub data Paragraph { phrases: List<Phrase> }
 pub fn passage(parade: Parade) -> List<Paragraph> {
   claim every paragraph in result {
     every phrase in paragraph.phrases {
-      if phrase.wording is :borrowed(_, lender) { parade.dragon.has(:guest(lender)) }
+      if phrase.wording is :borrowed(_, lender) {
+        parade.dragon.has(:guest(lender)) and every folk: Folk {
+          headcount(parade.dragon, lender.folk) >= headcount(parade.dragon, folk)
+        }
+      }
     }
   }
 

@@ -1,4 +1,3 @@
-import ../rules/people { Folk }
 import ../rules/places { Place }
 import ../rules/questions { Side }
 import ../rules/town { Town }
