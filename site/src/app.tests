@@ -1,7 +1,7 @@
 import test_tabs { css, role, wait }
 import ./player {
-  call_vote, decide, open_after_voting_a, open_page, reach_baths, reach_fireworks, status, story,
-  supporters, vote,
+  call_vote, decide, open_after, open_page, reach_baths, reach_fireworks, status, story, supporters,
+  vote,
 }
 
 with test_tabs
@@ -129,7 +129,7 @@ test "the game can be played when nothing can be saved" {
 }
 
 test "on a phone, nothing overflows, and going on brings the story and the block into view" {
-  tab = open_after_voting_a(10)
+  tab = open_after("A".repeat(10))
   tab.resize(360, 640)
   call_vote(tab, "To the Bandstand")
   expect not tab.overflows_horizontally(css("html"))

@@ -83,12 +83,21 @@ pub fn light_every_lantern() -> BrowserTab {
   tab
 }
 
-// Opens an afternoon in which the head has voted for A, without a word, this many times.
-pub fn open_after_voting_a(times: Int, town: Int = 1) -> BrowserTab {
-  moves = List.filled(times, `{"vote":["left","silence"]},"go_on"`).join(",")
+// Opens an afternoon in which the head has voted for these letters in turn, without a word.
+pub fn open_after(letters: Str, town: Int = 1) -> BrowserTab {
+  moves = letters
+    .replace("A", `,{"vote":["left","silence"]},"go_on"`)
+    .replace("B", `,{"vote":["right","silence"]},"go_on"`)
   tab = open_page()
-  tab.store(:local, "afternoon", "\{\"town\":{town},\"moves\":[{moves}]}")
+  tab.store(:local, "afternoon", "\{\"town\":{town},\"moves\":[{moves.strip_prefix(",") else ""}]}")
   tab.reload()
   tab.set_frame_rate(4)
   tab
 }
+
+// In this town, nobody leaves a head who votes for these letters. That fills the dragon with Luca,
+// Bao, Ada, Odile, Bruno, Kit and Fausto, and leaves one vote to go, outside the Opera House.
+pub const full_town = 139
+pub const filling_votes = "BAABBBBBABBBBAAABB"
+
+pub fn fill_dragon() -> BrowserTab { open_after(filling_votes, town: full_town) }

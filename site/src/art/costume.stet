@@ -12,6 +12,10 @@ const spine_height = -82.0
 
 // Draws the dragon with its head's feet on the origin, and the rest of it off to the left.
 pub fn draw(brush: Brush, dragon: Dragon, stage: Stage) {
+  // Every one of the dragon's legs is drawn, and drawn once.
+  claim every leg in dragon.legs() { draw_leg(leg: leg) called }
+  claim figures.leg.calls.size == 2 * dragon.size()
+
   length = stage.length()
   brush.oval(-length / 2.0, 1, length / 2.0 + 55.0, 6, "rgb(30 15 30 / 0.25)")
   for leg in dragon.legs() { draw_leg(brush, leg, stage) }

@@ -1,5 +1,5 @@
 import test_tabs { css, role }
-import ../player { light_every_lantern, open_after_voting_a, open_page, reach_baths, story, vote }
+import ../player { light_every_lantern, open_after, open_page, reach_baths, story, vote }
 
 with test_tabs
 
@@ -19,7 +19,7 @@ test "a whole afternoon, played well, lights every lantern and leads on to the n
 
 test "a dragon that stops for everything is late and short of legs" {
   // The roads take 95 minutes, the stops 130, and four missing pairs of legs 40.
-  tab = open_after_voting_a(19)
+  tab = open_after("A".repeat(19))
   expect tab.is_visible("Grandmother lights one lantern")
   expect tab.texts(css(".results li:not(.lit) b")) == ["7:55", "8 legs"]
   expect tab.texts(css(".clock")) == ["7:55 Dusk at 6:00 · 115 min late"]

@@ -1,5 +1,8 @@
 import test_tabs { BrowserTab, TestColor, css, wait }
-import ../player { call_vote, decide, open_page, reach_baths, reach_fireworks, vote }
+import ../player {
+  call_vote, decide, fill_dragon, filling_votes, full_town, open_after, open_page, reach_baths,
+  reach_fireworks, vote,
+}
 
 with test_tabs
 
@@ -7,15 +10,16 @@ fn distance(a: TestColor, b: TestColor) -> Int {
   (a.r - b.r).abs() + (a.g - b.g).abs() + (a.b - b.b).abs()
 }
 
-// Counts the stretches that aren't road, along a line at the height of the dragon's shins. The
-// tests use a window in which the canvas is 354 pixels high, so that a pixel is one of the street's
-// units.
-fn legs_drawn(tab: BrowserTab) -> Int {
-  shins = 354.0 - 36.0 - 14.0
+// Counts the stretches that aren't road, along a line at the height of the dragon's shins. That's
+// above a lifted shoe, whose edge can blend into the road's color. Most of the tests use a window
+// in which the canvas is 354 pixels high, so that a pixel is one of the street's units.
+fn legs_drawn(tab: BrowserTab, scale: F64 = 1.0) -> Int {
+  canvas = tab.bounding_box(css("canvas"))
+  shins = canvas.height - (36.0 + 18.0) * scale
   road = tab.color_at(css("canvas"), 2.0, shins)
   var legs = 0, was_leg = false
   for x in 100..900 by 4 {
-    is_leg = distance(tab.color_at(css("canvas"), F64(x), shins), road) > 40
+    is_leg = distance(tab.color_at(css("canvas"), F64(x) * scale, shins), road) > 40
     if is_leg and not was_leg { legs += 1 }
     was_leg = is_leg
   }
@@ -45,6 +49,48 @@ test "the canvas loses two legs when someone leaves" {
   vote(tab, "Give the dragon a bath")
   wait(250ms)
   expect legs_drawn(tab) == 6
+}
+
+test "the canvas gains two legs with each later recruit, up to sixteen" {
+  set_time_limit(120s)
+  (votes, recruit, legs) = each(
+    (8, "Dame Odile", 10),
+    (11, "Chef Bruno", 12),
+    (14, "Understudy Kit", 14),
+    (17, "Signor Fausto", 16),
+  )
+
+  tab = open_after(filling_votes[..votes], town: full_town)
+  tab.resize(1100, 824)
+  vote(tab, recruit)
+  wait(250ms)
+  expect legs_drawn(tab) == legs
+}
+
+test "a full dragon keeps its sixteen legs during a count, on the way to the window, and there" {
+  set_time_limit(120s)
+  tab = fill_dragon()
+  tab.resize(1100, 824)
+  call_vote(tab, "Press on", plea: "Mention haste")
+  wait(1s)
+  expect legs_drawn(tab) == 16
+  tab.click("Go on")
+  wait(1s)
+  expect legs_drawn(tab) == 16
+  wait(8s)
+  expect legs_drawn(tab) == 16
+  expect tab.attribute(css("canvas"), "aria-label") == "A parade dragon on 16 legs"
+}
+
+test "all sixteen legs show on a phone, with motion or without" {
+  set_time_limit(120s)
+  tab = fill_dragon()
+  tab.set_reduced_motion(each(false, true))
+  tab.resize(360, 640, pixel_ratio: 2.0)
+  wait(1s)
+
+  // The dragon is 434 units long, and the camera keeps 555 more around it.
+  expect legs_drawn(tab, scale: 360.0 / 989.0) == 16
 }
 
 test "each member holds up the paddle that they voted with" {
