@@ -16,6 +16,11 @@ pub fn draw_letter(brush: Brush, side: Side) {
 
 // The paddles go up one after another, from the head to the tail.
 pub fn draw_count(brush: Brush, tally: Tally, stage: Stage) {
+  // Nobody is shown holding up a paddle that they didn't vote with.
+  claim before draw_paddle(_, member, side, _, _) {
+    tally.ballots.any(ballot => ballot.voter == member and ballot.side == side)
+  }
+
   for position, ballot in tally.ballots {
     height = (stage.seconds_since_vote * 7.0 - F64(position) + 1.0).clamp(0.0, 1.0)
     if height > 0.0 { draw_paddle(brush, ballot.voter, ballot.side, height, stage) }

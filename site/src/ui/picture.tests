@@ -104,6 +104,18 @@ test "each member holds up the paddle that they voted with" {
   expect paddles == ["B", "B", "A"]
 }
 
+test "a full dragon holds up all eight paddles" {
+  tab = fill_dragon()
+  tab.resize(1100, 824)
+  call_vote(tab, "Press on", plea: "Mention haste")
+  wait(2s)
+
+  // The head's feet are at x = 614.5. Ada, Kit and Fausto vote with it.
+  paddles =
+    [656.5, 528.5, 466.5, 404.5, 342.5, 280.5, 218.5, 156.5].map(x => paddle_at(tab, x + 11.0))
+  expect paddles == ["B", "A", "A", "B", "A", "A", "B", "B"]
+}
+
 fn paddle_at(tab: BrowserTab, x: F64) -> Str {
   color = tab.color_at(css("canvas"), x, 128.0)
   if distance(color, TestColor { r: 255, g: 197, b: 61 }) < 10 { return "A" }

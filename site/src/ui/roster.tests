@@ -1,5 +1,5 @@
 import test_tabs { css }
-import ../player { decide, open_page, reach_baths, story, vote }
+import ../player { decide, fill_dragon, open_page, reach_baths, story, vote }
 
 with test_tabs
 
@@ -7,6 +7,15 @@ test "alone, the roster has only the head" {
   tab = open_page()
   expect tab.is_visible("Inside: 1 vote, 2 legs") and tab.count(css(".roster li")) == 1
   expect tab.texts(css(".clock")) == ["3:30 Dusk at 6:00 · 80 min to spare"]
+}
+
+test "the roster lists a full dragon from the head to the tail" {
+  tab = fill_dragon()
+  expect tab.is_visible("Inside: 8 votes, 16 legs")
+  expect tab.texts(css(".roster .name b")) == [
+    "You", "Tenor Luca", "Little Bao", "Bosun Ada", "Dame Odile", "Chef Bruno", "Understudy Kit",
+    "Signor Fausto",
+  ]
 }
 
 test "the roster and the map follow each errand until it's run" {

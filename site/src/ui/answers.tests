@@ -1,0 +1,82 @@
+import test_tabs { BrowserTab, css, role }
+import ../player { call_vote, fill_dragon, open_after, status, supporters }
+
+with test_tabs
+
+fn totals(tab: BrowserTab) -> List<Text> { tab.texts(css(".supporters .eyebrow")) }
+
+// The Opera House offers music and applause, and pressing on offers haste.
+test "a full dragon's cards show how everyone leans, and the head once it has chosen" {
+  tab = fill_dragon()
+  expect supporters(tab, 1) == [
+    "Tenor Luca loves music",
+    "Little Bao likes applause",
+    "Dame Odile loves applause",
+    "Chef Bruno loves applause",
+    "Understudy Kit has an errand there",
+    "Signor Fausto loves music",
+  ]
+  expect supporters(tab, 2) == ["Bosun Ada is keen to get there"]
+  expect totals(tab) == ["6 leaning", "1 leaning"]
+  tab.click(role(:radio, "Press on"))
+  expect supporters(tab, 2) == ["You", "Bosun Ada is keen to get there"]
+  expect totals(tab) == ["6 leaning", "2 leaning"]
+}
+
+test "all eight ballots show on the first card, in a window of any size" {
+  set_time_limit(120s)
+  tab = fill_dragon()
+  (width, height) = each((1100, 824), (360, 640))
+  tab.resize(width, height)
+
+  // Ada now has music (9) against haste (2) and Grandmother (3).
+  call_vote(tab, "Go on in Act Two", plea: "Mention music")
+  expect supporters(tab, 1) == [
+    "You",
+    "Tenor Luca loves music",
+    "Little Bao likes applause",
+    "Bosun Ada loves music swayed",
+    "Dame Odile loves applause",
+    "Chef Bruno loves applause",
+    "Understudy Kit has an errand there",
+    "Signor Fausto loves music",
+  ]
+  expect supporters(tab, 2) == [] and totals(tab) == ["8 votes", "0 votes"]
+  expect status(tab) == "A wins, 8 to 0."
+
+  // None of them is cut off by the card, or lies over the next.
+  card = tab.bounding_box(css(".answer:first-child"))
+  var top = card.y
+  for row in tab.bounding_boxes(css(".supporter")) {
+    expect row.height >= 12.0 and top <= row.y + 0.5
+    top = row.y + row.height
+  }
+
+  expect top <= card.y + card.height
+}
+
+test "all eight ballots show on the second card" {
+  tab = open_after("AAAAABBBBBAABBBABB", town: 110)
+  call_vote(tab, "Press on", plea: "Mention haste")
+  expect tab.texts(css(".answer:nth-child(2) .supporter b")) == [
+    "You", "Stoker Yusuf", "Clerk Hobbs", "Counsel Priya", "Tariq", "Winnie", "Signor Fausto",
+    "Notary Wen",
+  ]
+  expect supporters(tab, 1) == [] and totals(tab) == ["0 votes", "8 votes"]
+}
+
+test "the head breaks a tie of four against four, and its card is the one that's marked" {
+  tab = fill_dragon()
+
+  // Haste is now worth 9 to Kit and to Fausto, against 6 and 5 for the opera.
+  call_vote(tab, "Press on", plea: "Mention haste")
+  expect tab.texts(css(".answer.lost .supporter b"))
+    == ["Tenor Luca", "Little Bao", "Dame Odile", "Chef Bruno"]
+  expect tab.texts(css(".answer.won .supporter")) == [
+    "You",
+    "Bosun Ada is keen to get there",
+    "Understudy Kit loves haste swayed",
+    "Signor Fausto is keen to get there swayed",
+  ]
+  expect status(tab) == "It's 4 to 4, and you break the tie for B."
+}
