@@ -37,6 +37,20 @@ pub fn opinion(guest: Guest, question: Question, heard: Heard) -> Opinion {
     result.side == side
   }
 
+  // With no promise at stake, they take the answer that's worth more, or else go by their whim.
+  spec is_held = guest.errand == :promised
+    and Side.all.any(side => question.rules_out(side, guest.person.errand))
+  spec margin =
+    worth(guest, question, result.side, heard) - worth(guest, question, result.side.other(), heard)
+  claim if not is_held and heard is not :bargain(_) {
+    margin >= 0 and (result.motive is none) == (margin == 0)
+  }
+
+  claim if result.motive is none { result.side == whim(guest) }
+
+  // The reason that's given is true of the guest, and speaks for the answer that they chose.
+  claim if result.motive is some(motive) { is_reason(motive, guest, question, result.side, heard) }
+
   lean = desire(guest, question, :left, heard) - desire(guest, question, :right, heard)
   if lean == 0 { return Opinion { side: whim(guest), motive: none } }
   side: Side = if lean > 0 { :left } else { :right }
@@ -44,7 +58,58 @@ pub fn opinion(guest: Guest, question: Question, heard: Heard) -> Opinion {
     pull(motive, guest, question, side, heard) - pull(motive, guest, question, side.other(), heard)
   })
 
+  prove motive is some(it)
+    and pull(it, guest, question, side, heard) > pull(it, guest, question, side.other(), heard)
   Opinion { side, motive }
+}
+
+// What an answer is worth to a guest, as "How to play" tells the player. The numbers are written
+// out again here, so that a change to a weight can't go unnoticed.
+spec fn worth(guest: Guest, question: Question, side: Side, heard: Heard) -> Int {
+  person = guest.person
+  offered = question.wishes(side)
+  is_in_a_hurry = guest.errand == :done or person.errand is none
+  saves_errand = guest.errand == :wanted and question.rules_out(side.other(), person.errand)
+  is_own_kind = question is :recruit(bystanders) and bystanders.on(side).folk == person.folk
+  wish_worth(3, person.loves, offered, heard)
+    + wish_worth(2, person.likes, offered, heard)
+    + wish_worth(-2, person.hates, offered, heard)
+    + (if is_in_a_hurry { wish_worth(3, :haste, offered, heard) } else { 0 })
+    + (if saves_errand { 4 } else { 0 })
+    + (if is_own_kind { 2 } else { 0 })
+}
+
+spec fn wish_worth(points: Int, wish: Wish, offered: [Wish], heard: Heard) -> Int {
+  if not offered.has(wish) { return 0 }
+  if heard == :appeal(wish) { 3 * points } else { points }
+}
+
+spec fn is_reason(
+  motive: Motive,
+  guest: Guest,
+  question: Question,
+  side: Side,
+  heard: Heard,
+) -> Bool {
+  person = guest.person
+  saves_errand = question.rules_out(side.other(), person.errand)
+  match motive {
+    :promised_errand => guest.errand == :promised and saves_errand
+    :bargain => heard == :bargain(side)
+    :errand => guest.errand == :wanted and saves_errand
+    :loves => alone_offers(question, side, person.loves)
+    :likes => alone_offers(question, side, person.likes)
+    :hates => alone_offers(question, side.other(), person.hates)
+    :grandmother =>
+      (guest.errand == :done or person.errand is none) and alone_offers(question, side, :haste)
+    :own_folk => question is :recruit(bystanders)
+      and bystanders.on(side).folk == person.folk
+      and bystanders.on(side.other()).folk != person.folk
+  }
+}
+
+spec fn alone_offers(question: Question, side: Side, wish: Wish) -> Bool {
+  question.wishes(side).has(wish) and not question.wishes(side.other()).has(wish)
 }
 
 // Each person always jumps the same way when they're torn, so a whim owes nothing to the head.
@@ -53,6 +118,11 @@ fn whim(guest: Guest) -> Side {
 }
 
 fn desire(guest: Guest, question: Question, side: Side, heard: Heard) -> Int {
+  claim result
+    == worth(guest, question, side, heard)
+      + pull(:promised_errand, guest, question, side, heard)
+      + pull(:bargain, guest, question, side, heard)
+
   Motive.all.sum(motive => pull(motive, guest, question, side, heard))
 }
 

@@ -12,6 +12,8 @@ pub table Side.other(self) -> Side {
   :right => :left
 }
 
+claim every side: Side { side.other() != side }
+
 pub table Side.letter(self) -> Str {
   :left  => "A"
   :right => "B"
@@ -21,6 +23,11 @@ pub table Side.letter(self) -> Str {
 pub data Pair<T: Copy> { left: T, right: T }
 
 pub fn Pair.on(self, side: Side) -> T {
+  claim identical(result, match side {
+    :left => @left
+    :right => @right
+  })
+
   if side == :left { @left } else { @right }
 }
 
@@ -31,6 +38,17 @@ pub type Question = recruit(Pair<Person>) | turn(Pair<Road>) | adventure(Place)
 
 // Lists the wishes that an answer would satisfy. A recruit brings their own tastes along.
 pub fn Question.wishes(self, side: Side) -> List<Wish> {
+  // Haste is offered by the shorter road and by pressing on, and the rest by the place or person.
+  claim every wish: Wish {
+    result.has(wish) == match self {
+      :recruit(bystanders) => wish == bystanders.on(side).loves or wish == bystanders.on(side).likes
+      :turn(roads) if wish == :haste => roads.on(side).minutes < roads.on(side.other()).minutes
+      :turn(roads) => wish == roads.on(side).to.offers or wish == roads.on(side).to.also_offers
+      :adventure(_) if side == :right => wish == :haste
+      :adventure(place) => wish == place.offers or wish == place.also_offers
+    }
+  }
+
   match self {
     :recruit(bystanders) => [bystanders.on(side).loves, bystanders.on(side).likes]
     :turn(roads) => {

@@ -57,6 +57,14 @@ pub fn take_vote(dragon: Dragon, question: Question, head: Side, plea: Plea) -> 
 }
 
 fn cast(guest: Guest, question: Question, head: Side, plea: Plea) -> Ballot {
+  // The ballot is the guest's opinion, once they've heard what was meant for them.
+  spec decided_on = match plea {
+    :silence => opinion(guest, question, :nothing)
+    :appeal(wish) => opinion(guest, question, :appeal(wish))
+    :promise(person) => opinion(guest, question, if person == guest.person { :bargain(head) } else { :nothing })
+  }
+  claim result.side == decided_on.side and result.motive == decided_on.motive
+
   heard: Heard = match plea {
     :appeal(wish) => :appeal(wish)
     :promise(person) if person == guest.person => :bargain(head)

@@ -1,0 +1,23 @@
+import test_tabs { css }
+import ../player { open_page }
+import ../rules/obstacles { Obstacle }
+import ../rules/opinion { Motive, appeal_strength }
+
+test "the help gives the numbers that the rules use" with test_tabs {
+  tab = open_page()
+  tab.click("How to play")
+  help = tab.texts(css("dd")).join(" ")
+  times = ["nothing", "once", "double", "triple", "quadruple"][appeal_strength]
+  for sentence in [
+    "loves is worth {Motive.loves.weight} to them, what they like {Motive.likes.weight},",
+    "what they hate −{-Motive.hates.weight}.",
+    "errand is worth {Motive.errand.weight},",
+    "their own kind {Motive.own_folk.weight}.",
+    "haste is worth {Motive.grandmother.weight} more.",
+    "it counts {times} for everyone",
+    "costs {Obstacle.cart.delay(2)} minutes for each pair",
+    "outvoted {patience} times running",
+  ] {
+    expect help.contains(sentence)
+  }
+}
