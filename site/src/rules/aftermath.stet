@@ -1,6 +1,7 @@
 // What the result of a vote does to each guest.
 import ./dragon { Dragon, Guest }
 import ./events { Event, Parting }
+import ./people { Person }
 import ./questions { Question }
 import ./voting { Tally }
 
@@ -15,6 +16,20 @@ pub fn fate(guest: Guest, question: Question, tally: Tally) -> Fate {
 
   // Someone walks out over a promise exactly when they had one and the dragon broke it.
   claim (result.parting == Parting.promise_broken) == (guest.errand == :promised and is_let_down)
+
+  // An errand is run if the dragon stops there and missed if it's ruled out, and until then it
+  // stays as it was, promised or not.
+  spec is_open = guest.errand is :wanted | :promised
+  spec is_run = is_open and stops_for(guest.person, question, tally)
+  claim result.guest.errand
+    == if is_run { :done } else if is_open and is_let_down { :missed } else { guest.errand }
+  claim (result.parting == Parting.errand_done) == (is_run and guest.person.gets_off())
+
+  // The third lost vote in a row is the last, unless a promise holds them or their errand is run.
+  spec has_lost = tally.ballot_of(:guest(guest.person))?.side != tally.winner()
+  claim result.guest.losses == if has_lost and not is_run { guest.losses + 1 } else { 0 }
+  claim (result.parting == Parting.outvoted)
+    == (result.guest.losses >= 3 and guest.errand != :promised)
 
   // Nobody gives up while they hold a promise, or just after getting their way.
   claim if result.parting == Parting.outvoted {
@@ -35,6 +50,10 @@ pub fn fate(guest: Guest, question: Question, tally: Tally) -> Fate {
   Fate { guest: after, parting: if has_had_enough { Parting.outvoted } else { none } }
 }
 
+pub spec fn stops_for(person: Person, question: Question, tally: Tally) -> Bool {
+  question is :adventure(place) and person.errand == place and tally.winner() == :left
+}
+
 fn has_won(guest: Guest, tally: Tally) -> Bool {
   tally.ballot_of(:guest(guest.person))?.side == tally.winner()
 }
@@ -45,17 +64,80 @@ fn is_errand_here(guest: Guest, question: Question) -> Bool {
 
 // Gives everyone who voted their fate, and returns what there is to tell about it.
 pub fn settle(edit dragon: Dragon, question: Question, tally: Tally) -> List<Event> {
+  claim every person: Person {
+    is_settled(person, old dragon.guest(person), dragon.guest(person), result, question, tally)
+  }
+
+  claim every event in result { event is :ran_errand(_) | :parted(_, _) }
+
+  spec at_first = dragon
   var events = List<Event>()
   voters = dragon.guests.filter(guest => tally.ballot_of(:guest(guest.person)) is not none)
-  for before in voters {
+  for at, before in voters {
+    invariant every person: Person {
+      if voters[..at].any(voter => voter.person == person) {
+        is_settled(person, at_first.guest(person), dragon.guest(person), events, question, tally)
+      } else {
+        dragon.guest(person) == at_first.guest(person) and is_told(person, false, none, events)
+      }
+    }
+
+    invariant every event in events { event is :ran_errand(_) | :parted(_, _) }
+
+    prove voters.count(voter => voter.person == before.person) <= 1
+    prove not voters[..at].any(voter => voter.person == before.person)
+    prove at_first.guest(before.person) == before
+    prove dragon.guest(before.person) == before and is_told(before.person, false, none, events)
+    spec told = events
     Fate { guest, parting } = fate(before, question, tally)
     dragon.update(guest)
     if guest.errand == :done and before.errand != :done { events.push(:ran_errand(guest.person)) }
+    prove is_told(before.person, guest.errand == :done and before.errand != :done, none, events)
     if parting is some(why) {
       dragon.let_out(guest.person)
       events.push(:parted(guest.person, why))
     }
+
+    prove is_told(before.person, guest.errand == :done and before.errand != :done, parting, events)
+    prove is_settled(before.person, before, dragon.guest(before.person), events, question, tally)
+    prove every person: Person {
+      person == before.person
+        or events.count(event => event is :ran_errand(who) and who == person)
+          == told.count(event => event is :ran_errand(who) and who == person)
+    }
+
+    prove every person: Person {
+      every why: Parting {
+        person == before.person
+          or events.has(:parted(person, why)) == told.has(:parted(person, why))
+      }
+    }
   }
 
   events
+}
+
+// Someone who voted is inside afterward just if their fate has no parting, and the events tell that
+// fate. Nothing happens to anyone else.
+pub spec fn is_settled(
+  person: Person,
+  before: Guest?,
+  after: Guest?,
+  events: [Event],
+  question: Question,
+  tally: Tally,
+) -> Bool {
+  if before is some(guest) and tally.ballot_of(:guest(person)) is not none {
+    met = fate(guest, question, tally)
+    after == (if met.parting is none { some(met.guest) } else { none })
+      and is_told(person, met.guest.errand == :done and guest.errand != :done, met.parting, events)
+  } else {
+    after == before and is_told(person, false, none, events)
+  }
+}
+
+spec fn is_told(person: Person, has_run_errand: Bool, parting: Parting?, events: [Event]) -> Bool {
+  events.count(event => event is :ran_errand(who) and who == person)
+      == (if has_run_errand { 1 } else { 0 })
+    and every why: Parting { events.has(:parted(person, why)) == (parting == why) }
 }

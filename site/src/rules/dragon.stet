@@ -38,6 +38,12 @@ pub fn Dragon.has(self, member: Member) -> Bool {
 }
 
 pub fn Dragon.guest(self, person: Person) -> Guest? {
+  claim (result is not none) == @has(:guest(person))
+  claim if result is some(found) { found.person == person and @guests.has(found) }
+  claim every guest in @guests {
+    if guest.person == person { result == guest }
+  }
+
   @guests.first_where(guest => guest.person == person)
 }
 
@@ -83,6 +89,8 @@ pub fn Dragon.legs(self) -> List<Leg> {
 pub fn Dragon.admit(edit self, person: Person) {
   claim @has(:guest(person))
   claim if not old @has(:guest(person)) { @guests == old @guests + [Guest { person }] }
+  claim @guest(person) == (old @guest(person) else Guest { person })
+  claim every other: Person { other == person or @guest(other) == old @guest(other) }
 
   if not @has(:guest(person)) { @guests.push(Guest { person }) }
 }
@@ -90,6 +98,7 @@ pub fn Dragon.admit(edit self, person: Person) {
 pub fn Dragon.let_out(edit self, person: Person) {
   claim not @has(:guest(person))
   claim @guests == (old @guests).filter(guest => guest.person != person)
+  claim every other: Person { other == person or @guest(other) == old @guest(other) }
 
   @guests.retain(guest => guest.person != person)
 }
@@ -97,6 +106,11 @@ pub fn Dragon.let_out(edit self, person: Person) {
 // Replaces what's known of a guest who is inside.
 pub fn Dragon.update(edit self, changed: Guest) {
   claim @size() == old @size()
+  claim @guest(changed.person)
+    == if old @has(:guest(changed.person)) { some(changed) } else { none }
+  claim every other: Person {
+    other == changed.person or @guest(other) == old @guest(other)
+  }
 
   position = @guests.find_where(guest => guest.person == changed.person) else return
   @guests[position] = changed

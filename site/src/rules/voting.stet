@@ -61,8 +61,10 @@ fn cast(guest: Guest, question: Question, head: Side, plea: Plea) -> Ballot {
   spec decided_on = match plea {
     :silence => opinion(guest, question, :nothing)
     :appeal(wish) => opinion(guest, question, :appeal(wish))
-    :promise(person) => opinion(guest, question, if person == guest.person { :bargain(head) } else { :nothing })
+    :promise(person) =>
+      opinion(guest, question, if person == guest.person { :bargain(head) } else { :nothing })
   }
+
   claim result.side == decided_on.side and result.motive == decided_on.motive
 
   heard: Heard = match plea {
