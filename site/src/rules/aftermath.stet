@@ -1,5 +1,5 @@
 // What the result of a vote does to each guest.
-import ./dragon { Dragon, Guest }
+import ./dragon { Dragon, Errand, Guest }
 import ./events { Event, Parting }
 import ./people { Person }
 import ./questions { Question }
@@ -17,19 +17,9 @@ pub fn fate(guest: Guest, question: Question, tally: Tally) -> Fate {
   // Someone walks out over a promise exactly when they had one and the dragon broke it.
   claim (result.parting == Parting.promise_broken) == (guest.errand == :promised and is_let_down)
 
-  // An errand is run if the dragon stops there and missed if it's ruled out, and until then it
-  // stays as it was, promised or not.
-  spec is_open = guest.errand is :wanted | :promised
-  spec is_run = is_open and stops_for(guest.person, question, tally)
-  claim result.guest.errand
-    == if is_run { :done } else if is_open and is_let_down { :missed } else { guest.errand }
-  claim (result.parting == Parting.errand_done) == (is_run and guest.person.gets_off())
-
-  // The third lost vote in a row is the last, unless a promise holds them or their errand is run.
-  spec has_lost = tally.ballot_of(:guest(guest.person))?.side != tally.winner()
-  claim result.guest.losses == if has_lost and not is_run { guest.losses + 1 } else { 0 }
-  claim (result.parting == Parting.outvoted)
-    == (result.guest.losses >= 3 and guest.errand != :promised)
+  claim result.guest.errand == errand_after(guest, question, tally)
+  claim result.guest.losses == losses_after(guest, question, tally)
+  claim result.parting == parting_after(guest, question, tally)
 
   // Nobody gives up while they hold a promise, or just after getting their way.
   claim if result.parting == Parting.outvoted {
@@ -50,8 +40,34 @@ pub fn fate(guest: Guest, question: Question, tally: Tally) -> Fate {
   Fate { guest: after, parting: if has_had_enough { Parting.outvoted } else { none } }
 }
 
-pub spec fn stops_for(person: Person, question: Question, tally: Tally) -> Bool {
-  question is :adventure(place) and person.errand == place and tally.winner() == :left
+// An errand is run if the dragon stops there, and missed if it's ruled out. Until then it stays as
+// it was, promised or not.
+spec fn errand_after(guest: Guest, question: Question, tally: Tally) -> Errand {
+  if guest.errand is :done | :missed { return guest.errand }
+  if question is :adventure(place) and guest.person.errand == place and tally.winner() == :left {
+    return :done
+  }
+
+  if question.rules_out(tally.winner(), guest.person.errand) { :missed } else { guest.errand }
+}
+
+spec fn runs_errand(guest: Guest, question: Question, tally: Tally) -> Bool {
+  guest.errand != :done and errand_after(guest, question, tally) == :done
+}
+
+spec fn losses_after(guest: Guest, question: Question, tally: Tally) -> Int {
+  has_lost = tally.ballot_of(:guest(guest.person))?.side != tally.winner()
+  if has_lost and not runs_errand(guest, question, tally) { guest.losses + 1 } else { 0 }
+}
+
+// These are the only three ways to leave.
+spec fn parting_after(guest: Guest, question: Question, tally: Tally) -> Parting? {
+  if runs_errand(guest, question, tally) and guest.person.gets_off() { return Parting.errand_done }
+  if guest.errand == :promised {
+    if errand_after(guest, question, tally) == :missed { Parting.promise_broken } else { none }
+  } else {
+    if losses_after(guest, question, tally) >= 3 { Parting.outvoted } else { none }
+  }
 }
 
 fn has_won(guest: Guest, tally: Tally) -> Bool {
@@ -128,9 +144,13 @@ pub spec fn is_settled(
   tally: Tally,
 ) -> Bool {
   if before is some(guest) and tally.ballot_of(:guest(person)) is not none {
-    met = fate(guest, question, tally)
-    after == (if met.parting is none { some(met.guest) } else { none })
-      and is_told(person, met.guest.errand == :done and guest.errand != :done, met.parting, events)
+    parting = parting_after(guest, question, tally)
+    is_told(person, runs_errand(guest, question, tally), parting, events) and match after {
+      none => parting is not none
+      some(stayer) => parting is none
+        and stayer.errand == errand_after(guest, question, tally)
+        and stayer.losses == losses_after(guest, question, tally)
+    }
   } else {
     after == before and is_told(person, false, none, events)
   }

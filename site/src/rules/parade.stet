@@ -2,10 +2,11 @@
 import json { Json }
 import ./aftermath { settle }
 import ./dragon { Dragon, Guest, Member }
-import ./events { Event }
+import ./events { Event, Parting }
 import ./obstacles { Obstacle }
 import ./people { Person }
 import ./places { Place }
+import ./promises { is_honored }
 import ./questions { Question, Road, Side }
 import ./town { Town, block_count }
 import ./voting { Plea, Tally, pleas, take_vote }
@@ -84,6 +85,30 @@ pub fn Parade.play(edit self, move: Move) -> Bool {
     @route == old @route + [roads.on(count.winner()).to]
   }
 
+  // A promise is recorded as it's made, and wins that guest's ballot. A vote does nothing else to
+  // anyone.
+  claim if result and move is :vote(_, plea) {
+    every person: Person {
+      @dragon.guest(person) == match old @dragon.guest(person) {
+        some(guest) if plea == :promise(person) => some(Guest { ..guest, errand: :promised })
+        unchanged => unchanged
+      }
+    }
+  }
+
+  claim if result and move is :vote(side, :promise(person)) {
+    promises.is_held(@dragon, person)
+      and @tally is some(count)
+      and count.ballots.any(ballot => ballot.voter == :guest(person) and ballot.side == side)
+  }
+
+  // It then lasts until it's kept or broken, and whoever is let down leaves.
+  claim if result and old @tally is some(count) and old @question() is some(asked) {
+    every person: Person {
+      is_honored(person, old @dragon, @dragon, @news(), asked, count)
+    }
+  }
+
   question = @question() else return false
   match move {
     :vote(side, plea) => {
@@ -107,6 +132,13 @@ fn make_promise(edit dragon: Dragon, person: Person) {
 
 fn Parade.carry_out(edit self, question: Question, tally: Tally) {
   proved require @tally is none
+  proved require every person: Person {
+    (tally.ballot_of(:guest(person)) is not none) == @dragon.has(:guest(person))
+  }
+
+  claim every person: Person {
+    is_honored(person, old @dragon, @dragon, @news(), question, tally)
+  }
 
   was_past_dusk = @is_past_dusk()
   @news_from = @events.size
@@ -121,10 +153,49 @@ fn Parade.carry_out(edit self, question: Question, tally: Tally) {
     :turn(roads) => @take_road(roads.on(tally.winner()))
   }
 
-  @events.append(settle(edit @dragon, question, tally))
+  spec unsettled = @dragon
+  spec earlier = @news()
+  prove every person: Person {
+    promises.is_held(@dragon, person) == promises.is_held(old @dragon, person)
+  }
+
+  prove every event in earlier { event is not :ran_errand(_) | :parted(_, _) }
+  settled = settle(edit @dragon, question, tally)
+  spec fates = settled
+  prove every person: Person {
+    is_honored(person, unsettled, @dragon, fates, question, tally)
+  }
+
+  @events.append(settled)
+  prove identical(@news(), earlier + fates)
   next = @advance()
   if @is_past_dusk() and not was_past_dusk { @events.push(:dusk_fell) }
   @events.push(next)
+  spec later = @news()[earlier.size + fates.size..]
+  prove identical(@news(), earlier + fates + later)
+  prove every event in later {
+    event is :dusk_fell | :blocked(_, _) | :reached(_) | :came_to_fork(_) | :arrived
+  }
+
+  prove every person: Person {
+    not earlier.has(:ran_errand(person)) and not later.has(:ran_errand(person))
+  }
+
+  prove every person: Person {
+    @news().has(:ran_errand(person)) == fates.has(:ran_errand(person))
+  }
+
+  prove every person: Person {
+    every why: Parting {
+      not earlier.has(:parted(person, why)) and not later.has(:parted(person, why))
+    }
+  }
+
+  prove every person: Person {
+    every why: Parting {
+      @news().has(:parted(person, why)) == fates.has(:parted(person, why))
+    }
+  }
 }
 
 fn Parade.recruit(edit self, person: Person) {
@@ -152,6 +223,8 @@ fn Parade.take_road(edit self, road: Road) {
 
 // Moves on to the next step, and returns what the dragon finds there.
 fn Parade.advance(edit self) -> Event {
+  claim result is :blocked(_, _) | :reached(_) | :came_to_fork(_) | :arrived
+
   if @step == :turning {
     @step = :recruiting
     return :blocked(@obstacle(), is_short_of_legs: @dragon.legs().size < @obstacle().legs)

@@ -26,6 +26,9 @@ pub fn Tally.winner(self) -> Side {
 }
 
 pub fn Tally.ballot_of(self, member: Member) -> Ballot? {
+  claim (result is none) == (@ballots.count(ballot => ballot.voter == member) == 0)
+  claim if result is some(found) { found.voter == member and @ballots.has(found) }
+
   @ballots.first_where(ballot => ballot.voter == member)
 }
 
@@ -39,6 +42,13 @@ pub fn take_vote(dragon: Dragon, question: Question, head: Side, plea: Plea) -> 
   claim result.head == head and result.ballots[0] == Ballot { voter: :head, side: head }
   claim every at, guest in dragon.guests {
     result.ballots[at + 1] == cast(guest, question, head, plea)
+  }
+
+  // Whoever is given a promise votes with the head, unless that would rule out their errand.
+  claim if plea is :promise(person)
+      and dragon.has(:guest(person))
+      and not question.rules_out(head, person.errand) {
+    result.ballots.any(ballot => ballot.voter == :guest(person) and ballot.side == head)
   }
 
   var ballots: List<Ballot> = [Ballot { voter: :head, side: head }]
@@ -94,6 +104,15 @@ pub proof fn guests_think_for_themselves(guest: Guest, question: Question, plea:
 // Lists what the head may say for an answer. An appeal has to name a wish that tells the two
 // answers apart. A promise has to be new, and can't be one that this very answer would break.
 pub fn pleas(dragon: Dragon, question: Question, head: Side) -> List<Plea> {
+  claim result.has(:silence)
+  claim every person: Person {
+    result.has(:promise(person))
+      == (dragon.guest(person) is some(guest)
+        and guest.errand == :wanted
+        and person.errand is not none
+        and not question.rules_out(head, person.errand))
+  }
+
   var allowed: List<Plea> = [:silence]
   if dragon.guests.is_empty() { return allowed }
   for wish in Wish.all {
