@@ -75,6 +75,21 @@ pub fn Parade.play(edit self, move: Move) -> Bool {
 
   // The head can't have a vote taken again, or go anywhere without one.
   claim if result { (move is :go_on) == (old @tally is not none) }
+  claim if result { (move is :go_on) == (@tally is none) }
+
+  // Until the dragon arrives, every move that comes in its turn and has a fair plea is taken.
+  claim result
+    == (old @step != :arrived and match move {
+      :vote(side, plea) => old @tally is none
+        and old @question() is some(asked)
+        and pleas(old @dragon, asked, side).has(plea)
+      :go_on => old @tally is not none
+    })
+
+  // Nothing comes of a vote until the dragon goes on.
+  claim if move is :vote(_, _) {
+    identical(self, Parade { ..old self, dragon: @dragon, tally: @tally })
+  }
 
   // The count is the one that `take_vote` gives, and the dragon takes the road that wins it.
   claim if result and move is :vote(side, plea) and old @question() is some(asked) {
@@ -83,6 +98,10 @@ pub fn Parade.play(edit self, move: Move) -> Bool {
 
   claim if result and old @tally is some(count) and old @question() is some(:turn(roads)) {
     @route == old @route + [roads.on(count.winner()).to]
+  }
+
+  claim if result and old @tally is some(count) and old @question() is some(asked) {
+    obeys(old self, self, asked, count.winner())
   }
 
   // A promise is recorded as it's made, and wins that guest's ballot. A vote does nothing else to
@@ -125,13 +144,47 @@ pub fn Parade.play(edit self, move: Move) -> Bool {
   true
 }
 
+// The dragon does what has won a vote, and nothing that hasn't.
+spec fn obeys(before: Parade, after: Parade, question: Question, winner: Side) -> Bool {
+  recruit = if question is :recruit(bystanders) { some(bystanders.on(winner)) } else { none }
+  stop = if question is :adventure(place) and winner == :left { some(place) } else { none }
+  takes_in(before.dragon, after.dragon, recruit)
+    and (every place: Place { after.news().has(:stopped_at(place)) == (stop == place) })
+    and after.minutes
+      == before.minutes
+        + minutes_for(before, question, winner)
+        + (if after.step == :arrived { 10 } else { 0 })
+    and (question is :turn(_) or after.route == before.route)
+}
+
+// Nobody gets in but the recruit, who starts out with no promise and no lost votes.
+spec fn takes_in(before: Dragon, after: Dragon, recruit: Person?) -> Bool {
+  every person: Person {
+    before.has(:guest(person))
+      or after.guest(person) == if recruit == person { some(Guest { person }) } else { none }
+  }
+}
+
+// An obstacle is tackled with the recruit's legs, and with those of anyone who is about to leave.
+spec fn minutes_for(before: Parade, question: Question, winner: Side) -> Int {
+  match question {
+    :recruit(bystanders) => {
+      members = before.dragon.size()
+        + if before.dragon.has(:guest(bystanders.on(winner))) { 0 } else { 1 }
+      10 * max(before.obstacle().legs / 2 - members, 0)
+    }
+    :turn(roads) => roads.on(winner).minutes
+    :adventure(place) => if winner == :left { place.minutes } else { 0 }
+  }
+}
+
 fn make_promise(edit dragon: Dragon, person: Person) {
   guest = dragon.guest(person) else panic("a promise is only offered to someone inside")
   dragon.update(Guest { ..guest, errand: :promised })
 }
 
 fn Parade.carry_out(edit self, question: Question, tally: Tally) {
-  proved require @tally is none
+  proved require @tally is none and @step != :arrived
   proved require every person: Person {
     (tally.ballot_of(:guest(person)) is not none) == @dragon.has(:guest(person))
   }
@@ -139,6 +192,8 @@ fn Parade.carry_out(edit self, question: Question, tally: Tally) {
   claim every person: Person {
     is_honored(person, old @dragon, @dragon, @news(), question, tally)
   }
+
+  claim obeys(old self, self, question, tally.winner())
 
   was_past_dusk = @is_past_dusk()
   @news_from = @events.size
@@ -159,6 +214,14 @@ fn Parade.carry_out(edit self, question: Question, tally: Tally) {
     promises.is_held(@dragon, person) == promises.is_held(old @dragon, person)
   }
 
+  spec winner = tally.winner()
+  spec newcomer = if question is :recruit(bystanders) { some(bystanders.on(winner)) } else { none }
+  prove takes_in(old @dragon, @dragon, newcomer)
+  prove @minutes == old @minutes + minutes_for(old self, question, winner)
+  prove every place: Place {
+    earlier.has(:stopped_at(place)) == (question == :adventure(place) and winner == :left)
+  }
+
   prove every event in earlier { event is not :ran_errand(_) | :parted(_, _) }
   settled = settle(edit @dragon, question, tally)
   spec fates = settled
@@ -166,6 +229,7 @@ fn Parade.carry_out(edit self, question: Question, tally: Tally) {
     is_honored(person, unsettled, @dragon, fates, question, tally)
   }
 
+  prove takes_in(old @dragon, @dragon, newcomer)
   @events.append(settled)
   prove identical(@news(), earlier + fates)
   next = @advance()
@@ -175,6 +239,14 @@ fn Parade.carry_out(edit self, question: Question, tally: Tally) {
   prove identical(@news(), earlier + fates + later)
   prove every event in later {
     event is :dusk_fell | :blocked(_, _) | :reached(_) | :came_to_fork(_) | :arrived
+  }
+
+  prove every place: Place {
+    not fates.has(:stopped_at(place)) and not later.has(:stopped_at(place))
+  }
+
+  prove every place: Place {
+    @news().has(:stopped_at(place)) == earlier.has(:stopped_at(place))
   }
 
   prove every person: Person {
