@@ -1,6 +1,6 @@
 // One afternoon's journey, from the doorstep to Grandmother's window.
 import json { Json }
-import ./aftermath { settle }
+import ./aftermath { is_settled, settle }
 import ./dragon { Dragon, Guest, Member }
 import ./events { Event, Parting }
 import ./obstacles { Obstacle }
@@ -128,6 +128,18 @@ pub fn Parade.play(edit self, move: Move) -> Bool {
     }
   }
 
+  // Everyone who voted meets their fate, so nobody leaves without a reason that's told.
+  claim if result and old @tally is some(count) and old @question() is some(asked) {
+    every person: Person {
+      if old @dragon.guest(person) is some(guest) {
+        is_settled(person, guest, @dragon.guest(person), @news(), asked, count)
+      }
+    }
+  }
+
+  // What has happened stays on record, for the lanterns.
+  claim if result and move is :go_on { identical(@events, old @events + @news()) }
+
   question = @question() else return false
   match move {
     :vote(side, plea) => {
@@ -194,6 +206,12 @@ fn Parade.carry_out(edit self, question: Question, tally: Tally) {
   }
 
   claim obeys(old self, self, question, tally.winner())
+  claim identical(@events, old @events + @news())
+  claim every person: Person {
+    if old @dragon.guest(person) is some(guest) {
+      is_settled(person, guest, @dragon.guest(person), @news(), question, tally)
+    }
+  }
 
   was_past_dusk = @is_past_dusk()
   @news_from = @events.size
@@ -247,6 +265,16 @@ fn Parade.carry_out(edit self, question: Question, tally: Tally) {
 
   prove every place: Place {
     @news().has(:stopped_at(place)) == earlier.has(:stopped_at(place))
+  }
+
+  prove every person: Person {
+    earlier.count(event => event is :ran_errand(who) and who == person) == 0
+      and later.count(event => event is :ran_errand(who) and who == person) == 0
+  }
+
+  prove every person: Person {
+    @news().count(event => event is :ran_errand(who) and who == person)
+      == fates.count(event => event is :ran_errand(who) and who == person)
   }
 
   prove every person: Person {
