@@ -61,6 +61,9 @@ pub fn Parade.shortest_walk_left(self) -> Int {
 }
 
 pub fn Parade.question(self) -> Question? {
+  // The adventure on offer is the one at the place that the dragon last turned to.
+  claim if result is some(:adventure(place)) { @route.last() == place }
+
   match @step {
     :recruiting => Question.recruit(@town.bystanders[@block()])
     :stopping => Question.adventure(@route[@block() - 1])

@@ -8,6 +8,25 @@ test "every afternoon ends at the window, with a recruit from each block" (town:
   expect parade.dragon.legs().size == 2 + 2 * 7 - 2 * partings
 }
 
+test "each block votes on its own bystanders, then its own adventure, and then its own fork" (
+  town: Int,
+  seed: Int,
+) {
+  states = random_walk(town, seed)
+  end = states.last() else panic("a walk has a start")
+  var expected = List<Question>()
+  for block, bystanders in end.town.bystanders {
+    expected.push(:recruit(bystanders))
+    if block > 0 { expected.push(:adventure(end.route[block - 1])) }
+    if block < 6 { expected.push(:turn(end.town.forks[block])) }
+  }
+
+  expect states.filter(parade => parade.tally is not none).filter_map(parade => parade.question())
+    == expected
+  var ended = copy end
+  expect not ended.play(:go_on) and not ended.play(:vote(:left, :silence))
+}
+
 test "the clock is the sum of the roads, the stops and the delays" (town: Int, seed: Int) {
   for parade in random_walk(town, seed) {
     expect parade.minutes == parade.events.sum(event => match event {

@@ -16,12 +16,22 @@ pub data Tally { ballots: List<Ballot>, head: Side, plea: Plea }
 
 pub fn Tally.votes_for(self, side: Side) -> Int { @ballots.count(ballot => ballot.side == side) }
 
-pub fn Tally.is_tied(self) -> Bool { @votes_for(:left) == @votes_for(:right) }
+pub fn Tally.is_tied(self) -> Bool {
+  claim result == (2 * @ballots.count(ballot => ballot.side == :left) == @ballots.size)
+
+  @votes_for(:left) == @votes_for(:right)
+}
 
 pub fn Tally.winner(self) -> Side {
   claim @votes_for(result) >= @votes_for(result.other())
   claim if @is_tied() { result == @head }
 
+  // Counting the ballots afresh, the winner has over half of them, or just half and the head's
+  // vote.
+  spec backers = @ballots.count(ballot => ballot.side == result)
+  claim 2 * backers > @ballots.size or (2 * backers == @ballots.size and result == @head)
+
+  prove @votes_for(:left) + @votes_for(:right) == @ballots.size
   if @votes_for(@head.other()) > @votes_for(@head) { @head.other() } else { @head }
 }
 
@@ -39,6 +49,7 @@ pub fn take_vote(dragon: Dragon, question: Question, head: Side, plea: Plea) -> 
   }
 
   claim result.votes_for(:left) + result.votes_for(:right) == dragon.size()
+  claim result.plea == plea
   claim result.head == head and result.ballots[0] == Ballot { voter: :head, side: head }
   claim every at, guest in dragon.guests {
     result.ballots[at + 1] == cast(guest, question, head, plea)
