@@ -82,7 +82,7 @@ pub table errand_done(person: Person) -> Str {
   :ines    => "Baker Ines woke her sourdough, which was pleased to see her."
   :jin     => "Noodle Jin returned the cookbook, as soon as it let go."
   :remy    => "Saucier Remy stole the mint leaf, and left a large tip."
-  :dot     => "Dumpling Dot got the recipe, less one ingredient."
+  :dot     => "Dumpling Dot got the recipe, less one spice."
   :pip     => "Pip won a goldfish, and had to be told that it couldn't vote."
   :bao     => "Little Bao spent the coin, and was [happy]."
   :zuzu    => "Zuzu hit the triangle once, in the right place. [Wow]"

@@ -36,6 +36,8 @@ pub fn voices(dragon: Dragon) -> List<Member> {
     every folk: Folk { group_size(dragon, voice) >= headcount(dragon, folk) }
   }
 
+  claim every member: Member { result.has(member) == is_voice(dragon, member) }
+
   members = dragon.members()
   leader = members.max_by(member => group_size(dragon, member)) else panic("there is always a head")
   prove every folk: Folk { group_size(dragon, leader) >= headcount(dragon, folk) } by {
@@ -44,7 +46,47 @@ pub fn voices(dragon: Dragon) -> List<Member> {
     }
   }
 
+  prove every member: Member { members.has(member) == dragon.has(member) }
+  prove every member: Member {
+    is_voice(dragon, member)
+      == (dragon.has(member) and group_size(dragon, member) == group_size(dragon, leader))
+  } by {
+    if member is :guest(person) and dragon.has(member) { prove headcount(dragon, person.folk) >= 1 }
+    if leader is :guest(person) {
+      prove is_voice(dragon, member)
+        == (is_voice(dragon, member)
+          and headcount(dragon, person.folk) <= group_size(dragon, member))
+    }
+  }
+
   members.filter(member => group_size(dragon, member) == group_size(dragon, leader))
+}
+
+// Someone speaks for the dragon if they're inside, and no folk inside outnumbers their own group.
+// This counts for itself, so that a slip in `headcount` would show.
+spec fn is_voice(dragon: Dragon, member: Member) -> Bool {
+  own = match member {
+    :head => 1
+    :guest(person) => dragon.guests.count(guest => guest.person.folk == person.folk)
+  }
+
+  dragon.has(member) and every folk: Folk {
+    dragon.guests.count(guest => guest.person.folk == folk) <= own
+  }
+}
+
+// It's "I" just when the head is alone. A term is borrowed from a voice, and is only left plain if
+// the head is one of the voices.
+spec fn fills(wording: Wording, token: Token, dragon: Dragon) -> Bool {
+  match token {
+    :fixed(text) => wording == :own(text)
+    :pronoun(pronoun) => wording is :own(said)
+      and said == if dragon.size() == 1 { pronoun.alone } else { pronoun.together }
+    :term(term) => match wording {
+      :borrowed(said, lender) => said == term and is_voice(dragon, :guest(lender))
+      :own(said) => said == term.plain and is_voice(dragon, :head)
+    }
+  }
 }
 
 // The voices take turns to fill the gaps.
@@ -56,6 +98,10 @@ pub fn tell(line: Str, dragon: Dragon) -> List<Phrase> {
         and every folk: Folk { headcount(dragon, lender.folk) >= headcount(dragon, folk) }
     }
   }
+
+  // The whole line is told, and each gap is filled as it should be.
+  claim result.size == tokens(line).size
+  claim every at, phrase in result { fills(phrase.wording, tokens(line)[at].0, dragon) }
 
   speakers = voices(dragon)
   var phrases = List<Phrase>(), turn = 0

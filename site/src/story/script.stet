@@ -29,6 +29,11 @@ pub fn passage(parade: Parade) -> List<Paragraph> {
     }
   }
 
+  claim result.size == lines(parade).size
+  claim every at, paragraph in result {
+    paragraph.phrases == tell(lines(parade)[at], parade.dragon)
+  }
+
   lines(parade).map(line => Paragraph { phrases: tell(line, parade.dragon) })
 }
 

@@ -45,6 +45,63 @@ test "nothing that's told has the wrong pronoun, or a word of a folk who aren't 
   }
 }
 
+// Lists each thing that can happen, with every place, person and obstacle in it.
+fn every_event() -> List<Event> {
+  var events: List<Event> = [:set_out, :dusk_fell]
+  for obstacle in Obstacle.all {
+    events.extend([
+      :blocked(obstacle, true),
+      :blocked(obstacle, false),
+      :cleared(obstacle),
+      :delayed(obstacle, 10),
+    ])
+  }
+
+  for place in Place.all {
+    roads = Pair { left: Road { to: place, minutes: 10 }, right: Road { to: place, minutes: 20 } }
+    events.extend([
+      :reached(place),
+      :stopped_at(place),
+      :passed_by(place),
+      :came_to_fork(roads),
+      :turned(roads.left),
+      :turned(roads.right),
+    ])
+  }
+
+  for person in Person.all {
+    events.extend([:joined(person, true), :joined(person, false), :ran_errand(person)])
+    for why in Parting.all { events.push(:parted(person, why)) }
+  }
+
+  events
+}
+
+// The claims only cover the gaps, and a walk may never come to a line that has a word outside one.
+test "outside its gaps, no line of the script has a pronoun for the dragon, or any folk's word" {
+  parade = Parade(Town(1))
+  var written = every_event().map(event => write(event, parade))
+  for place in Place.all { written.push(sights.keepsake(place)) }
+  for minutes in [0, 30, 70, 110, 151] { written.push(write_sun(minutes)) }
+  written.extend([vote_with([:left]), vote_with([:right]), vote_with([:right, :right])])
+
+  // The first of these is alone and on time, and most of the rest are tall and late.
+  ends = [parade].list()
+    + List.filled_by(10, seed => random_walk(1, seed).last() else panic("a walk has a start"))
+  for end in ends { written.extend([write_arrival(end), farewell(end)]) }
+  var banned: List<Text> = [" i ", " me ", " my ", " we ", " us ", " our "]
+  for term in Term.all {
+    banned.append(Folk.all.map(folk => spaced(term.as_said_by(folk))))
+  }
+
+  for line in written {
+    words = spaced(
+      tokens(line).map(((token, _)) => if token is :fixed(text) { text } else { " * " }).join("")
+    )
+    expect banned.filter(word => words.contains(word)) == []
+  }
+}
+
 // The head votes left, and the guests vote as given.
 fn vote_with(sides: [Side]) -> Text {
   var ballots: List<Ballot> = [Ballot { voter: :head, side: :left }]
