@@ -1,7 +1,7 @@
 import test_tabs { css, role, wait }
 import ./player {
-  call_vote, decide, open_after, open_page, reach_baths, reach_fireworks, status, story, supporters,
-  vote,
+  call_vote, decide, fill_dragon, open_after, open_page, reach_baths, reach_fireworks, status,
+  story, supporters, vote,
 }
 
 with test_tabs
@@ -108,6 +108,35 @@ test "two tabs show the same afternoon, and a half-made vote doesn't carry over"
   decide(second, "Tenor Luca")
   wait(1s)
   expect story(first).starts_with("Tenor Luca crawled") and first.is_disabled("Call the vote")
+}
+
+test "a vote from a tab that's behind isn't counted for a question that it never saw" {
+  tab = open_page()
+  tab.click(role(:radio, "Deckhand Lu"))
+
+  // Another tab takes in Luca at the same moment, before this one has heard of it.
+  other_tabs = `{"town":1,"moves":[{"vote":["right","silence"]},"go_on"]}`
+  tab.store(:local, "afternoon", other_tabs, is_heard: false)
+  tab.click("Decide")
+  tab.reload()
+  expect story(tab).starts_with("Tenor Luca crawled") and tab.is_visible("Which way?")
+}
+
+test "a promise outlasts a reload, and shows in its holder's ballot" {
+  set_time_limit(120s)
+  tab = reach_baths()
+  tab.reload()
+  tab.set_frame_rate(4)
+  call_vote(tab, "Press on", plea: "Mention haste")
+  expect supporters(tab, 1).has("Tenor Luca holds you to your word")
+}
+
+test "each borrowed word on the page is marked as lent by someone in the largest group" {
+  tab = fill_dragon()
+  actors = ["Tenor Luca", "Dame Odile", "Understudy Kit", "Signor Fausto"]
+  expect tab.is_visible("In the words of the actors")
+  expect tab.texts(css("#story mark")) == ["declaimed", "co-star", "strove heroically", "sashayed"]
+  expect actors.sum(name => tab.count(css("#story mark[data-tip='Borrowed from {name}']"))) == 4
 }
 
 test "a damaged save starts the afternoon again" {
