@@ -98,8 +98,6 @@ pub fn settle(edit dragon: Dragon, question: Question, tally: Tally) -> List<Eve
       }
     }
 
-    invariant every event in events { event is :ran_errand(_) | :parted(_, _) }
-
     prove voters.count(voter => voter.person == before.person) <= 1
     prove not voters[..at].any(voter => voter.person == before.person)
     prove at_first.guest(before.person) == before

@@ -2,7 +2,7 @@
 import json { Json }
 import ./aftermath { is_settled, settle }
 import ./dragon { Dragon, Guest, Member }
-import ./events { Event, Parting }
+import ./events { Event, news_has_three_parts }
 import ./obstacles { Obstacle }
 import ./people { Person }
 import ./places { Place }
@@ -229,76 +229,15 @@ fn Parade.carry_out(edit self, question: Question, tally: Tally) {
     :turn(roads) => @take_road(roads.on(tally.winner()))
   }
 
-  spec unsettled = @dragon
-  spec earlier = @news()
-  prove every person: Person {
-    promises.is_held(@dragon, person) == promises.is_held(old @dragon, person)
-  }
-
-  spec winner = tally.winner()
-  spec newcomer = if question is :recruit(bystanders) { some(bystanders.on(winner)) } else { none }
-  prove takes_in(old @dragon, @dragon, newcomer)
-  prove @minutes == old @minutes + minutes_for(old self, question, winner)
-  prove every place: Place {
-    earlier.has(:stopped_at(place)) == (question == :adventure(place) and winner == :left)
-  }
-
-  prove every event in earlier { event is not :ran_errand(_) | :parted(_, _) }
+  spec deeds = @news()
+  prove obeys(old self, self, question, tally.winner())
   settled = settle(edit @dragon, question, tally)
   spec fates = settled
-  prove every person: Person {
-    is_honored(person, unsettled, @dragon, fates, question, tally)
-  }
-
-  prove takes_in(old @dragon, @dragon, newcomer)
   @events.append(settled)
-  prove identical(@news(), earlier + fates)
   next = @advance()
   if @is_past_dusk() and not was_past_dusk { @events.push(:dusk_fell) }
   @events.push(next)
-  spec later = @news()[earlier.size + fates.size..]
-  prove identical(@news(), earlier + fates + later)
-  prove every event in later {
-    event is :dusk_fell | :blocked(_, _) | :reached(_) | :came_to_fork(_) | :arrived
-  }
-
-  prove every place: Place {
-    not fates.has(:stopped_at(place)) and not later.has(:stopped_at(place))
-  }
-
-  prove every place: Place {
-    @news().has(:stopped_at(place)) == earlier.has(:stopped_at(place))
-  }
-
-  prove every person: Person {
-    earlier.count(event => event is :ran_errand(who) and who == person) == 0
-      and later.count(event => event is :ran_errand(who) and who == person) == 0
-  }
-
-  prove every person: Person {
-    @news().count(event => event is :ran_errand(who) and who == person)
-      == fates.count(event => event is :ran_errand(who) and who == person)
-  }
-
-  prove every person: Person {
-    not earlier.has(:ran_errand(person)) and not later.has(:ran_errand(person))
-  }
-
-  prove every person: Person {
-    @news().has(:ran_errand(person)) == fates.has(:ran_errand(person))
-  }
-
-  prove every person: Person {
-    every why: Parting {
-      not earlier.has(:parted(person, why)) and not later.has(:parted(person, why))
-    }
-  }
-
-  prove every person: Person {
-    every why: Parting {
-      @news().has(:parted(person, why)) == fates.has(:parted(person, why))
-    }
-  }
+  proof news_has_three_parts(@news(), deeds, fates, @news()[deeds.size + fates.size..])
 }
 
 fn Parade.recruit(edit self, person: Person) {

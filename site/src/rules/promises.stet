@@ -1,5 +1,4 @@
 // What a promise means, for the claims of `Parade.play`. None of this is built into the page.
-import ./aftermath { is_settled }
 import ./dragon { Dragon }
 import ./events { Event }
 import ./people { Person }
@@ -31,21 +30,4 @@ pub spec fn is_honored(
   } else {
     is_held(after, person) and not has_walked_out
   }
-}
-
-// Settling a count honors the promise of anyone who had a ballot in it.
-pub proof fn settling_honors(
-  person: Person,
-  before: Dragon,
-  after: Dragon,
-  events: [Event],
-  question: Question,
-  count: Tally,
-) {
-  require is_settled(person, before.guest(person), after.guest(person), events, question, count)
-  require count.ballot_of(:guest(person)) is not none or not is_held(before, person)
-  claim is_honored(person, before, after, events, question, count)
-
-  prove events.has(:ran_errand(person))
-    == (events.count(event => event is :ran_errand(who) and who == person) > 0)
 }
