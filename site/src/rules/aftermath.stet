@@ -100,7 +100,6 @@ pub fn settle(edit dragon: Dragon, question: Question, tally: Tally) -> List<Eve
 
     prove voters.count(voter => voter.person == before.person) <= 1
     prove not voters[..at].any(voter => voter.person == before.person)
-    prove at_first.guest(before.person) == before
     prove dragon.guest(before.person) == before and is_told(before.person, false, none, events)
     spec told = events
     Fate { guest, parting } = fate(before, question, tally)

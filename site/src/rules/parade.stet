@@ -103,6 +103,7 @@ pub fn Parade.play(edit self, move: Move) -> Bool {
     @route == old @route + [roads.on(count.winner()).to]
   }
 
+  // It takes in the recruit who wins, and stops or presses on as voted.
   claim if result and old @tally is some(count) and old @question() is some(asked) {
     obeys(old self, self, asked, count.winner())
   }
@@ -161,15 +162,18 @@ pub fn Parade.play(edit self, move: Move) -> Bool {
 
 // The dragon does what has won a vote, and nothing that hasn't.
 spec fn obeys(before: Parade, after: Parade, question: Question, winner: Side) -> Bool {
-  recruit = if question is :recruit(bystanders) { some(bystanders.on(winner)) } else { none }
   stop = if question is :adventure(place) and winner == :left { some(place) } else { none }
-  takes_in(before.dragon, after.dragon, recruit)
+  takes_in(before.dragon, after.dragon, recruit_for(question, winner))
     and (every place: Place { after.news().has(:stopped_at(place)) == (stop == place) })
     and after.minutes
       == before.minutes
         + minutes_for(before, question, winner)
         + (if after.step == :arrived { 10 } else { 0 })
     and (question is :turn(_) or after.route == before.route)
+}
+
+spec fn recruit_for(question: Question, winner: Side) -> Person? {
+  if question is :recruit(bystanders) { bystanders.on(winner) } else { none }
 }
 
 // Nobody gets in but the recruit, who starts out with no promise and no lost votes.
@@ -199,6 +203,7 @@ fn make_promise(edit dragon: Dragon, person: Person) {
 }
 
 fn Parade.carry_out(edit self, question: Question, tally: Tally) {
+  // These are the claims that `play` makes about going on.
   proved require @tally is none and @step != :arrived
   proved require every person: Person {
     (tally.ballot_of(:guest(person)) is not none) == @dragon.has(:guest(person))
@@ -230,7 +235,14 @@ fn Parade.carry_out(edit self, question: Question, tally: Tally) {
   }
 
   spec deeds = @news()
-  prove obeys(old self, self, question, tally.winner())
+
+  // Taking these three in turn keeps the proof quick.
+  prove @minutes == old @minutes + minutes_for(old self, question, tally.winner())
+  prove every place: Place {
+    deeds.has(:stopped_at(place)) == (question == :adventure(place) and tally.winner() == :left)
+  }
+
+  prove takes_in(old @dragon, @dragon, recruit_for(question, tally.winner()))
   settled = settle(edit @dragon, question, tally)
   spec fates = settled
   @events.append(settled)

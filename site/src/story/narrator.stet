@@ -50,13 +50,6 @@ pub fn voices(dragon: Dragon) -> List<Member> {
   prove every member: Member {
     is_voice(dragon, member)
       == (dragon.has(member) and group_size(dragon, member) == group_size(dragon, leader))
-  } by {
-    if member is :guest(person) and dragon.has(member) { prove headcount(dragon, person.folk) >= 1 }
-    if leader is :guest(person) {
-      prove is_voice(dragon, member)
-        == (is_voice(dragon, member)
-          and headcount(dragon, person.folk) <= group_size(dragon, member))
-    }
   }
 
   members.filter(member => group_size(dragon, member) == group_size(dragon, leader))
