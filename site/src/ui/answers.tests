@@ -1,5 +1,10 @@
 import test_tabs { BrowserTab, css, role }
-import ../player { call_vote, fill_dragon, open_after, status, supporters }
+import ../player {
+  call_vote, decide, fill_dragon, filling_votes, full_town, open_after, status, supporters,
+}
+import ../rules/parade { Parade }
+import ../rules/town { Town }
+import ../rules/voting { pleas }
 
 with test_tabs
 
@@ -79,4 +84,35 @@ test "the head breaks a tie of four against four, and its card is the one that's
     "Signor Fausto is keen to get there swayed",
   ]
   expect status(tab) == "It's 4 to 4, and you break the tie for B."
+}
+
+test "at each vote as the dragon fills, the page has every plea and every ballot that the rules do" {
+  set_time_limit(120s)
+  tab = open_after("", town: full_town)
+  var parade = Parade(Town(full_town))
+  for letter in filling_votes.bytes {
+    side: Side = if letter == 'A' { :left } else { :right }
+    question = parade.question() else panic("the dragon fills before it arrives")
+    expect parade.play(:vote(side, :silence))
+    if parade.dragon.size() == 1 {
+      decide(tab, words.answer(question, side))
+    } else {
+      tab.click(role(:radio, words.answer(question, side)))
+      expect tab.count(css(".plea")) == pleas(parade.dragon, question, side).size
+      call_vote(tab, words.answer(question, side))
+      tally = parade.tally else panic("a vote leaves a count")
+      for at, card in Side.all {
+        expect tab.texts(css(".answer:nth-child({at + 1}) .supporter b"))
+          == tally.ballots.filter(ballot => ballot.side == card).map(ballot => name_on(ballot))
+      }
+
+      tab.click("Go on")
+    }
+
+    expect parade.play(:go_on)
+  }
+}
+
+fn name_on(ballot: Ballot) -> Text {
+  if ballot.voter is :guest(person) { person.title } else { "You" }
 }
