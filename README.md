@@ -22,24 +22,31 @@ It's written in Stet, whose pages are experimental. It has only been tried in Ch
 
 | Rule | Proved | Only tested |
 |-|-|-|
-| Everyone inside has exactly one vote | Each count has one ballot from each member, and none from anyone else | That the cards and the paddles show those ballots |
-| The head breaks ties | The winner never has fewer votes, a tie goes the head's way, a vote can't be taken again, and the dragon takes the road that wins | That it takes in the recruit who wins, and stops or presses on as voted |
-| Each person votes from their own wishes and the promises made to them | A guest's ballot depends only on that guest, the question and the plea. The head's own vote sways nobody but the person it gives a promise to, and a promise to someone else sways nobody. Mentioning a wish moves only those who have it. Nobody votes against an errand that they've been promised | What each wish is worth, what each answer offers, and the reason that's shown for a ballot |
-| The dragon shows two legs for every member | The list of legs has a left and a right for each member, and no others | That the canvas draws that list, by counting legs in its pixels, and that the whole dragon fits in view |
-| The narrator borrows only from people still inside | Each borrowed word in a passage has a lender who is inside, and no other folk inside outnumbers the lender's | That words do get borrowed, that the fixed text has none of a folk's words, and that I and we are right all through |
+| Everyone inside has exactly one vote | Each count has one ballot from each member, and none from anyone else. No paddle in a count shows a ballot that wasn't cast | That every ballot shows on a card, in dragons of two to eight, and that every paddle shows, in dragons of three and eight |
+| The head breaks ties | The winner has over half of the ballots, or just half and is the head's choice. A vote can't be taken again, and one that comes in its turn with a plea that's on offer is never refused | That the page passes on the player's answer and plea, and drops a vote from a tab that's behind |
+| The whole dragon votes on turns, adventures and recruits | It takes the road that wins, and stops or presses on as voted. It takes in the recruit who wins, given that they weren't inside already, and nobody else. The minutes that pass are those of the road, the stop or the obstacle, and ten more for the last stretch | That the 19 questions come in the right order. That no bystander turns up twice, in each of the 9,999 towns |
+| Each person votes from their own wishes | A guest's ballot depends only on that guest, the question and the plea. With no promise at stake, they take the answer that's worth more to them: 3 for a love, 2 for a liking, −2 for a hate, 4 for their errand, 2 for their own kind, and 3 for haste if they have nothing to do but reach Grandmother's. A wish that's mentioned counts triple, and moves only those who have it. Each answer offers the wishes of its place or recruit, and the shorter road and pressing on offer haste. The reason for a ballot is true of that guest | That "How to play" gives those numbers, that the reason is the strongest one, and how it's worded |
+| …and from the promises made to them | A promise is recorded as it's made, and wins that guest's ballot. Otherwise the head's own vote sways nobody, and nor does a promise to someone else. Nobody votes against an errand that they've been promised. A promise lasts, and keeps its holder inside, until the dragon stops for their errand or rules it out. They walk out over it exactly when it's ruled out | That every promise is kept or broken before the window, and outlasts a reload |
+| The dragon shows two legs for every member | The list of legs has a left and a right for each member, and no others. Drawing the dragon draws each of those legs, and no more | That it's the present dragon that's drawn, and that its legs can be seen, by counting from 2 to 16 of them in the canvas's pixels, and 16 on a phone |
+| The narrator borrows only from people still inside | Each borrowed word in a passage has a lender who is inside, and no other folk inside outnumbers the lender's. A gap keeps its plain word only if no folk outnumbers the head. The gaps say I when the head is alone, and we otherwise | That the text outside the gaps has no folk's word and no I or we, for every place, person and obstacle. That a borrowed word is shown as its lender's folk would say it |
 
-It's also proved that someone walks out over a promise exactly when they had one and the vote went
-against their errand. The clock, the lanterns, saving and the layout of towns are only tested. A
-search shows that all three lanterns can be lit in towns 1 to 20, and later towns haven't been
-checked. No test listens to the drums.
+It's also proved that a guest leaves in just the three cases below, and that each leaving and each
+errand that's run goes on the record that the story and the lanterns are made from.
+
+The proofs are about calls that return, so it's only tested that nothing panics. They take the
+tables of people, places and obstacles as given, and say nothing of what a view shows. The lanterns,
+the clock's face, saving and the layout of towns are only tested. A search shows that all three
+lanterns can be lit in towns 1 to 20, and later towns haven't been checked. No test listens to the
+drums.
 
 ## Where the brief was silent
 
 - **The majority** is the largest group inside, even if that's under half. The head is a group of
   one, with plain words. Groups that tie take turns, word by word.
 - **People can leave:** at their errand, over a broken promise, or on being outvoted three times
-  running. Their leaving is told without their words. "The story so far" keeps each earlier chapter
-  as it was told at the time.
+  running, unless a promise holds them or the third of those votes runs their errand. Their leaving
+  is told without their words. "The story so far" keeps each earlier chapter as it was told at the
+  time.
 - **Every block adds someone.** The vote is on which of two bystanders it is.
 - **A guest who is torn** goes by a whim of their own, which is the same each time.
 - **Being late doesn't end the game.** Grandmother waits up, and 6:00 exactly is on time.
@@ -49,7 +56,8 @@ checked. No test listens to the drums.
 In site/src, rules/ has the game and story/ has the narrator, and neither knows about the page. art/
 paints the canvas, ui/ has the views, and game.stet has the state. Only the moves are saved, and
 they're played again on loading. So a change to the rules, or to how towns are dealt, changes a game
-that's under way.
+that's under way. The claims about a whole move are on `Parade.play`. The `spec` functions that
+claims use state the rules a second time on purpose, so don't merge them with the code.
 
 The page uses Stet's look, icons, dialogs and tooltips. It leaves extra/data_table, since the roster
 is a list of at most eight people in the order that they walk, with nothing to sort or filter. It
