@@ -71,3 +71,11 @@ test "the help opens and closes, and leaves a half-made vote alone" {
   tab.click("Close")
   expect tab.is_checked(role(:radio, "Tenor Luca"))
 }
+
+// On some screens this button comes up right under the pointer, where "Go on" was.
+test "one stray click at the window doesn't throw the story away" {
+  tab = open_after("A".repeat(19))
+  tab.click("Try this town again")
+  tab.reload()
+  expect story(tab).contains("she leaned out")
+}
