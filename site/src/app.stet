@@ -14,6 +14,10 @@ import ./ui/route { Route }
 import ./ui/story { Story }
 import ./ui/vote { Vote }
 
+// No control, on any screen, throws a story away unless the player has said yes to that.
+claim before game.start(_) { dialog.confirm returned true }
+claim never uses Storage.set except [game.start, game.call_vote, game.go_on]
+
 type Reading = whole_story | help
 
 var reading: Reading? = none
