@@ -59,23 +59,15 @@ view Masthead() {
         on.click={drums.toggle()}
       />
       <Tool label="How to play" icon={icons.circle_help} on.click={@reading = :help}/>
-      <Tool label="Start again" icon={icons.rotate_ccw} on.click={await start_again()}/>
+      <Tool
+        label="Start again"
+        icon={icons.rotate_ccw}
+        on.click={_ = await game.ask_to_start(game.diary.town)}
+      />
     </div>
   </header>
 }
 
 view Tool(label: Str, icon: icons.Drawing, ...button) {
   <button class="icon" aria-label={label} data-tip={label} ...><Icon name={icon}/></button>
-}
-
-fn start_again() {
-  detail = "Everyone will climb out, and the story so far will be lost."
-  if await dialog.confirm(
-    "Go back to your doorstep?",
-    detail: detail,
-    accept: "Go back",
-    is_destructive: true,
-  ) {
-    game.start(game.diary.town)
-  }
 }

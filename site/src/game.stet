@@ -1,5 +1,6 @@
 // The afternoon that's being played, and the vote that the player is getting ready.
 import storage
+import widgets/dialog
 import ./rules/diary { Diary, TownNumber }
 import ./rules/parade { Move }
 import ./rules/questions { Side }
@@ -42,6 +43,20 @@ pub fn call_vote() {
 }
 
 pub fn go_on() { play([:go_on]) }
+
+// Returns false if the player would rather keep the story that they have.
+pub fn ask_to_start(town: TownNumber) -> Bool {
+  is_same_town = town == @diary.town
+  is_wanted = await dialog.confirm(
+    if is_same_town { "Go back to your doorstep?" } else { "Set out in town {town}?" },
+    detail: "Everyone will climb out, and the story so far will be lost.",
+    accept: if is_same_town { "Go back" } else { "Set out" },
+    is_destructive: true,
+  )
+
+  if is_wanted { start(town) }
+  is_wanted
+}
 
 pub fn start(town: TownNumber) {
   @saved.set(Diary { town })

@@ -45,10 +45,10 @@ pub view Ending(on.read) {
       "In town {game.diary.town}, you were outvoted in {@lost} of {outcome.votes_taken(game.parade)} votes."
     </p>
     <div class="row">
-      <button class="primary" on.click={start(game.diary.next_town())}>
+      <button class="primary" on.click={await start(game.diary.next_town())}>
         "On to the next town"
       </button>
-      <button on.click={start(game.diary.town)}>"Try this town again"</button>
+      <button on.click={await start(game.diary.town)}>"Try this town again"</button>
       <button on.click={on.read()}>"Read the whole story"</button>
     </div>
   </section>
@@ -59,8 +59,7 @@ fn errands_note(parade: Parade) -> Text {
 }
 
 fn start(town: TownNumber) {
-  game.start(town)
-  Window.focus("story")
+  if await game.ask_to_start(town) { Window.focus("story") }
 }
 
 table headline(lit: Int) -> Str {

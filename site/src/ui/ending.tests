@@ -12,7 +12,9 @@ test "a whole afternoon, played well, lights every lantern and leads on to the n
   expect story(tab).contains("gold in the last of the light")
   expect story(tab).contains("a singed whisker, a rubber duck and a book due back on Tuesday")
   tab.click("On to the next town")
-  expect story(tab).starts_with("I made the dragon")
+  expect tab.is_visible("Set out in town 2?")
+  tab.click("Set out")
+  expect story(tab).starts_with("I made the dragon") and tab.is_focused(css("#story"))
   expect tab.texts(css(".route li:nth-child(2) .place"))
     == ["Bell Tower 15′", "Dumpling Market 10′"]
 }
@@ -26,6 +28,7 @@ test "a dragon that stops for everything is late and short of legs" {
   expect tab.is_visible("In town 1, you were outvoted in 1 of 19 votes.")
   expect story(tab).contains("in the dark") and story(tab).contains("she leaned out")
   tab.click("Try this town again")
+  tab.click("Go back")
   expect tab.is_visible(role(:radio, "Deckhand Lu"))
 }
 
