@@ -122,6 +122,15 @@ test "a vote from a tab that's behind isn't counted for a question that it never
   expect story(tab).starts_with("Tenor Luca crawled") and tab.is_visible("Which way?")
 }
 
+test "a tab that was left at the window doesn't erase the game that another has begun since" {
+  tab = open_after("A".repeat(19))
+  other_tabs = `{"town":2,"moves":[{"vote":["right","silence"]},"go_on"]}`
+  tab.store(:local, "afternoon", other_tabs, is_heard: false)
+  tab.click("On to the next town")
+  tab.click("Set out")
+  expect tab.stored(:local, "afternoon") == other_tabs
+}
+
 test "a promise outlasts a reload, and shows in its holder's ballot" {
   set_time_limit(120s)
   tab = reach_baths()
