@@ -131,6 +131,33 @@ test "a tab that was left at the window doesn't erase the game that another has 
   expect tab.stored(:local, "afternoon") == other_tabs
 }
 
+test "no button on any screen lets a tab that's behind change the saved game" {
+  set_time_limit(120s)
+  screen = each("alone", "voting", "counted", "arrived")
+  tab = open_after(match screen {
+    "alone" => ""
+    "arrived" => "A".repeat(19)
+    else => "AA"
+  })
+
+  if screen == "counted" { call_vote(tab, "Old Finn") }
+  own = tab.stored(:local, "afternoon")
+  other_tabs = `{"town":2,"moves":[{"vote":["right","silence"]},"go_on"]}`
+  tools =
+    List.filled_by(tab.count(css(".tools button")), i => css(".tools button:nth-child({i + 1})"))
+  for button in tools + tab.texts(css(".desk button")) {
+    tab.store(:local, "afternoon", own)
+    if screen is "alone" | "voting" { tab.click(css(".answer:first-child input")) }
+    tab.store(:local, "afternoon", other_tabs, is_heard: false)
+    tab.click(button)
+
+    // That's "Close" in something to read, and yes to a question.
+    if tab.count(css("dialog")) > 0 { tab.click(css("dialog button:last-child")) }
+    wait(1s)
+    expect (button, tab.stored(:local, "afternoon")) == (button, some(other_tabs))
+  }
+}
+
 test "a promise outlasts a reload, and shows in its holder's ballot" {
   set_time_limit(120s)
   tab = reach_baths()
