@@ -15,7 +15,7 @@ import ./ui/story { Story }
 import ./ui/vote { Vote }
 
 // No control, on any screen, throws a story away unless the player has said yes to that.
-claim before game.start(_) { dialog.confirm returned true }
+claim before game.start(_, _) { dialog.confirm returned true }
 claim never uses Storage.set except [game.start, game.call_vote, game.go_on]
 
 type Reading = whole_story | help

@@ -128,6 +128,15 @@ test "a tab that was left at the window doesn't erase the game that another has 
   tab.store(:local, "afternoon", other_tabs, is_heard: false)
   tab.click("On to the next town")
   tab.click("Set out")
+  expect tab.stored(:local, "afternoon") == other_tabs and tab.is_visible("Which way?")
+}
+
+test "a yes to starting again is only for the story that it was asked about" {
+  tab = open_after("AA")
+  tab.click("Start again")
+  other_tabs = `{"town":2,"moves":[{"vote":["right","silence"]},"go_on"]}`
+  tab.store(:local, "afternoon", other_tabs)
+  tab.click("Go back")
   expect tab.stored(:local, "afternoon") == other_tabs
 }
 

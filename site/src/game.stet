@@ -46,7 +46,8 @@ pub fn go_on() { play([:go_on]) }
 
 // Returns false if the player would rather keep the story that they have.
 pub fn ask_to_start(town: TownNumber) -> Bool {
-  is_same_town = town == @diary.town
+  seen = @diary
+  is_same_town = town == seen.town
   is_wanted = await dialog.confirm(
     if is_same_town { "Go back to your doorstep?" } else { "Set out in town {town}?" },
     detail: "Everyone will climb out, and the story so far will be lost.",
@@ -54,20 +55,20 @@ pub fn ask_to_start(town: TownNumber) -> Bool {
     is_destructive: true,
   )
 
-  if is_wanted { start(town) }
+  if is_wanted { start(town, seen) }
   is_wanted
 }
 
-pub fn start(town: TownNumber) {
-  @saved.set(Diary { town })
-  clear_draft()
+pub fn start(town: TownNumber, seen: Diary) { save(Diary { town }, seen) }
+
+fn play(take moves: List<Move>) {
+  save(Diary { ..@diary, moves: @diary.moves + moves }, @diary)
 }
 
-// If another tab has moved on meanwhile, these moves were meant for an old question, and are
-// dropped.
-fn play(moves: List<Move>) {
-  seen = @diary
-  @saved.change(newest => if newest == seen { newest.moves.extend(moves) })
+// If another tab has moved on from what the player has seen, the change was meant for an old game,
+// and is dropped. This tab then catches up.
+fn save(changed: Diary, seen: Diary) {
+  @saved.change(newest => if newest == seen { newest = copy changed })
   clear_draft()
 }
 
