@@ -1,5 +1,5 @@
 import test_tabs { css }
-import ../player { decide, fill_dragon, open_page, reach_baths, story, vote }
+import ../player { decide, fill_dragon, open_after, open_page, reach_baths, story, vote }
 
 with test_tabs
 
@@ -43,6 +43,15 @@ test "the map shows the way that the dragon came, and the clock what that cost" 
 
   // Two long roads have taken 40 minutes, and four short ones and the last stretch would take 50.
   expect tab.texts(css(".clock")) == ["4:10 Dusk at 6:00 · 60 min to spare"]
+}
+
+test "the clock has no time to spare for a dragon that's too short to get there by dusk" {
+  tab = open_after("ABAAAAA")
+  expect tab.is_visible("Inside: 2 votes, 4 legs")
+
+  // It has 75 minutes, and the walk takes 50. But even with every recruit, it will be a pair of
+  // legs short at the piano, the Inspector and the gate.
+  expect tab.texts(css(".clock")) == ["4:45 Dusk at 6:00 · running 5 min late"]
 }
 
 test "breaking a promise loses the guest, and their words go with them" {
