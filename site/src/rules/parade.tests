@@ -42,6 +42,32 @@ test "the clock is the sum of the roads, the stops and the delays" (town: Int, s
   }
 }
 
+// At the window it's the true time, so it's always the time that the quickest way would give.
+test "the earliest arrival slips only by a long road, a stop or someone's leaving" (
+  town: Int,
+  seed: Int,
+) {
+  states = random_walk(town, seed)
+  for at, before in states[..states.size - 1] {
+    after = states[at + 1]
+    slip = after.minutes + after.shortest_walk_left() - before.minutes - before.shortest_walk_left()
+    news = after.events[before.events.size..]
+    dawdling = news.sum(event => match event {
+      :turned(road) => road.minutes - 10
+      :stopped_at(place) => place.minutes
+      else => 0
+    })
+
+    if news.any(event => event is :parted(_, _)) {
+      expect slip >= dawdling
+    } else {
+      expect slip == dawdling
+    }
+  }
+
+  expect states.last()?.shortest_walk_left() == 0
+}
+
 test "every promise is either kept or paid for with a pair of legs" (town: Int, seed: Int) {
   parade = random_walk(town, seed).last() else panic("a walk has a start")
   for event in parade.events {
