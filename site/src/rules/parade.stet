@@ -53,11 +53,19 @@ pub fn Parade.news(self) -> [Event] { @events[@news_from..] }
 
 pub fn Parade.is_past_dusk(self) -> Bool { @minutes > minutes_until_dusk }
 
-// Gives the minutes to the window by the short roads, with no more stops or delays.
-pub fn Parade.shortest_walk_left(self) -> Int {
+// Gives the minutes to the window by the short roads, with no more stops and nobody else leaving.
+// Even with a recruit at each obstacle, the dragon may be too short for some.
+pub fn Parade.least_minutes_left(self) -> Int {
   if @step == :arrived { return 0 }
   roads = @town.forks[@block()..].sum(fork => min(fork.left.minutes, fork.right.minutes))
-  roads + minutes_from_last_block
+  next_obstacle = if @step == :recruiting { @block() } else { @block() + 1 }
+  var legs = @dragon.legs().size, delays = 0
+  for block in next_obstacle..block_count {
+    legs += 2
+    delays += Obstacle.all[block].delay(legs)
+  }
+
+  roads + delays + minutes_from_last_block
 }
 
 pub fn Parade.question(self) -> Question? {

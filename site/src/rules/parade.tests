@@ -42,7 +42,8 @@ test "the clock is the sum of the roads, the stops and the delays" (town: Int, s
   }
 }
 
-// At the window it's the true time, so it's always the time that the quickest way would give.
+// Nothing is left at the window, so at each move the forecast is the time of the quickest way
+// there.
 test "the earliest arrival slips only by a long road, a stop or someone's leaving" (
   town: Int,
   seed: Int,
@@ -50,7 +51,7 @@ test "the earliest arrival slips only by a long road, a stop or someone's leavin
   states = random_walk(town, seed)
   for at, before in states[..states.size - 1] {
     after = states[at + 1]
-    slip = after.minutes + after.shortest_walk_left() - before.minutes - before.shortest_walk_left()
+    slip = after.minutes + after.least_minutes_left() - before.minutes - before.least_minutes_left()
     news = after.events[before.events.size..]
     dawdling = news.sum(event => match event {
       :turned(road) => road.minutes - 10
@@ -65,7 +66,7 @@ test "the earliest arrival slips only by a long road, a stop or someone's leavin
     }
   }
 
-  expect states.last()?.shortest_walk_left() == 0
+  expect states.last()?.least_minutes_left() == 0
 }
 
 test "every promise is either kept or paid for with a pair of legs" (town: Int, seed: Int) {
