@@ -75,3 +75,17 @@ test "a guest who keeps losing gives fair warning, and then leaves" {
   expect story(tab).contains("Tenor Luca, outvoted three times running")
   expect tab.is_visible("Inside: 2 votes, 4 legs")
 }
+
+test "the warning and the help allow for a guest who is outvoted into their own errand" {
+  tab = open_after("A", town: 47)
+  vote(tab, "To the Harbor", plea: "Mention haste")
+  vote(tab, "Old Finn")
+  warnings = tab.texts(css(".restless"))
+
+  // Pho has lost twice. Haste is now worth 6 to her, against 4 for her errand, and she loses again.
+  vote(tab, "Race the dragon boats", plea: "Mention haste")
+  expect story(tab).contains("2 to 1") and tab.is_visible("Inside: 3 votes, 6 legs")
+  expect warnings == ["Will leave if outvoted into pressing on"]
+  tab.click("How to play")
+  expect tab.has_text(css("dd"), "unless a promise holds them or that vote runs their errand.")
+}
