@@ -2,7 +2,7 @@
 import ./dragon { Dragon, Errand, Guest }
 import ./events { Event, Parting }
 import ./people { Person }
-import ./questions { Question }
+import ./questions { Question, Side }
 import ./voting { Tally }
 
 // A guest who loses this many votes in a row leaves, unless a promise holds them.
@@ -38,6 +38,18 @@ pub fn fate(guest: Guest, question: Question, tally: Tally) -> Fate {
 
   has_had_enough = after.losses >= patience and guest.errand != :promised
   Fate { guest: after, parting: if has_had_enough { Parting.outvoted } else { none } }
+}
+
+// Says whether a guest will have had enough if `winner` beats their vote. The roster warns by this.
+pub fn would_give_up(guest: Guest, question: Question, winner: Side) -> Bool {
+  guest.losses >= patience - 1 and guest.errand != :promised
+}
+
+// No warning is empty, and nobody gives up without one.
+pub proof fn warnings_come_true(guest: Guest, question: Question, tally: Tally) {
+  spec has_lost = tally.ballot_of(:guest(guest.person))?.side != tally.winner()
+  claim (fate(guest, question, tally).parting == Parting.outvoted)
+    == (has_lost and would_give_up(guest, question, tally.winner()))
 }
 
 // An errand is run if the dragon stops there, and missed if it's ruled out. Until then it stays as

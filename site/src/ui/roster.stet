@@ -1,7 +1,7 @@
 // Who is inside, what they want, and how near each is to leaving.
 import ../art/figures { color_of }
 import ../game
-import ../rules/aftermath { patience }
+import ../rules/aftermath { would_give_up }
 import ../rules/dragon { Guest }
 import ./wishes { Tastes }
 
@@ -29,13 +29,20 @@ view Row(guest: Guest) {
       <small class="errand errand-{guest.errand.name}">{describe_errand(guest)}</small>
     </span>
     <Tastes person={guest.person}/>
-    if is_restless(guest) and game.parade.step != :arrived {
-      <span class="restless">"Will leave if outvoted once more"</span>
-    }
+    if warning(guest) is some(text) { <span class="restless">{text}</span> }
   </li>
 }
 
-fn is_restless(guest: Guest) -> Bool { guest.losses >= patience - 1 and guest.errand != :promised }
+// Only stopping for their errand can spare a guest, and stopping is the left answer.
+fn warning(guest: Guest) -> Text? {
+  question = try game.parade.question()
+  if would_give_up(guest, question, :left) { return "Will leave if outvoted once more" }
+  if would_give_up(guest, question, :right) {
+    "Will leave if outvoted into pressing on"
+  } else {
+    none
+  }
+}
 
 fn describe_errand(guest: Guest) -> Text {
   place = guest.person.errand else return "going to Grandmother's"
