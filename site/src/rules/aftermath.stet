@@ -5,7 +5,8 @@ import ./people { Person }
 import ./questions { Question, Side }
 import ./voting { Tally }
 
-// A guest who loses this many votes in a row leaves, unless a promise holds them.
+// A guest who loses this many votes in a row leaves, unless a promise holds them or the last of
+// those votes runs their errand.
 pub const patience = 3
 
 pub data Fate { guest: Guest, parting: Parting? }
@@ -42,7 +43,8 @@ pub fn fate(guest: Guest, question: Question, tally: Tally) -> Fate {
 
 // Says whether a guest will have had enough if `winner` beats their vote. The roster warns by this.
 pub fn would_give_up(guest: Guest, question: Question, winner: Side) -> Bool {
-  guest.losses >= patience - 1 and guest.errand != :promised
+  gets_errand = guest.errand == :wanted and winner == :left and is_errand_here(guest, question)
+  guest.losses >= patience - 1 and guest.errand != :promised and not gets_errand
 }
 
 // No warning is empty, and nobody gives up without one.

@@ -33,7 +33,7 @@ pub view Help(on.close) {
       </dd>
       <dt>"Legs"</dt>
       <dd>
-        "An obstacle costs 10 minutes for each pair of legs that you're short. Some people get off at their errand, and anyone who is outvoted {patience} times running leaves, unless a promise holds them."
+        "An obstacle costs 10 minutes for each pair of legs that you're short. Some people get off at their errand, and anyone who is outvoted {patience} times running leaves, unless a promise holds them or that vote runs their errand."
       </dd>
       <dt>"The story"</dt>
       <dd>
