@@ -22,6 +22,11 @@ test "groups that tie take turns" {
   expect told_by([:ada, :pip, :finn, :zuzu, :wen]) == "We zoomed on our sea legs. Mister Sun shone."
 }
 
+test "they take turns even when each group came in together" {
+  expect told_by([:ada, :obi, :finn, :pip, :bao, :zuzu])
+    == "We zoomed on our sea legs. Mister Sun shone."
+}
+
 test "someone who leaves takes their words with them" {
   expect told_by([:ada], without: :ada) == "I walked on my legs. The sun shone."
   expect told_by([:ada, :pip, :finn, :zuzu], without: :pip)
