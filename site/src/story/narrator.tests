@@ -27,6 +27,24 @@ test "they take turns even when each group came in together" {
     == "We zoomed on our sea legs. Mister Sun shone."
 }
 
+// The claims would let one of the tied groups, even the head, have every word.
+test "in any dragon, each round of words has one from each of the largest groups" (
+  people: List<Person>,
+) {
+  var dragon = Dragon()
+  for person in people { dragon.admit(person) }
+
+  // The head's group is none.
+  inside = dragon.guests.map(guest => some(guest.person.folk)) + [none]
+  most = inside.map(group => inside.count(other => other == group)).max()
+  largest = Set.of(inside.filter(group => most == inside.count(other => other == group)))
+  heard = tell("[went]".repeat(3 * largest.size), dragon).map(phrase => {
+    if phrase.wording is :borrowed(_, lender) { some(lender.folk) } else { none }
+  })
+
+  for round in heard.chunks(largest.size) { expect Set.of(round) == largest }
+}
+
 test "someone who leaves takes their words with them" {
   expect told_by([:ada], without: :ada) == "I walked on my legs. The sun shone."
   expect told_by([:ada, :pip, :finn, :zuzu], without: :pip)
