@@ -96,7 +96,7 @@ pub fn tell(line: Str, dragon: Dragon) -> List<Phrase> {
   claim result.size == tokens(line).size
   claim every at, phrase in result { fills(phrase.wording, tokens(line)[at].0, dragon) }
 
-  speakers = voices(dragon)
+  speakers = in_turns(voices(dragon))
   var phrases = List<Phrase>(), turn = 0
   for (token, is_capital) in tokens(line) {
     if token is :term(_) { turn += 1 }
@@ -105,6 +105,20 @@ pub fn tell(line: Str, dragon: Dragon) -> List<Phrase> {
   }
 
   phrases
+}
+
+// Puts the first member of each group first, then the second of each, and so on. The groups are all
+// of one size, so they come round in the same order each time.
+fn in_turns(members: [Member]) -> List<Member> {
+  members.sorted_by(member => {
+    group = members.filter(other => folk_of(other) == folk_of(member))
+    place = group.find(member) else panic("everyone is in their own group")
+    (place, members.find(group[0]) else panic("a group is made of members"))
+  })
+}
+
+fn folk_of(member: Member) -> Folk? {
+  if member is :guest(person) { person.folk } else { none }
 }
 
 fn word(token: Token, voice: Member, dragon: Dragon) -> Wording {
