@@ -1,7 +1,7 @@
 import ../rules/places { Place }
 import ../rules/questions { Side }
 import ../rules/town { Town }
-import ../rules/voting { Ballot }
+import ../rules/voting { Ballot, Plea }
 import ../rules/walks { random_walk }
 import ./narrator { tokens }
 import ./vocabulary { Term }
@@ -22,6 +22,26 @@ test "the story starts with I, and turns to we with the first recruit" {
   expect text_of(parade).starts_with("I made the dragon")
   expect parade.play(:vote(:left, :silence)) and parade.play(:go_on)
   expect text_of(parade).contains("there was a we.")
+}
+
+test "the vote that leaves the head alone isn't told as the head's own" {
+  var parade = Parade(Town(1))
+
+  // Luca is outvoted three times, and then the head turns away from Tariq's promised errand.
+  votes: List<(Side, Plea)> = [
+    (:right, :silence),
+    (:left, :appeal(:haste)),
+    (:right, :appeal(:mischief)),
+    (:left, :promise(:tariq)),
+    (:left, :appeal(:mischief)),
+  ]
+
+  for (side, plea) in votes {
+    expect parade.play(:vote(side, plea)) and parade.play(:go_on)
+  }
+
+  expect text_of(parade)
+    .starts_with("Everyone voted, 1 to 1, and the head had the last word. I walked")
 }
 
 test "nothing that's told has the wrong pronoun, or a word of a folk who aren't inside" (
