@@ -65,6 +65,14 @@ test "nothing that's told has the wrong pronoun, or a word of a folk who aren't 
   }
 }
 
+test "a count of several ballots is always told as several people's" (town: Int, seed: Int) {
+  for parade in random_walk(town, seed).filter(parade => parade.tally is none) {
+    if parade.news()[0] is :voted(tally) and tally.ballots.size > 1 {
+      expect text_of(parade).starts_with(if parade.dragon.size() > 1 { "We " } else { "Everyone " })
+    }
+  }
+}
+
 // Lists each thing that can happen, with every place, person and obstacle in it.
 fn every_event() -> List<Event> {
   var events: List<Event> = [:set_out, :dusk_fell]
