@@ -49,7 +49,7 @@ fn write(event: Event, parade: Parade) -> Text {
   match event {
     :set_out => opening
     :blocked(obstacle, is_short_of_legs) => write_obstacle(obstacle, is_short_of_legs)
-    :voted(tally) => write_vote(tally)
+    :voted(tally) => write_vote(tally, parade.dragon.size() == 1)
     :joined(person, is_only_guest) => write_welcome(person, is_only_guest)
     :cleared(obstacle) => sights.triumph(obstacle)
     :delayed(obstacle, minutes) => {
@@ -88,14 +88,16 @@ fn write_fork(roads: Pair<Road>) -> Text {
     + "{roads.right.to.title} the other."
 }
 
-fn write_vote(tally: Tally) -> Text {
+// A vote may leave the head alone, and then there's no "we" left to have taken it.
+fn write_vote(tally: Tally, is_now_alone: Bool) -> Text {
   if tally.ballots.size == 1 { return "" }
   winner = tally.winner()
-  score = "[We] [voted], {tally.votes_for(winner)} to {tally.votes_for(winner.other())}"
+  voters = if is_now_alone { "Everyone" } else { "[We]" }
+  score = "{voters} [voted], {tally.votes_for(winner)} to {tally.votes_for(winner.other())}"
   if tally.is_tied() { return "{score}, and the head had the last word." }
   if winner != tally.head { return "{score}, and the head was carried along backward." }
   if tally.votes_for(winner.other()) == 0 {
-    "[We] [voted], and nobody disagreed."
+    "{voters} [voted], and nobody disagreed."
   } else {
     "{score}."
   }

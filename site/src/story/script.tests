@@ -134,7 +134,7 @@ test "outside its gaps, no line of the script has a pronoun for the dragon, or a
 fn vote_with(sides: [Side]) -> Text {
   var ballots: List<Ballot> = [Ballot { voter: :head, side: :left }]
   for i, side in sides { ballots.push(Ballot { voter: :guest(Person.all[i]), side }) }
-  write_vote(Tally { ballots, head: :left, plea: :silence })
+  write_vote(Tally { ballots, head: :left, plea: :silence }, false)
 }
 
 test "the story gives the score, and says how the head fared" {
