@@ -1,5 +1,6 @@
-import test_tabs
-import ../player { decide, open_page, story }
+import test_tabs { css }
+import ../player { decide, open_after, open_page, story }
+import ../rules/people { Person }
 
 with test_tabs
 
@@ -10,4 +11,21 @@ test "someone with only a keyboard can find out who lent a word" {
   tab.press("tab")
   tab.press("space")
   expect story(tab).contains("Our new co-star (Tenor Luca) had")
+}
+
+test "whatever a tooltip tells is also on a button or in the page's own text" {
+  set_time_limit(120s)
+  tab = open_after("A".repeat(each(3, 19)))
+  if each(false, true) { tab.click("The story so far") }
+  part = if tab.count(css("dialog")) > 0 { "dialog" } else { "#story" }
+  if tab.count(css("{part} [type=checkbox]")) > 0 { tab.tap(css("{part} [type=checkbox]")) }
+  expect tab.count(css("[data-tip]:not(button, mark, .pin)")) == 0
+  expect tab.count(css("{part} mark")) > 0
+  for person in Person.all {
+    expect tab.count(css("{part} mark + *", text: "({person.title})"))
+      == tab.count(css("{part} mark[data-tip='Borrowed from {person.title}']"))
+    if tab.count(css(".pin[data-tip^='{person.title}']")) > 0 and person.errand is some(place) {
+      expect tab.has_text(css(".roster li", showing: person.title), place.title)
+    }
+  }
 }
