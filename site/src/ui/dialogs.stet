@@ -4,11 +4,12 @@ import widgets/dialog
 import ../game
 import ../rules/aftermath { patience }
 import ../story/script { passage }
-import ./story { Passage }
+import ./story { LenderSwitch, Passage }
 
 // Each chapter keeps the voice of those who were inside when it was told.
 pub view WholeStory(on.close) {
   <Reader title="The story so far" on.close={on.close()}>
+    <LenderSwitch/>
     for i, chapter in game.diary.chapters() key i { <Passage paragraphs={passage(chapter)}/> }
   </Reader>
 }
@@ -37,7 +38,7 @@ pub view Help(on.close) {
       </dd>
       <dt>"The story"</dt>
       <dd>
-        "It's told in the words of the largest group inside, and groups that tie take turns. Point at a colored word to see who lent it."
+        "It's told in the words of the largest group inside, and groups that tie take turns. To see who lent a colored word, point at it, or check “Name the lenders”."
       </dd>
     </dl>
   </Reader>

@@ -10,3 +10,5 @@ mark {
   text-underline-offset: 0.2em;
   cursor: help;
 }
+
+label, small { font-size: 0.8rem; font-weight: 400; color: var(--soft-ink) }

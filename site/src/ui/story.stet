@@ -6,11 +6,19 @@ import ../rules/people { Folk }
 import ../story/narrator { voices }
 import ../story/script { Paragraph, list_in_words, passage }
 
+var is_naming_lenders = false
+
 pub view Story() {
   <section id="story" class="story" aria-label="The story" tabindex="-1">
     <h2 class="eyebrow">{byline(game.parade.dragon)}</h2>
     <Passage paragraphs={passage(game.parade)}/>
+    if game.parade.dragon.size() > 1 { <LenderSwitch/> }
   </section>
+}
+
+// A word's tooltip needs a mouse. This is one stop for the Tab key, where the words would be many.
+pub view LenderSwitch() {
+  <label><input type="checkbox" checked={edit @is_naming_lenders}/> "Name the lenders"</label>
 }
 
 pub view Passage(paragraphs: List<Paragraph>) {
@@ -21,6 +29,7 @@ pub view Passage(paragraphs: List<Paragraph>) {
           <mark style.color={color_of(lender.folk)} data-tip="Borrowed from {lender.title}">
             {phrase.text()}
           </mark>
+          if @is_naming_lenders { " " <small>"({lender.title})"</small> }
         } else {
           {phrase.text()}
         }

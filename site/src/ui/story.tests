@@ -18,7 +18,7 @@ test "whatever a tooltip tells is also on a button or in the page's own text" {
   tab = open_after("A".repeat(each(3, 19)))
   if each(false, true) { tab.click("The story so far") }
   part = if tab.count(css("dialog")) > 0 { "dialog" } else { "#story" }
-  if tab.count(css("{part} [type=checkbox]")) > 0 { tab.tap(css("{part} [type=checkbox]")) }
+  tab.tap(css("{part} [type=checkbox]"))
   expect tab.count(css("[data-tip]:not(button, mark, .pin)")) == 0
   expect tab.count(css("{part} mark")) > 0
   for person in Person.all {
