@@ -1,5 +1,5 @@
 import test_tabs { BrowserTab, css, wait }
-import ../player { fill_dragon }
+import ../player { fill_dragon, open_after }
 
 with test_tabs
 
@@ -13,4 +13,14 @@ test "the map still shows the dragon's block once the window is narrower" {
   tab.resize(390, 844)
   wait(1s)
   expect is_block_in_view(tab, 390)
+}
+
+test "the dragon's block is in view at any point of the walk, however the phone is turned" {
+  set_time_limit(120s)
+  tab = open_after("A".repeat(each(0, 5, 11, 17, 19)))
+  for (width, height) in [(844, 390), (390, 844), (844, 390), (320, 568)] {
+    tab.resize(width, height)
+    wait(250ms)
+    expect is_block_in_view(tab, width)
+  }
 }
