@@ -10,14 +10,20 @@ const narrowest_column = 156
 
 pub view Route() {
   live parade = game.parade
-  live block_number = @parade.block()
+  live column = @parade.block() + if @parade.step == :arrived { 1 } else { 0 }
 
   // On a narrow screen the map scrolls, and keeps up with the dragon.
   task follow_dragon {
-    restart on @block_number
+    restart on @column
 
-    await next_draw()
-    Window.scroll("route", @block_number * narrowest_column - 20, 0)
+    loop {
+      await next_draw()
+      Window.scroll("route", @column * narrowest_column - 20, 0)
+
+      // A phone's height changes as it's scrolled, and that shouldn't move the map.
+      width = Window.size().0
+      while Window.size().0 == width { await Window.wait_for(["resize"]) }
+    }
   }
 
   <ol id="route" class="route" aria-label="The way to Grandmother's" tabindex="0">
