@@ -116,6 +116,12 @@ pub proof fn guests_think_for_themselves(guest: Guest, question: Question, plea:
 // answers apart. A promise has to be new, and can't be one that this very answer would break.
 pub fn pleas(dragon: Dragon, question: Question, head: Side) -> List<Plea> {
   claim result.has(:silence)
+  claim every wish: Wish {
+    result.has(:appeal(wish))
+      == (dragon.size() > 1
+        and question.wishes(:left).has(wish) != question.wishes(:right).has(wish))
+  }
+
   claim every person: Person {
     result.has(:promise(person))
       == (dragon.guest(person) is some(guest)
