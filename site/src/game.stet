@@ -10,7 +10,9 @@ live saved = storage.slot("afternoon", Diary {}, on.outside_change: clear_draft(
 
 pub live diary = @saved.value
 pub live parade = @diary.parade()
-pub live dragon_before_plea = (@diary.chapters().last() else @parade).dragon
+
+pub live dragon_before_plea =
+  (@diary.chapters().last() else panic("setting out is a chapter")).dragon
 
 var drafted_side: Side? = none
 var drafted_plea = Plea.silence

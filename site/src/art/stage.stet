@@ -53,7 +53,7 @@ pub fn Stage.seat(self, member: Member) -> F64 {
 }
 
 // Gives the distance from the head's feet to the last member's.
-pub fn Stage.length(self) -> F64 { -(@seats.values().min() else 0.0) }
+pub fn Stage.length(self) -> F64 { -(@seats.values().min() else panic("the head has a seat")) }
 
 pub fn Stage.advance(edit self, parade: Parade, seconds: F64) {
   goal = Stage.settled(parade)
