@@ -1,5 +1,5 @@
-import ./outcome { Lantern, is_lit, promises_broken, votes_taken }
-import ./walks { random_walk }
+import ./outcome { votes_taken }
+import ./walks { can_light_all, random_walk }
 
 test "every afternoon ends at the window, with a recruit from each block" (town: Int, seed: Int) {
   parade = random_walk(town, seed).last() else panic("a walk has a start")
@@ -105,26 +105,6 @@ test "moves that come out of turn are refused" {
   expect not parade.play(:vote(:right, :silence))
   expect parade.play(:go_on)
   expect not parade.play(:go_on)
-}
-
-// Searches for a way to light every lantern, trying the first plea that carries each answer.
-fn can_light_all(parade: Parade) -> Bool {
-  question = parade.question() else return Lantern.all.all(lantern => is_lit(lantern, parade))
-  is_too_late = parade.minutes + 10 * (block_count - parade.block()) > minutes_until_dusk
-  is_too_short = parade.events.count(event => event is :parted(_, _)) > 2
-  if is_too_late or is_too_short or promises_broken(parade) > 0 { return false }
-  for side in Side.all {
-    plea = pleas(parade.dragon, question, side).first_where(plea => {
-      take_vote(parade.dragon, question, side, plea).winner() == side
-    })
-
-    var next = copy parade
-    if next.play(:vote(side, plea else continue)) and next.play(:go_on) and can_light_all(next) {
-      return true
-    }
-  }
-
-  false
 }
 
 test "all three lanterns can be lit in each of the first twenty towns" {

@@ -1,9 +1,10 @@
 // Plays whole afternoons, for the tests of other files.
 import random
-import ./parade { Parade }
+import ./outcome { Lantern, is_lit, promises_broken }
+import ./parade { Parade, minutes_until_dusk }
 import ./questions { Side }
 import ./town { Town }
-import ./voting { pleas }
+import ./voting { pleas, take_vote }
 
 // Lists the parade at the start and after each move, for a head who votes and pleads at random.
 pub fn random_walk(town: Int, seed: Int) -> List<Parade> {
@@ -19,4 +20,24 @@ pub fn random_walk(town: Int, seed: Int) -> List<Parade> {
   }
 
   states
+}
+
+// Searches for a way to light every lantern, trying the first plea that carries each answer.
+pub fn can_light_all(parade: Parade) -> Bool {
+  question = parade.question() else return Lantern.all.all(lantern => is_lit(lantern, parade))
+  is_too_late = parade.minutes + parade.least_minutes_left() > minutes_until_dusk
+  is_too_short = parade.events.count(event => event is :parted(_, _)) > 2
+  if is_too_late or is_too_short or promises_broken(parade) > 0 { return false }
+  for side in Side.all {
+    plea = pleas(parade.dragon, question, side).first_where(plea => {
+      take_vote(parade.dragon, question, side, plea).winner() == side
+    })
+
+    var next = copy parade
+    if next.play(:vote(side, plea else continue)) and next.play(:go_on) and can_light_all(next) {
+      return true
+    }
+  }
+
+  false
 }
