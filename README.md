@@ -14,35 +14,59 @@ and each town deals the places and the people differently.
     stet run --watch    # serves it at http://127.0.0.1:8080
     stet prove          # proves the claims
     stet test           # runs the tests, of which the page's need Chromium
+    slow/every_town.sh  # checks that every town can be won, which takes minutes
     stet release        # writes the site to site/dist
 
 It's written in Stet, whose pages are experimental. It has only been tried in Chromium.
+
+## Questions for the owner
+
+1. **Should "the majority" mean over half?** It's the largest group now, so two sailors among eight
+   can have every word, and one cook among four members lends some. The alternative is plain
+   words until one folk has over half of the votes.
+2. **May "The story so far" keep the words of people who have left?** It keeps each chapter as it
+   was told, so it's the one place where they still show. The alternative is to retell it all in the
+   present voice, which loses the shift from I to we.
+3. **Should an errand at Grandmother's count for the third lantern?** The story says that Marisol
+   returned the telescope, but only stops on the way are counted. The last recruit always has such
+   an errand, so counting them would make that lantern easier by at least one.
+4. **Should a guest leave when their third lost vote runs their own errand?** They stay, and the
+   help and the roster say so. The alternative is a rule with no such exception.
+5. **What should become of a game that's under way when the rules change?** Its moves are played
+   again under the new ones. One that's refused is skipped without a word, and later votes then land
+   on other questions. The alternative is to save a version, and start an older game again.
 
 ## The rules that it keeps
 
 | Rule | Proved | Only tested |
 |-|-|-|
-| Everyone inside has exactly one vote | Each count has one ballot from each member, and none from anyone else. No paddle in a count shows a ballot that wasn't cast | That every ballot shows on a card, in dragons of two to eight, and that every paddle shows, in dragons of three and eight |
-| The head breaks ties | The winner has over half of the ballots, or just half and is the head's choice. A vote can't be taken again, and one that comes in its turn with a plea that's on offer is never refused | That the page passes on the player's answer and plea, and drops a vote from a tab that's behind |
+| Everyone inside has exactly one vote | Each count has one ballot from each member, and none from anyone else. No paddle in a count is drawn for a ballot that wasn't cast | That every ballot shows on a card, in dragons of two to eight, and that every paddle shows with its own color, in dragons of three and eight |
+| The head breaks ties | The winner has over half of the ballots, or just half and is the head's choice. A vote can't be taken again, and one that comes in its turn with a plea that's on offer is never refused. With a guest inside, a wish can be mentioned exactly when one answer offers it and the other doesn't | That the page passes on the player's answer and plea, and drops a vote from a tab that's behind |
 | The whole dragon votes on turns, adventures and recruits | It takes the road that wins, and stops or presses on as voted. It takes in the recruit who wins, given that they weren't inside already, and nobody else. The minutes that pass are those of the road, the stop or the obstacle, and ten more for the last stretch | That the 19 questions come in the right order. That no bystander turns up twice, in each of the 9,999 towns |
 | Each person votes from their own wishes | A guest's ballot depends only on that guest, the question and the plea. With no promise at stake, they take the answer that's worth more to them: 3 for a love, 2 for a liking, −2 for a hate, 4 for their errand, 2 for their own kind, and 3 for haste if they have nothing to do but reach Grandmother's. A wish that's mentioned counts triple, and moves only those who have it. Each answer offers the wishes of its place or recruit, and the shorter road and pressing on offer haste. The reason for a ballot is true of that guest | That "How to play" gives those numbers, that the reason is the strongest one, and how it's worded |
 | …and from the promises made to them | A promise is recorded as it's made, and wins that guest's ballot. Otherwise the head's own vote sways nobody, and nor does a promise to someone else. Nobody votes against an errand that they've been promised. A promise lasts, and keeps its holder inside, until the dragon stops for their errand or rules it out. They walk out over it exactly when it's ruled out | That every promise is kept or broken before the window, and outlasts a reload |
 | The dragon shows two legs for every member | The list of legs has a left and a right for each member, and no others. Drawing the dragon draws each of those legs, and no more | That it's the present dragon that's drawn, and that its legs can be seen, by counting from 2 to 16 of them in the canvas's pixels, and 16 on a phone |
-| The narrator borrows only from people still inside | Each borrowed word in a passage has a lender who is inside, and no other folk inside outnumbers the lender's. A gap keeps its plain word only if no folk outnumbers the head. The gaps say I when the head is alone, and we otherwise | That the text outside the gaps has no folk's word and no I or we, for every place, person and obstacle. That a borrowed word is shown as its lender's folk would say it |
+| The narrator borrows only from people still inside | Each borrowed word in a passage has a lender who is inside, and no other folk inside outnumbers the lender's. A gap keeps its plain word only if no folk outnumbers the head. The gaps say I when the head is alone, and we otherwise | That the gaps are found, that groups that tie take turns, and that the text outside the gaps has no folk's word and no I or we, for every place, person and obstacle. That a borrowed word is shown as its lender's folk would say it |
 
 It's also proved that a guest leaves in just the three cases below, and that each leaving and each
-errand that's run goes on the record that the story and the lanterns are made from.
+errand that's run goes on the record that the story and the lanterns are made from. The rule behind
+the roster's warning picks out exactly those whom one more lost vote would drive away as outvoted.
+
+It's proved that the page starts an afternoon over only after a yes to a question, and that nothing
+else writes the save but voting and going on. It's only tested that those two just add to it, and
+that a tab that's behind can't change it.
 
 The proofs are about calls that return, so it's only tested that nothing panics. They take the
-tables of people, places and obstacles as given, and say nothing of what a view shows. The lanterns,
-the clock's face, saving and the layout of towns are only tested. A search shows that all three
-lanterns can be lit in towns 1 to 20, and later towns haven't been checked. No test listens to the
-drums.
+tables of people, places, obstacles and words as given, and say nothing of what a view shows or of
+which lines the story tells. The lanterns, the clock's face and its time to spare, and the layout of
+towns are only tested. A search shows that all three lanterns can be lit in every town. The tests
+run it for the first 20, and slow/every_town.sh for all 9,999. No test listens to the drums.
 
 ## Where the brief was silent
 
 - **The majority** is the largest group inside, even if that's under half. The head is a group of
-  one, with plain words. Groups that tie take turns, word by word.
+  one, with plain words. Groups that tie take turns, word by word, starting afresh in each
+  paragraph.
 - **People can leave:** at their errand, over a broken promise, or on being outvoted three times
   running, unless a promise holds them or the third of those votes runs their errand. Their leaving
   is told without their words. "The story so far" keeps each earlier chapter as it was told at the
@@ -50,6 +74,11 @@ drums.
 - **Every block adds someone.** The vote is on which of two bystanders it is.
 - **A guest who is torn** goes by a whim of their own, which is the same each time.
 - **Being late doesn't end the game.** Grandmother waits up, and 6:00 exactly is on time.
+- **The time to spare** is what the quickest way would leave: short roads, no stops and nobody else
+  leaving. It counts the delays at obstacles that the dragon can no longer grow enough to clear.
+- **One afternoon is saved at a time,** so every way of starting another asks first. A press in a
+  tab that's behind is dropped, and that tab catches up. A browser that's killed can lose the last
+  minute of moves.
 
 ## The code
 
