@@ -21,7 +21,7 @@ It's written in Stet, whose pages are experimental. It has only been tried in Ch
 
 ## Questions for the owner
 
-1. **Should "the majority" mean over half?** It's the largest group now, so two sailors among eight
+1. **Should "the majority" mean over half?** It's the largest group now, so two sailors among seven
    can have every word, and one cook among four members lends some. The alternative is plain
    words until one folk has over half of the votes.
 2. **May "The story so far" keep the words of people who have left?** It keeps each chapter as it
