@@ -21,18 +21,10 @@ It's written in Stet, whose pages are experimental. It has only been tried in Ch
 
 ## Questions for the owner
 
-1. **Should "the majority" mean over half?** It's the largest group now, so two sailors among seven
-   can have every word, and one cook among four members lends some. The alternative is plain
-   words until one folk has over half of the votes.
-2. **May "The story so far" keep the words of people who have left?** It keeps each chapter as it
-   was told, so it's the one place where they still show. The alternative is to retell it all in the
-   present voice, which loses the shift from I to we.
-3. **Should an errand at Grandmother's count for the third lantern?** The story says that Marisol
+1. **Should an errand at Grandmother's count for the third lantern?** The story says that Marisol
    returned the telescope, but only stops on the way are counted. The last recruit always has such
    an errand, so counting them would make that lantern easier by at least one.
-4. **Should a guest leave when their third lost vote runs their own errand?** They stay, and the
-   help and the roster say so. The alternative is a rule with no such exception.
-5. **What should become of a game that's under way when the rules change?** Its moves are played
+2. **What should become of a game that's under way when the rules change?** Its moves are played
    again under the new ones. One that's refused is skipped without a word, and later votes then land
    on other questions. The alternative is to save a version, and start an older game again.
 
@@ -68,9 +60,10 @@ run it for the first 20, and slow/every_town.sh for all 9,999. No test listens t
   one, with plain words. Groups that tie take turns, word by word, starting afresh in each
   paragraph.
 - **People can leave:** at their errand, over a broken promise, or on being outvoted three times
-  running, unless a promise holds them or the third of those votes runs their errand. Their leaving
-  is told without their words. "The story so far" keeps each earlier chapter as it was told at the
-  time.
+  running. A guest stays if a promise holds them, or if their third lost vote runs their errand.
+  Their leaving is told without their words.
+- **"The story so far"** keeps each chapter as it was told, with the words of people who have left
+  since.
 - **Every block adds someone.** The vote is on which of two bystanders it is.
 - **A guest who is torn** goes by a whim of their own, which is the same each time.
 - **Being late doesn't end the game.** Grandmother waits up, and 6:00 exactly is on time.
