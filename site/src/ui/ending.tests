@@ -82,3 +82,14 @@ test "one stray click at the window doesn't throw the story away" {
   tab.reload()
   expect story(tab).contains("she leaned out")
 }
+
+test "the page says why Wen's visit to Grandmother isn't a third errand" {
+  tab = open_after("BABABABABABABABABAB", town: 2)
+  expect story(tab).contains("Notary Wen got page nine signed.")
+  expect tab.texts(css(".results b")) == ["5:40", "12 legs", "2 errands"]
+  expect tab.texts(css(".results .lit b")) == ["5:40", "12 legs"]
+  expect tab.texts(css(".results small"))[2] == "Run 3 errands on the way, break no promise"
+  expect tab.texts(css(".roster .name")).has("Notary Wen lawyer visited Grandmother")
+  tab.click("How to play")
+  expect tab.has_text(css("dd"), "A visit to Grandmother doesn't count")
+}
