@@ -1,5 +1,8 @@
+import random
 import test_tabs { css, role }
 import ../player { light_every_lantern, open_after, open_page, reach_baths, story, vote }
+import ../rules/people { Person }
+import ../story/cast
 
 with test_tabs
 
@@ -92,4 +95,22 @@ test "the page says why Wen's visit to Grandmother isn't a third errand" {
   expect tab.texts(css(".roster .name")).has("Notary Wen lawyer visited Grandmother")
   tab.click("How to play")
   expect tab.has_text(css("dd"), "A visit to Grandmother doesn't count")
+}
+
+test "every errand that the story tells is either counted by the lantern or marked as a visit" {
+  set_time_limit(120s)
+  town = each(1..=6)
+  var rng = random.new(town)
+  tab = open_after(List.filled_by(19, _ => ["A", "B"][rng.below(2)]).join(""), town: town)
+  visitors = tab.texts(css(".roster .name b")).filter(name => {
+    tab.has_text(css(".roster li", showing: name), "visited Grandmother")
+  })
+
+  counted = tab.texts(css(".results b"))[2]
+  tab.click("The story so far")
+  whole_story = tab.texts(css("dialog p")).join(" ")
+  told = Person.all.filter(person => whole_story.contains(cast.errand_done(person).cut('[').0))
+  expect counted == (told.size - visitors.size).with_noun("errand", "errands")
+  expect visitors.sorted()
+    == told.filter(person => person.errand is none).map(person => Text(person.title)).sorted()
 }
