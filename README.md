@@ -7,9 +7,9 @@ sailors, cooks, children, lawyers or actors who fill the dragon.
 
 At each vote, choose A or B, make one plea if you like, and call the vote. A plea mentions a wish,
 which then counts triple for everyone, or promises one person their errand. Grandmother lights a
-lantern if you come by dusk, one if you come on twelve legs, and one if you ran three errands and
-broke no promise. The question mark on the page has the details. The game is saved in the browser,
-and each town deals the places and the people differently.
+lantern if you come by dusk, one if you come on twelve legs, and one if you ran three errands on the
+way and broke no promise. The question mark on the page has the details. The game is saved in the
+browser, and each town deals the places and the people differently.
 
     stet run --watch    # serves it at http://127.0.0.1:8080
     stet prove          # proves the claims
@@ -21,10 +21,7 @@ It's written in Stet, whose pages are experimental. It has only been tried in Ch
 
 ## Questions for the owner
 
-1. **Should an errand at Grandmother's count for the third lantern?** The story says that Marisol
-   returned the telescope, but only stops on the way are counted. The last recruit always has such
-   an errand, so counting them would make that lantern easier by at least one.
-2. **What should become of a game that's under way when the rules change?** Its moves are played
+1. **What should become of a game that's under way when the rules change?** Its moves are played
    again under the new ones. One that's refused is skipped without a word, and later votes then land
    on other questions. The alternative is to save a version, and start an older game again.
 
@@ -66,6 +63,8 @@ run it for the first 20, and slow/every_town.sh for all 9,999. No test listens t
   since.
 - **Every block adds someone.** The vote is on which of two bystanders it is.
 - **A guest who is torn** goes by a whim of their own, which is the same each time.
+- **A visit to Grandmother** is told in the story, but isn't an errand for the third lantern. The
+  goal and the help say so, and at the window the roster has "visited Grandmother".
 - **Being late doesn't end the game.** Grandmother waits up, and 6:00 exactly is on time.
 - **The time to spare** is what the quickest way would leave: short roads, no stops and nobody else
   leaving. It counts the delays at obstacles that the dragon can no longer grow enough to clear.

@@ -3,6 +3,7 @@ import icons { Icon }
 import widgets/dialog
 import ../game
 import ../rules/aftermath { patience }
+import ../rules/outcome { errands_for_lantern, legs_to_reach_window }
 import ../story/script { passage }
 import ./story { LenderSwitch, Passage }
 
@@ -35,6 +36,10 @@ pub view Help(on.close) {
       <dt>"Legs"</dt>
       <dd>
         "An obstacle costs 10 minutes for each pair of legs that you're short. Some people get off at their errand, and anyone who is outvoted {patience} times running leaves, unless a promise holds them or that vote runs their errand."
+      </dd>
+      <dt>"Lanterns"</dt>
+      <dd>
+        "Grandmother lights one if you come by dusk, one if you come on {legs_to_reach_window} legs or more, and one if you run {errands_for_lantern} errands on the way and break no promise. A visit to Grandmother doesn't count as one of those, since it takes no stop."
       </dd>
       <dt>"The story"</dt>
       <dd>

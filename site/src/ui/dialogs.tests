@@ -17,6 +17,8 @@ test "the help gives the numbers that the rules use" with test_tabs {
     "it counts {times} for everyone",
     "costs {Obstacle.cart.delay(2)} minutes for each pair",
     "outvoted {patience} times running",
+    "come on {legs_to_reach_window} legs or more",
+    "run {errands_for_lantern} errands on the way",
   ] {
     expect help.contains(sentence)
   }

@@ -73,7 +73,7 @@ fn goal(lantern: Lantern) -> Text {
   match lantern {
     :by_dusk => "Reach the window by {time_after(minutes_until_dusk)}"
     :tall_enough => "Arrive on {legs_to_reach_window} legs or more"
-    :good_neighbor => "Run {errands_for_lantern} errands, break no promise"
+    :good_neighbor => "Run {errands_for_lantern} errands on the way, break no promise"
   }
 }
 

@@ -45,7 +45,9 @@ fn warning(guest: Guest) -> Text? {
 }
 
 fn describe_errand(guest: Guest) -> Text {
-  place = guest.person.errand else return "going to Grandmother's"
+  is_at_window = game.parade.step == :arrived
+  visit = if is_at_window { "visited Grandmother" } else { "going to Grandmother's" }
+  place = guest.person.errand else return visit
   getting_off = if guest.person.gets_off() { "off at " } else { "" }
   match guest.errand {
     :wanted => "{getting_off}{place.title}"

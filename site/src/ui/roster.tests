@@ -16,6 +16,7 @@ test "the roster lists a full dragon from the head to the tail" {
     "You", "Tenor Luca", "Little Bao", "Bosun Ada", "Dame Odile", "Chef Bruno", "Understudy Kit",
     "Signor Fausto",
   ]
+  expect tab.texts(css(".roster .errand")).last() == "going to Grandmother's"
 }
 
 test "the roster and the map follow each errand until it's run" {
