@@ -1,0 +1,30 @@
+import test_tabs { css }
+import ./player { open_page, story }
+
+with test_tabs
+
+const five_votes = `,{"vote":["left","silence"]},"go_on"`.repeat(5)[1..]
+
+test "a save from other rules isn't opened, and stays as it is until the player sets out again" {
+  save = "\{\"town\":8,\"moves\":[{five_votes}],\"edition\":0}"
+  tab = open_page()
+  tab.store(:local, "afternoon", save)
+  for _ in 0..2 {
+    tab.reload()
+    tab.set_frame_rate(4)
+    expect tab.is_visible("The game has changed")
+    expect not ["4:10", "Okafor", "Finn", "Bathhouse"].any(word => tab.screen().contains(word))
+    expect tab.attribute(css("canvas"), "aria-label") == "A parade dragon on 2 legs"
+    tab.click("Set out again in town 8")
+    tab.click("Cancel")
+    expect tab.stored(:local, "afternoon") == save
+  }
+
+  tab.click("Set out again in town 8")
+  tab.click("Set out")
+  expect tab.is_focused(css("#story"))
+  tab.reload()
+  expect story(tab).starts_with("I made the dragon") and not tab.is_visible("The game has changed")
+  expect tab.is_visible("Inside: 1 vote, 2 legs") and tab.texts(css(".clock b")) == ["3:30"]
+  expect tab.is_visible("Judge Okafor") and tab.has_text(css(".route li:nth-child(3)"), "Bathhouse")
+}
