@@ -1,12 +1,13 @@
 // The afternoon that's being played, and the vote that the player is getting ready.
 import storage
 import widgets/dialog
-import ./rules/diary { Diary, TownNumber }
+import ./rules/diary { Diary, TownNumber, read_save }
 import ./rules/parade { Move }
 import ./rules/questions { Side }
 import ./rules/voting { Plea, pleas }
 
-live saved = storage.slot("afternoon", Diary {}, on.outside_change: clear_draft())
+live saved =
+  storage.slot("afternoon", Diary(1), from_text: read_save, on.outside_change: clear_draft())
 
 pub live diary = @saved.value
 pub live parade = @diary.parade()
@@ -61,7 +62,7 @@ pub fn ask_to_start(town: TownNumber) -> Bool {
   is_wanted
 }
 
-pub fn start(town: TownNumber, seen: Diary) { save(Diary { town }, seen) }
+pub fn start(town: TownNumber, seen: Diary) { save(Diary(town), seen) }
 
 fn play(take moves: List<Move>) {
   save(Diary { ..@diary, moves: @diary.moves + moves }, @diary)

@@ -1,5 +1,5 @@
 import test_tabs { css }
-import ./player { open_page, story }
+import ./player { decide, open_page, story }
 
 with test_tabs
 
@@ -27,4 +27,27 @@ test "a save from other rules isn't opened, and stays as it is until the player 
   expect story(tab).starts_with("I made the dragon") and not tab.is_visible("The game has changed")
   expect tab.is_visible("Inside: 1 vote, 2 legs") and tab.texts(css(".clock b")) == ["3:30"]
   expect tab.is_visible("Judge Okafor") and tab.has_text(css(".route li:nth-child(3)"), "Bathhouse")
+}
+
+test "whatever a save from other rules holds, no button touches it before a yes" {
+  set_time_limit(120s)
+  save = each(
+    `{"town":8,"moves":[],"edition":0}`,
+    `{"edition":-1,"town":8,"moves":[{"vote":["left","silence"]}]}`,
+    `{"town":8,"moves":[{"vote":["left",{"promise":"nobody"}]},"sing"],"edition":999}`,
+    `{"town":8,"moves":"AAAAA","weather":"rain","edition":999}`,
+  )
+
+  // This tab hasn't heard of that save when it votes.
+  tab = open_page()
+  tab.store(:local, "afternoon", save, is_heard: false)
+  decide(tab, "Tenor Luca")
+  expect tab.is_visible("Set out again in town 8") and tab.count(css("#story, .vote")) == 0
+  for button in 1..=tab.count(css(".tools button")) {
+    tab.click(css(".tools button:nth-child({button})"))
+    tab.press("escape")
+  }
+
+  tab.reload()
+  expect tab.is_visible("The game has changed") and tab.stored(:local, "afternoon") == save
 }

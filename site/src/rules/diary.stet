@@ -6,8 +6,29 @@ import ./town { Town }
 
 pub type TownNumber = Int where 1 <= it <= 9999
 
-pub data Diary { town: TownNumber = 1, moves: List<Move> = [] }
+// Raise this with any change that could make saved moves play out differently.
+pub const current_edition = 1
+
+// `edition` says which rules the moves were played under. The first edition's saves may not say.
+pub data Diary { town: TownNumber = 1, moves: List<Move> = [], edition: Int = 1 }
 pub Diary is Json
+
+pub fn Diary.new(town: TownNumber) -> Diary { Diary { town, edition: current_edition } }
+
+pub fn Diary.is_current(self) -> Bool { @edition == current_edition }
+
+// Returns none if the save is damaged.
+pub fn read_save(text: Str) -> Diary? {
+  // Whatever the text, no move from other rules gets as far as being played again.
+  claim if result is some(diary) { diary.edition == current_edition or diary.moves.is_empty() }
+
+  json.try_decode<Diary>(text)
+}
+
+// What's saved under these rules comes back whole.
+pub proof fn saves_read_back(diary: Diary) {
+  claim if diary.edition == current_edition { read_save(json.encode(diary)) == diary }
+}
 
 // A move that the rules refuse is skipped.
 pub fn Diary.parade(self) -> Parade {
