@@ -19,12 +19,6 @@ browser, and each town deals the places and the people differently.
 
 It's written in Stet, whose pages are experimental. It has only been tried in Chromium.
 
-## Questions for the owner
-
-1. **What should become of a game that's under way when the rules change?** Its moves are played
-   again under the new ones. One that's refused is skipped without a word, and later votes then land
-   on other questions. The alternative is to save a version, and start an older game again.
-
 ## The rules that it keeps
 
 | Rule | Proved | Only tested |
@@ -71,6 +65,10 @@ run it for the first 20, and slow/every_town.sh for all 9,999. No test listens t
 - **One afternoon is saved at a time,** so every way of starting another asks first. A press in a
   tab that's behind is dropped, and that tab catches up. A browser that's killed can lose the last
   minute of moves.
+- **A save says which edition of the rules it was played under,** and one that doesn't is from the
+  first. One from another edition is never replayed. The page says that the game has changed, and
+  offers to set out again in the same town. That asks first, like any fresh start, and the save is
+  untouched until the yes.
 
 ## The code
 

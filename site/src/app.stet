@@ -8,6 +8,7 @@ import ./ui/clock { Time }
 import ./ui/dialogs { Help, WholeStory }
 import ./ui/drums
 import ./ui/ending { Ending, Goals }
+import ./ui/notices { RulesChanged }
 import ./ui/picture { Picture }
 import ./ui/roster { Roster }
 import ./ui/route { Route }
@@ -26,19 +27,7 @@ view Page() {
   <main class="light">
     <Masthead/>
     <Picture/>
-    <Route/>
-    <div class="desk">
-      <Story/>
-      if game.parade.question() is some(question) {
-        <Vote question={question}/>
-      } else {
-        <Ending on.read={@reading = :whole_story}/>
-      }
-      <aside>
-        <Roster/>
-        if game.parade.step != :arrived { <Goals/> }
-      </aside>
-    </div>
+    if game.diary.is_current() { <Afternoon/> } else { <RulesChanged/> }
     if @reading == :whole_story { <WholeStory on.close={@reading = none}/> }
     if @reading == :help { <Help on.close={@reading = none}/> }
     <dialog.ConfirmDialog/>
@@ -46,12 +35,30 @@ view Page() {
   </main>
 }
 
+view Afternoon() {
+  <Route/>
+  <div class="desk">
+    <Story/>
+    if game.parade.question() is some(question) {
+      <Vote question={question}/>
+    } else {
+      <Ending on.read={@reading = :whole_story}/>
+    }
+    <aside>
+      <Roster/>
+      if game.parade.step != :arrived { <Goals/> }
+    </aside>
+  </div>
+}
+
 view Masthead() {
   <header class="masthead">
     <h1>"The Dragon Votes"</h1>
-    <Time/>
+    if game.diary.is_current() { <Time/> }
     <div class="tools">
-      <Tool label="The story so far" icon={icons.book_open} on.click={@reading = :whole_story}/>
+      if game.diary.is_current() {
+        <Tool label="The story so far" icon={icons.book_open} on.click={@reading = :whole_story}/>
+      }
       <Tool
         label="Drums"
         icon={if drums.is_on { icons.volume_2 } else { icons.volume_x }}

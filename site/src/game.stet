@@ -50,16 +50,21 @@ pub fn go_on() { play([:go_on]) }
 // Returns false if the player would rather keep the story that they have.
 pub fn ask_to_start(town: TownNumber) -> Bool {
   seen = @diary
-  is_same_town = town == seen.town
+  is_going_back = town == seen.town and seen.is_current()
   is_wanted = await dialog.confirm(
-    if is_same_town { "Go back to your doorstep?" } else { "Set out in town {town}?" },
+    if is_going_back { "Go back to your doorstep?" } else { "Set out in town {town}?" },
     detail: "Everyone will climb out, and the story so far will be lost.",
-    accept: if is_same_town { "Go back" } else { "Set out" },
+    accept: if is_going_back { "Go back" } else { "Set out" },
     is_destructive: true,
   )
 
   if is_wanted { start(town, seen) }
   is_wanted
+}
+
+// Asks first, and then takes the player to the new story.
+pub fn set_out(town: TownNumber) {
+  if await ask_to_start(town) { Window.focus("story") }
 }
 
 pub fn start(town: TownNumber, seen: Diary) { save(Diary(town), seen) }

@@ -1,5 +1,6 @@
-import test_tabs { css }
+import test_tabs { css, role }
 import ./player { decide, open_page, story }
+import ./rules/diary { current_edition }
 
 with test_tabs
 
@@ -50,4 +51,27 @@ test "whatever a save from other rules holds, no button touches it before a yes"
 
   tab.reload()
   expect tab.is_visible("The game has changed") and tab.stored(:local, "afternoon") == save
+}
+
+test "a save that doesn't say which rules it was played under opens as it was left" {
+  tab = open_page()
+  tab.store(:local, "afternoon", "\{\"town\":8,\"moves\":[{five_votes}]}")
+  tab.reload()
+
+  // Those were the first edition's, so once the rules change, the page has to say so.
+  expect tab.is_visible("The game has changed") == (current_edition != 1)
+  if current_edition != 1 { return }
+  expect tab.count(role(:alert)) == 0 and tab.texts(css(".clock b")) == ["4:10"]
+  expect tab.texts(css(".roster .name b")) == ["You", "Judge Okafor", "Old Finn"]
+  expect tab.texts(css(".place.taken")) == ["Your doorstep", "Dumpling Market", "Bathhouse"]
+}
+
+test "a save says which rules it was played under, from its first vote or a fresh start" {
+  tab = open_page()
+  mark = "\"edition\":{current_edition}"
+  decide(tab, "Tenor Luca")
+  expect tab.stored(:local, "afternoon")?.contains(mark) == true
+  tab.click("Start again")
+  tab.click("Go back")
+  expect tab.stored(:local, "afternoon") == "\{\"town\":1,\"moves\":[],{mark}}"
 }

@@ -17,12 +17,19 @@ pub fn Diary.new(town: TownNumber) -> Diary { Diary { town, edition: current_edi
 
 pub fn Diary.is_current(self) -> Bool { @edition == current_edition }
 
+// This is all that's read of a save from other rules, whose moves may mean nothing under these.
+data Cover { town: Int = 1, edition: Int = 1 }
+Cover is Json
+
 // Returns none if the save is damaged.
 pub fn read_save(text: Str) -> Diary? {
   // Whatever the text, no move from other rules gets as far as being played again.
   claim if result is some(diary) { diary.edition == current_edition or diary.moves.is_empty() }
 
-  json.try_decode<Diary>(text)
+  if json.try_decode<Diary>(text) is some(diary) and diary.is_current() { return diary }
+  cover = try json.try_decode<Cover>(text)
+  if cover.edition == current_edition { return none }
+  Diary { town: TownNumber.of(cover.town) else 1, moves: [], edition: cover.edition }
 }
 
 // What's saved under these rules comes back whole.

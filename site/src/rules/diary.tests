@@ -35,3 +35,10 @@ test "the last chapter is the parade as it was before the vote that's on show" {
 test "the towns go round" {
   expect Diary { town: 1 }.next_town() == 2 and Diary { town: 9999 }.next_town() == 1
 }
+
+test read_save {
+  `{"town":8,"moves":["go_on"],"edition":0}`   => Diary { town: 8, moves: [], edition: 0 }
+  `{"town":20000,"moves":["fly"],"edition":0}` => Diary { town: 1, moves: [], edition: 0 }
+  `{"town":8,"edition":"new"}`                 => none
+  "nonsense"                                   => none
+}

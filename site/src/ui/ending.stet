@@ -1,6 +1,5 @@
 // The three lanterns that there are to win, and the end of the afternoon.
 import ../game
-import ../rules/diary { TownNumber }
 import ../rules/outcome {
   Lantern, errands_for_lantern, errands_run, is_lit, legs_to_reach_window, promises_broken,
 }
@@ -45,10 +44,10 @@ pub view Ending(on.read) {
       "In town {game.diary.town}, you were outvoted in {@lost} of {outcome.votes_taken(game.parade)} votes."
     </p>
     <div class="row">
-      <button class="primary" on.click={await start(game.diary.next_town())}>
+      <button class="primary" on.click={await game.set_out(game.diary.next_town())}>
         "On to the next town"
       </button>
-      <button on.click={await start(game.diary.town)}>"Try this town again"</button>
+      <button on.click={await game.set_out(game.diary.town)}>"Try this town again"</button>
       <button on.click={on.read()}>"Read the whole story"</button>
     </div>
   </section>
@@ -56,10 +55,6 @@ pub view Ending(on.read) {
 
 fn errands_note(parade: Parade) -> Text {
   if promises_broken(parade) > 0 { "broken" } else { "{errands_run(parade)} so far" }
-}
-
-fn start(town: TownNumber) {
-  if await game.ask_to_start(town) { Window.focus("story") }
 }
 
 table headline(lit: Int) -> Str {
