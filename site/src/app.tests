@@ -1,7 +1,7 @@
 import test_tabs { css, role, wait }
 import ./player {
-  call_vote, decide, fill_dragon, open_after, open_page, reach_baths, reach_fireworks, status,
-  story, supporters, vote,
+  call_vote, decide, fill_dragon, open_after, open_page, reach_baths, reach_fireworks, save_after,
+  status, story, supporters, vote,
 }
 
 with test_tabs
@@ -115,7 +115,7 @@ test "a vote from a tab that's behind isn't counted for a question that it never
   tab.click(role(:radio, "Deckhand Lu"))
 
   // Another tab takes in Luca at the same moment, before this one has heard of it.
-  other_tabs = `{"town":1,"moves":[{"vote":["right","silence"]},"go_on"]}`
+  other_tabs = save_after("B")
   tab.store(:local, "afternoon", other_tabs, is_heard: false)
   tab.click("Decide")
   tab.reload()
@@ -124,7 +124,7 @@ test "a vote from a tab that's behind isn't counted for a question that it never
 
 test "a tab that was left at the window doesn't erase the game that another has begun since" {
   tab = open_after("A".repeat(19))
-  other_tabs = `{"town":2,"moves":[{"vote":["right","silence"]},"go_on"]}`
+  other_tabs = save_after("B", town: 2)
   tab.store(:local, "afternoon", other_tabs, is_heard: false)
   tab.click("On to the next town")
   tab.click("Set out")
@@ -134,7 +134,7 @@ test "a tab that was left at the window doesn't erase the game that another has 
 test "a yes to starting again is only for the story that it was asked about" {
   tab = open_after("AA")
   tab.click("Start again")
-  other_tabs = `{"town":2,"moves":[{"vote":["right","silence"]},"go_on"]}`
+  other_tabs = save_after("B", town: 2)
   tab.store(:local, "afternoon", other_tabs)
   tab.click("Go back")
   expect tab.stored(:local, "afternoon") == other_tabs
@@ -151,7 +151,7 @@ test "no button on any screen lets a tab that's behind change the saved game" {
 
   if screen == "counted" { call_vote(tab, "Old Finn") }
   own = tab.stored(:local, "afternoon")
-  other_tabs = `{"town":2,"moves":[{"vote":["right","silence"]},"go_on"]}`
+  other_tabs = save_after("B", town: 2)
   tools =
     List.filled_by(tab.count(css(".tools button")), i => css(".tools button:nth-child({i + 1})"))
   for button in tools + tab.texts(css(".desk button")) {

@@ -1,13 +1,11 @@
 import test_tabs { css, role }
-import ./player { decide, open_page, story }
+import ./player { decide, open_page, open_save, save_after, story }
 import ./rules/diary { current_edition }
 
 with test_tabs
 
-const five_votes = `,{"vote":["left","silence"]},"go_on"`.repeat(5)[1..]
-
 test "a save from other rules isn't opened, and stays as it is until the player sets out again" {
-  save = "\{\"town\":8,\"moves\":[{five_votes}],\"edition\":0}"
+  save = save_after("AAAAA", town: 8, edition: 0)
   tab = open_page()
   tab.store(:local, "afternoon", save)
   for _ in 0..2 {
@@ -54,9 +52,8 @@ test "whatever a save from other rules holds, no button touches it before a yes"
 }
 
 test "a save that doesn't say which rules it was played under opens as it was left" {
-  tab = open_page()
-  tab.store(:local, "afternoon", "\{\"town\":8,\"moves\":[{five_votes}]}")
-  tab.reload()
+  tab = open_save(save_after("AAAAA", town: 8, edition: 1).replace(`,"edition":1`, ""))
+  expect tab.stored(:local, "afternoon")?.contains("edition") == false
 
   // Those were the first edition's, so once the rules change, the page has to say so.
   expect tab.is_visible("The game has changed") == (current_edition != 1)
@@ -68,10 +65,9 @@ test "a save that doesn't say which rules it was played under opens as it was le
 
 test "a save says which rules it was played under, from its first vote or a fresh start" {
   tab = open_page()
-  mark = "\"edition\":{current_edition}"
   decide(tab, "Tenor Luca")
-  expect tab.stored(:local, "afternoon")?.contains(mark) == true
+  expect tab.stored(:local, "afternoon") == save_after("B")
   tab.click("Start again")
   tab.click("Go back")
-  expect tab.stored(:local, "afternoon") == "\{\"town\":1,\"moves\":[],{mark}}"
+  expect tab.stored(:local, "afternoon") == save_after("")
 }

@@ -5,6 +5,7 @@
 //     Block 3  Bailiff Stig or Captain Obi    then the Harbor (10) or the Dumpling Market (20)
 //     Block 4  Dame Odile or Zuzu             then the Bandstand (10) or the Portrait Studio (15)
 import test_tabs { BrowserTab, css, open_tab, role, wait }
+import ./rules/diary { current_edition }
 
 pub fn open_page() -> BrowserTab {
   tab = open_tab("/")
@@ -83,13 +84,22 @@ pub fn light_every_lantern() -> BrowserTab {
   tab
 }
 
-// Opens an afternoon in which the head has voted for these letters in turn, without a word.
-pub fn open_after(letters: Str, town: Int = 1) -> BrowserTab {
+// Writes the save of an afternoon in which the head has voted for these letters in turn, without a
+// word.
+pub fn save_after(letters: Str, town: Int = 1, edition: Int = current_edition) -> Text {
   moves = letters
     .replace("A", `,{"vote":["left","silence"]},"go_on"`)
     .replace("B", `,{"vote":["right","silence"]},"go_on"`)
+  "\{\"town\":{town},\"moves\":[{moves.strip_prefix(",") else ""}],\"edition\":{edition}}"
+}
+
+pub fn open_after(letters: Str, town: Int = 1) -> BrowserTab {
+  open_save(save_after(letters, town: town))
+}
+
+pub fn open_save(save: Str) -> BrowserTab {
   tab = open_page()
-  tab.store(:local, "afternoon", "\{\"town\":{town},\"moves\":[{moves.strip_prefix(",") else ""}]}")
+  tab.store(:local, "afternoon", save)
   tab.reload()
   tab.set_frame_rate(4)
   tab
