@@ -71,3 +71,12 @@ test "a save says which rules it was played under, from its first vote or a fres
   tab.click("Go back")
   expect tab.stored(:local, "afternoon") == save_after("")
 }
+
+test "the page says so when a save can't be read" {
+  tab = open_save(save_after("AAAAA", town: 8)[..40])
+  expect story(tab).starts_with("I made the dragon")
+  expect tab.texts(role(:alert))
+    == ["Your saved afternoon was damaged, and couldn't be opened as you left it."]
+  decide(tab, "Tenor Luca")
+  expect tab.count(role(:alert)) == 0
+}
