@@ -80,3 +80,22 @@ test "the page says so when a save can't be read" {
   decide(tab, "Tenor Luca")
   expect tab.count(role(:alert)) == 0
 }
+
+test "a save that has lost or gained a piece reopens as it was left, or the page says otherwise" {
+  set_time_limit(120s)
+  save = save_after("AAAAB", town: 8)
+  tab = open_save(save)
+  as_left = story(tab)
+  for damaged in [
+    save.replace(`{"vote":["right","silence"]},`, ""),
+    save.replace(`"go_on",{"vote":["right"`, `{"vote":["right"`),
+    save.replace(`"right","silence"`, `"right",{"promise":"moss"}`),
+    save.replace("right", "up"),
+    save.replace(":8", ":0"),
+    save[1..],
+    save.replace(":8", `:8,"weather":"rain"`),
+  ] {
+    tab.store(:local, "afternoon", damaged)
+    expect (damaged, story(tab) == as_left) == (damaged, tab.count(role(:alert)) == 0)
+  }
+}
