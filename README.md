@@ -69,6 +69,8 @@ run it for the first 20, and slow/every_town.sh for all 9,999. No test listens t
   first. One from another edition is never replayed. The page says that the game has changed, and
   offers to set out again in the same town. That asks first, like any fresh start, and the save is
   untouched until the yes.
+- **A damaged save** starts the afternoon again if it can't be read, and otherwise loses the moves
+  that the rules refuse. Either way, the page says that it couldn't be opened as it was left.
 
 ## The code
 

@@ -8,7 +8,7 @@ import ./ui/clock { Time }
 import ./ui/dialogs { Help, WholeStory }
 import ./ui/drums
 import ./ui/ending { Ending, Goals }
-import ./ui/notices { RulesChanged }
+import ./ui/notices { RulesChanged, SaveDamaged }
 import ./ui/picture { Picture }
 import ./ui/roster { Roster }
 import ./ui/route { Route }
@@ -37,6 +37,7 @@ view Page() {
 
 view Afternoon() {
   <Route/>
+  if game.is_save_damaged { <SaveDamaged/> }
   <div class="desk">
     <Story/>
     if game.parade.question() is some(question) {

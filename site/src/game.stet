@@ -11,6 +11,7 @@ live saved =
 
 pub live diary = @saved.value
 pub live parade = @diary.parade()
+pub live is_save_damaged = @saved.is_unreadable or @diary.has_refused_move()
 
 pub live dragon_before_plea =
   (@diary.chapters().last() else panic("setting out is a chapter")).dragon

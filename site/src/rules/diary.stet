@@ -44,6 +44,16 @@ pub fn Diary.parade(self) -> Parade {
   parade
 }
 
+// The page only saves moves that the rules take, so this is a sign of damage.
+pub fn Diary.has_refused_move(self) -> Bool {
+  var parade = Parade(Town(@town))
+  for move in @moves {
+    if not parade.play(move) { return true }
+  }
+
+  false
+}
+
 // Lists the parade as it was at the start, and each time that it has gone on since.
 pub fn Diary.chapters(self) -> List<Parade> {
   var parade = Parade(Town(@town))

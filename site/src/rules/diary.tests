@@ -23,6 +23,8 @@ test "a save can't vote twice, or promise anything to someone who is outside" {
   expect Diary { moves: forged }.parade() == Diary { moves: honest }.parade()
   expect Diary { moves: forged }.chapters() == Diary { moves: honest }.chapters()
   expect Diary { moves: forged }.parade().dragon.members() == [:head, :guest(:luca)]
+  expect Diary { moves: forged }.has_refused_move()
+    and not Diary { moves: honest }.has_refused_move()
 }
 
 test "the last chapter is the parade as it was before the vote that's on show" {

@@ -12,3 +12,9 @@ pub view RulesChanged() {
     </button>
   </section>
 }
+
+pub view SaveDamaged() {
+  <p class="damaged" role="alert">
+    "Your saved afternoon was damaged, and couldn't be opened as you left it."
+  </p>
+}
