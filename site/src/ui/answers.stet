@@ -26,7 +26,7 @@ pub view Answer(question: Question, side: Side) {
       disabled={@tally is not none}
       on.change={game.choose_side(side)}
     />
-    <span class="title">
+    <span class="title" id="title-{side.name}">
       <span class="paddle paddle-{side.name}">{side.letter()}</span>
       <strong>{words.answer(question, side)}</strong>
       <small>{caption(question, side)}</small>

@@ -23,17 +23,10 @@ h2 { margin: 0; font-size: 1.3rem; line-height: 1.1 }
 .plea:has(:checked) { border-color: var(--ink); background: var(--ink); color: var(--paper) }
 .plea:has(:focus-visible) { outline: 2px solid var(--ink); outline-offset: 2px }
 
-/* The pleas and the button stay within reach when the cards are taller than the window. */
+/* The pleas and the button stay in view together when the cards are taller than the window. */
 .actions { position: sticky; bottom: 0; display: grid; gap: 0.5rem; padding-top: 0.3rem; background: var(--paper) }
 
-/* A phone has room to keep only the button in sight. */
-@media (max-width: 640px) {
-  .actions { display: contents }
-}
-
 footer {
-  position: sticky;
-  bottom: 0;
   display: flex;
   flex-wrap: nowrap;
   align-items: center;
@@ -41,7 +34,6 @@ footer {
   margin: 0;
   padding: 0.35rem 0;
   border-top: 1px solid var(--rule);
-  background: var(--paper);
 }
 
 footer p { flex: 1; margin: 0; font-size: 0.86rem; line-height: 1.3; color: var(--soft-ink) }

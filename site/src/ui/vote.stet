@@ -10,6 +10,9 @@ import ./drums
 import ./wishes { WishIcon }
 import ./words
 
+// This is as in style.css.
+const one_column = "(max-width: 1050px)"
+
 pub view Vote(question: Question) {
   live is_alone = game.parade.dragon.size() == 1
 
@@ -19,7 +22,9 @@ pub view Vote(question: Question) {
       for side in Side.all { <Answer question={question} side={side}/> }
     </div>
     <div class="actions">
-      if not @is_alone and game.parade.tally is none and game.side is not none { <Pleas/> }
+      if not @is_alone and game.parade.tally is none and game.side is some(side) {
+        <Pleas side={side}/>
+      }
       <footer>
         <p role="status" class.verdict={game.parade.tally is not none}>{advice(question)}</p>
         <button class="primary" disabled={game.side is none}>
@@ -48,7 +53,16 @@ fn submit() {
   }
 }
 
-view Pleas() {
+view Pleas(side: Side) {
+  // The pleas stick to the foot of the window, but can't rise above the form. So where that's below
+  // the story, the chosen card is scrolled up far enough to show them both.
+  task make_room {
+    restart on side
+
+    await next_draw()
+    if Window.matches_media(one_column) { Window.scroll_into_view("title-{side.name}") }
+  }
+
   <div class="pleas" role="radiogroup" aria-label="Your plea">
     <span class="eyebrow">"Your plea"</span>
     for plea in game.allowed_pleas key plea {

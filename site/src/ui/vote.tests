@@ -45,6 +45,7 @@ test "on any phone, either card can be tapped and seen, and every plea stays wit
   tab.set_frame_rate(4)
   for card in [1, 2, 1] {
     tab.tap(css(".answer:nth-child({card}) input"))
+    wait(1s)
     expect tab.is_checked(css(".answer:nth-child({card}) input"))
     expect_pleas_in_view(tab, width, height)
     title = tab.bounding_box(css(".answer:nth-child({card}) .title"))
@@ -53,6 +54,8 @@ test "on any phone, either card can be tapped and seen, and every plea stays wit
 
     // What the page says about a plea takes more room than its offer of one.
     tab.tap(css(".plea:last-child input"))
+    wait(1s)
+    expect tab.is_checked(css(".plea:last-child input"))
     expect_pleas_in_view(tab, width, height)
   }
 }
