@@ -1,6 +1,8 @@
 import random
-import test_tabs { css, role }
-import ../player { light_every_lantern, open_after, open_page, reach_baths, story, vote }
+import test_tabs { BrowserTab, css, role }
+import ../player {
+  light_every_lantern, open_after, open_page, reach_baths, save_after, story, vote,
+}
 import ../rules/people { Person }
 import ../story/cast
 
@@ -113,4 +115,26 @@ test "every errand that the story tells is either counted by the lantern or mark
   expect counted == (told.size - visitors.size).with_noun("errand", "errands")
   expect visitors.sorted()
     == told.filter(person => person.errand is none).map(person => Text(person.title)).sorted()
+}
+
+// Lists the goals whose lanterns are dark.
+fn lost_goals(tab: BrowserTab) -> List<Text> { tab.texts(css(".goals li.lost")) }
+
+test "a goal's lantern goes dark when it's lost, and not before" {
+  set_time_limit(120s)
+  (late, short) = ("Reach the window by 6:00 lost", "Arrive on 12 legs or more lost")
+  tab = open_after("A".repeat(9))
+  expect tab.texts(css(".clock")) == ["5:00 Dusk at 6:00 · 20 min to spare"]
+  expect lost_goals(tab) == [] and tab.count(css(".goals li")) == 3
+  tab.store(:local, "afternoon", save_after("A".repeat(10)))
+  expect tab.texts(css(".clock")) == ["5:25 Dusk at 6:00 · running 25 min late"]
+  expect lost_goals(tab) == [late]
+
+  // There are two recruits to come, after 13 votes and after 14.
+  tab.store(:local, "afternoon", save_after("A".repeat(13)))
+  expect tab.is_visible("Inside: 4 votes, 8 legs") and lost_goals(tab) == [late]
+  tab.store(:local, "afternoon", save_after("A".repeat(14)))
+  expect tab.is_visible("Inside: 3 votes, 6 legs") and lost_goals(tab) == [late, short]
+  tab.store(:local, "afternoon", save_after("A".repeat(18)))
+  expect lost_goals(tab) == [late, short]
 }
