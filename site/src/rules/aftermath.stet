@@ -99,6 +99,7 @@ pub fn settle(edit dragon: Dragon, question: Question, tally: Tally) -> List<Eve
   }
 
   claim every event in result { event is :ran_errand(_) | :parted(_, _) }
+  claim dragon.size() <= old dragon.size()
 
   spec at_first = dragon
   var events = List<Event>()

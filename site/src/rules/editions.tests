@@ -9,7 +9,7 @@ import ./parade { Move, Parade }
 import ./people { Person }
 import ./places { Place }
 import ./town { Town }
-import ./walks { random_walk }
+import ./walks { last_move, random_walk }
 
 // There's one for each edition of the rules. Players have saves from these, so never change one. If
 // the rules are meant to change, raise `current_edition`, and add the new fingerprint at the end.
@@ -74,9 +74,7 @@ test "an afternoon that's saved after any move reopens just as it was left" (
 ) {
   var diary = Diary(town)
   for parade in random_walk(town, seed)[1..] {
-    diary.moves.push(
-      if parade.tally is some(tally) { :vote(tally.head, tally.plea) } else { :go_on }
-    )
+    diary.moves.push(last_move(parade))
     reopened = read_save(json.encode(diary)) else panic("a save can be read")
     expect reopened.parade() == parade and not reopened.has_refused_move()
   }

@@ -1,6 +1,7 @@
 // How well the afternoon has gone.
 import ./parade { Parade }
 import ./places { Place }
+import ./prospects { is_out_of_reach }
 
 pub const legs_to_reach_window = 12
 pub const errands_for_lantern = 3
@@ -9,10 +10,24 @@ pub const errands_for_lantern = 3
 pub type Lantern = by_dusk | tall_enough | good_neighbor
 
 pub fn is_lit(lantern: Lantern, parade: Parade) -> Bool {
+  claim if parade.step == :arrived and is_out_of_reach(lantern, parade) { not result }
+
   match lantern {
     :by_dusk => not parade.is_past_dusk()
     :tall_enough => parade.dragon.legs().size >= legs_to_reach_window
     :good_neighbor => errands_run(parade) >= errands_for_lantern and promises_broken(parade) == 0
+  }
+}
+
+// The goals show a lantern as dark by this, while the dragon is still on its way.
+pub fn is_lost(lantern: Lantern, parade: Parade) -> Bool {
+  // `Parade.play` claims that it then stays lost, and `is_lit` that it isn't lit at the window.
+  claim result == is_out_of_reach(lantern, parade)
+
+  match lantern {
+    :by_dusk => parade.minutes_to_spare() < 0
+    :tall_enough => parade.most_legs() < legs_to_reach_window
+    :good_neighbor => promises_broken(parade) > 0
   }
 }
 

@@ -4,9 +4,11 @@ import ./aftermath { is_settled, settle }
 import ./dragon { Dragon, Guest, Member }
 import ./events { Event, news_has_three_parts }
 import ./obstacles { Obstacle }
+import ./outcome { Lantern }
 import ./people { Person }
 import ./places { Place }
 import ./promises { is_honored }
+import ./prospects { earliest_arrival, is_out_of_reach, most_members }
 import ./questions { Question, Road, Side }
 import ./town { Town, block_count }
 import ./voting { Plea, Tally, pleas, take_vote }
@@ -40,8 +42,11 @@ pub type Parade {
         == if @dragon.has(member) { 1 } else { 0 }
     }
   }
+  claim @route.size <= @town.forks.size == block_count - 1
 
 pub fn Parade.new(town: Town) -> Parade {
+  require town.forks.size == block_count - 1
+
   Parade { town, events: [:set_out, :blocked(Obstacle.all[0], is_short_of_legs: true)] }
 }
 
@@ -53,14 +58,28 @@ pub fn Parade.news(self) -> [Event] { @events[@news_from..] }
 
 pub fn Parade.is_past_dusk(self) -> Bool { @minutes > minutes_until_dusk }
 
+// Gives the block of the next obstacle, which is also that of the next recruit.
+fn Parade.next_obstacle(self) -> Int {
+  if @step == :recruiting { @block() } else { @block() + 1 }
+}
+
+// Gives the legs that would reach the window if nobody else left.
+pub fn Parade.most_legs(self) -> Int { @dragon.legs().size + 2 * (block_count - @next_obstacle()) }
+
+// This is negative if even the quickest way would be late.
+pub fn Parade.minutes_to_spare(self) -> Int {
+  minutes_until_dusk - @minutes - @least_minutes_left()
+}
+
 // Gives the minutes to the window by the short roads, with no more stops and nobody else leaving.
 // Even with a recruit at each obstacle, the dragon may be too short for some.
 pub fn Parade.least_minutes_left(self) -> Int {
+  claim @minutes + result == earliest_arrival(self)
+
   if @step == :arrived { return 0 }
   roads = @town.forks[@block()..].sum(fork => min(fork.left.minutes, fork.right.minutes))
-  next_obstacle = if @step == :recruiting { @block() } else { @block() + 1 }
   var legs = @dragon.legs().size, delays = 0
-  for block in next_obstacle..block_count {
+  for block in @next_obstacle()..block_count {
     legs += 2
     delays += Obstacle.all[block].delay(legs)
   }
@@ -152,6 +171,11 @@ pub fn Parade.play(edit self, move: Move) -> Bool {
   // What has happened stays on record, for the lanterns.
   claim if result and move is :go_on { identical(@events, old @events + @news()) }
 
+  // No move wins back a lantern that's lost.
+  claim every lantern: Lantern {
+    if is_out_of_reach(lantern, old self) { is_out_of_reach(lantern, self) }
+  }
+
   question = @question() else return false
   match move {
     :vote(side, plea) => {
@@ -217,9 +241,14 @@ fn Parade.carry_out(edit self, question: Question, tally: Tally) {
     (tally.ballot_of(:guest(person)) is not none) == @dragon.has(:guest(person))
   }
 
+  proved require @question() == question
+
   claim every person: Person {
     is_honored(person, old @dragon, @dragon, @news(), question, tally)
   }
+
+  claim most_members(self) <= most_members(old self)
+  claim earliest_arrival(self) >= earliest_arrival(old self)
 
   claim obeys(old self, self, question, tally.winner())
   claim identical(@events, old @events + @news())
@@ -278,6 +307,8 @@ fn Parade.stop_at(edit self, place: Place) {
 }
 
 fn Parade.take_road(edit self, road: Road) {
+  proved require @route.size < @town.forks.size
+
   @minutes += road.minutes
   @route.push(road.to)
   @events.push(:turned(road))

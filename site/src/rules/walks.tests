@@ -1,7 +1,7 @@
 // Plays whole afternoons, for the tests of other files.
 import random
 import ./outcome { Lantern, is_lit, promises_broken }
-import ./parade { Parade, minutes_until_dusk }
+import ./parade { Move, Parade, minutes_until_dusk }
 import ./questions { Side }
 import ./town { Town }
 import ./voting { pleas, take_vote }
@@ -20,6 +20,11 @@ pub fn random_walk(town: Int, seed: Int) -> List<Parade> {
   }
 
   states
+}
+
+// Gives the move that a walk has just made.
+pub fn last_move(parade: Parade) -> Move {
+  if parade.tally is some(tally) { :vote(tally.head, tally.plea) } else { :go_on }
 }
 
 // Searches for a way to light every lantern, trying the first plea that carries each answer.

@@ -10,7 +10,7 @@ pub fn time_after(minutes: Int) -> Text {
 }
 
 pub view Time() {
-  live spare = minutes_until_dusk - game.parade.minutes - game.parade.least_minutes_left()
+  live spare = game.parade.minutes_to_spare()
 
   <p class="clock" class.late={@spare < 0}>
     <b>{time_after(game.parade.minutes)}</b>

@@ -1,9 +1,12 @@
+import json
 import random
 import test_tabs { BrowserTab, css, role }
 import ../player {
   light_every_lantern, open_after, open_page, reach_baths, save_after, story, vote,
 }
+import ../rules/diary { Diary, TownNumber }
 import ../rules/people { Person }
+import ../rules/walks { last_move, random_walk }
 import ../story/cast
 
 with test_tabs
@@ -137,4 +140,26 @@ test "a goal's lantern goes dark when it's lost, and not before" {
   expect tab.is_visible("Inside: 3 votes, 6 legs") and lost_goals(tab) == [late, short]
   tab.store(:local, "afternoon", save_after("A".repeat(18)))
   expect lost_goals(tab) == [late, short]
+}
+
+test "all afternoon, the dark lanterns are just those that are lost, and each has its word" {
+  set_time_limit(120s)
+  tab = open_page()
+  var seen = Set<(Lantern, Bool)>()
+  for town in 1..=4 {
+    var diary = Diary(TownNumber(town))
+    for parade in random_walk(town, town)[1..] {
+      diary.moves.push(last_move(parade))
+      if parade.tally is none { continue }
+      tab.store(:local, "afternoon", json.encode(diary))
+      lost = Lantern.all.filter(lantern => outcome.is_lost(lantern, parade))
+      expect lost_goals(tab)
+        == lost.map(it => "{goal(it)} {if it == :good_neighbor { "broken" } else { "lost" }}")
+      expect tab.count(css(".goals li", showing: "lost")) == lost.count(it => it != :good_neighbor)
+      expect lost.has(:by_dusk) == tab.has_text(css(".clock"), "running")
+      for lantern in Lantern.all { seen.add((lantern, lost.has(lantern))) }
+    }
+  }
+
+  expect seen.size == 6
 }

@@ -1,0 +1,33 @@
+// What it means for a lantern to be lost, for the claims. None of this is built into the page.
+import ./obstacles { Obstacle }
+import ./outcome { Lantern }
+import ./parade { Parade }
+
+pub spec fn is_out_of_reach(lantern: Lantern, parade: Parade) -> Bool {
+  match lantern {
+    :by_dusk => earliest_arrival(parade) > 150
+    :tall_enough => 2 * most_members(parade) < 12
+    :good_neighbor => parade.events.any(event => event is :parted(_, :promise_broken))
+  }
+}
+
+spec fn recruits_to_come(parade: Parade) -> Int {
+  6 - parade.route.size + if parade.step == :recruiting { 1 } else { 0 }
+}
+
+pub spec fn most_members(parade: Parade) -> Int { parade.dragon.size() + recruits_to_come(parade) }
+
+pub spec fn earliest_arrival(parade: Parade) -> Int {
+  if parade.step == :arrived { return parade.minutes }
+  roads =
+    parade.town.forks[parade.route.size..].sum(fork => min(fork.left.minutes, fork.right.minutes))
+  parade.minutes + roads + least_delays(recruits_to_come(parade), most_members(parade)) + 10
+}
+
+// Each obstacle that's still ahead is tackled without the recruits who come after it.
+pub spec fn least_delays(ahead: Int, members_at_end: Int) -> Int {
+  Obstacle.all.sum(obstacle => {
+    later = 6 - Int(obstacle)
+    if later < ahead { 10 * max(obstacle.legs / 2 - (members_at_end - later), 0) } else { 0 }
+  })
+}
