@@ -62,6 +62,10 @@ run it for the first 20, and slow/every_town.sh for all 9,999. No test listens t
 - **Being late doesn't end the game.** Grandmother waits up, and 6:00 exactly is on time.
 - **The time to spare** is what the quickest way would leave: short roads, no stops and nobody else
   leaving. It counts the delays at obstacles that the dragon can no longer grow enough to clear.
+- **A goal's lantern goes dark** once it's lost: the first when the clock says "running late", the
+  second when every recruit still to come would leave the dragon under 12 legs, and the third when a
+  promise is broken. The first two then say "lost", and the third "broken". Running out of errands
+  doesn't darken the third.
 - **On a phone,** choosing an answer scrolls its card into view, and the pleas stay at the foot of
   the window with "Call the vote" while the cards scroll behind them.
 - **One afternoon is saved at a time,** so every way of starting another asks first. A press in a

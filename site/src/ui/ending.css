@@ -14,6 +14,8 @@ li { margin: 0 }
 .goals li { display: flex; align-items: center; gap: 0.4rem; font-size: 0.8rem; line-height: 1.5 }
 .goals small { margin-inline-start: auto; white-space: nowrap; color: var(--soft-ink) }
 .goals .lantern, .lit .lantern { background-color: var(--gold) }
+.goals .lost .lantern { background-color: #55606e }
+.goals .lost small { font-weight: 700; color: var(--red) }
 .lit .lantern { box-shadow: 0 0 1.4rem 0.3rem rgb(255 197 61 / 0.7) }
 
 .ending { display: grid; gap: 0.8rem }

@@ -1,7 +1,7 @@
 // The three lanterns that there are to win, and the end of the afternoon.
 import ../game
 import ../rules/outcome {
-  Lantern, errands_for_lantern, errands_run, is_lit, legs_to_reach_window, promises_broken,
+  Lantern, errands_for_lantern, errands_run, is_lit, is_lost, legs_to_reach_window, promises_broken,
 }
 import ../rules/parade { Parade, minutes_until_dusk }
 import ./clock { time_after }
@@ -11,10 +11,10 @@ pub view Goals() {
     <h2 id="goals" class="eyebrow">"Three lanterns to light"</h2>
     <ul class="goals">
       for lantern in Lantern.all {
-        <li>
+        <li class.lost={is_lost(lantern, game.parade)}>
           <span class="lantern"></span>
           {goal(lantern)}
-          if lantern == :good_neighbor { <small>{errands_note(game.parade)}</small> }
+          if note(lantern, game.parade) is some(text) { " " <small>{text}</small> }
         </li>
       }
     </ul>
@@ -53,8 +53,13 @@ pub view Ending(on.read) {
   </section>
 }
 
-fn errands_note(parade: Parade) -> Text {
-  if promises_broken(parade) > 0 { "broken" } else { "{errands_run(parade)} so far" }
+fn note(lantern: Lantern, parade: Parade) -> Text? {
+  match lantern {
+    :good_neighbor if is_lost(lantern, parade) => "broken"
+    :good_neighbor => "{errands_run(parade)} so far"
+    _ if is_lost(lantern, parade) => "lost"
+    else => none
+  }
 }
 
 table headline(lit: Int) -> Str {
