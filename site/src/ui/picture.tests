@@ -1,4 +1,7 @@
 import test_tabs { BrowserTab, TestColor, css, wait }
+import ../art/camera { Camera }
+import ../art/stage { spacing }
+import ../art/street { sidewalk }
 import ../player {
   call_vote, decide, fill_dragon, filling_votes, full_town, open_after, open_page, reach_baths,
   reach_fireworks, vote,
@@ -144,4 +147,38 @@ test "the sky warms as the minutes are spent" {
   wait(4s)
   later = tab.color_at(css("canvas"), 2.0, 2.0)
   expect later.b < early.b and later.r > early.r
+}
+
+// Lists where something other than a leg stands on the sidewalk, between the head and the tail's
+// tip. The window has to be 1366 by 768.
+fn strays(tab: BrowserTab, guests: Int) -> List<F64> {
+  length = spacing * F64(guests)
+  camera = Camera(1366.0, 330.0, 0.0, length)
+  ankles = (sidewalk - 2.0 - camera.top) * camera.scale
+  bare = tab.color_at(css("canvas"), -camera.left * camera.scale, ankles)
+  List.filled_by((length / 4.0).to_int_clamped() + 28, i => -4.0 * F64(i)).filter(x => {
+    from_seat = ((x + spacing / 2.0).floor_mod(spacing) - spacing / 2.0).abs()
+    is_on_leg = x > -length - spacing / 2.0 and (from_seat - 14.0).abs() < 7.0
+    not is_on_leg
+      and distance(tab.color_at(css("canvas"), (x - camera.left) * camera.scale, ankles), bare) > 20
+  })
+}
+
+test "no bystander who was left out stands among a full dragon's legs" {
+  set_time_limit(120s)
+  tab = fill_dragon()
+  tab.resize(1366, 768)
+  wait(1s)
+  expect strays(tab, 7) == []
+}
+
+test "no signpost stands behind the dragon, before or during the count" {
+  set_time_limit(120s)
+  tab = open_after("A".repeat(17), town: 3)
+  tab.resize(1366, 768)
+  wait(1s)
+  expect strays(tab, 5) == []
+  call_vote(tab, "Moss")
+  wait(1s)
+  expect strays(tab, 5) == []
 }
