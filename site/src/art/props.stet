@@ -1,8 +1,9 @@
 // Whatever the dragon meets along the sidewalk: bystanders, obstacles and signposts.
+import ../rules/events { Parting }
 import ../rules/obstacles { Obstacle }
 import ../rules/parade { Parade }
+import ../rules/people { Person }
 import ../rules/questions { Pair, Road, Side }
-import ../rules/town { block_count }
 import ./brush { Brush, gold, ink, paper, wood }
 import ./camera { Camera }
 import ./figures
@@ -11,30 +12,61 @@ import ./paddles
 import ./stage { Stage, spot }
 import ./street { sidewalk }
 
-pub fn draw(brush: Brush, camera: Camera, parade: Parade, stage: Stage) {
-  for block in 0..block_count {
+pub type Subject =
+  | obstacle(block: Int)
+  | bystander(block: Int, side: Side)
+  | signpost(Pair<Road>)
+  | leaver(Person, Parting)
+
+pub data Prop { x: F64, subject: Subject }
+
+// Lists everything that stands along the street, from the back to the front.
+pub fn lineup(parade: Parade, stage: Stage) -> List<Prop> {
+  var props = List<Prop>()
+  for block, bystanders in parade.town.bystanders {
     start = spot(block, :recruiting)
-    if camera.sees(start + 250.0) {
-      draw_obstacle(brush, block, parade, stage)
-      draw_bystanders(brush, block, parade, stage)
+    props.push(Prop { x: start + 345.0, subject: :obstacle(block) })
+    for side in Side.all {
+      person = bystanders.on(side)
+      if parade.events.any(event => event is :joined(joiner, _) and joiner == person) { continue }
+      props.push(Prop { x: start + 160.0 + 68.0 * F64(Int(side)), subject: :bystander(block, side) })
     }
 
-    corner = spot(block, :turning) + 250.0
-    if parade.town.forks.get(block) is some(roads) and camera.sees(corner) {
-      brush.at(corner, sidewalk, () => draw_signpost(brush, roads))
+    if parade.town.forks.get(block) is some(roads) {
+      props.push(Prop { x: spot(block, :turning) + 250.0, subject: :signpost(roads) })
     }
   }
 
-  draw_leavers(brush, parade, stage)
+  // Those who have just left stay where the dragon was, and it walks on without them.
+  var x = stage.origin_x + 100.0
+  for event in parade.news() {
+    :parted(person, why) = event else continue
+    props.push(Prop { x, subject: :leaver(person, why) })
+    x -= 60.0
+  }
+
+  props
+}
+
+pub fn draw(brush: Brush, camera: Camera, parade: Parade, stage: Stage) {
+  for prop in lineup(parade, stage) {
+    if not camera.sees(prop.x) { continue }
+    brush.at(prop.x, sidewalk, () => match prop.subject {
+      :obstacle(block) => draw_obstacle(brush, block, parade, stage)
+      :bystander(block, side) => draw_bystander(brush, block, side, parade, stage)
+      :signpost(roads) => draw_signpost(brush, roads)
+      :leaver(person, why) =>
+        figures.bystander(brush, person, if why == :errand_done { 1.0 } else { -1.0 }, stage.seconds)
+    })
+  }
 }
 
 // An obstacle that was cleared gives way as the head comes up to it.
 fn draw_obstacle(brush: Brush, block: Int, parade: Parade, stage: Stage) {
   obstacle = Obstacle.all[block]
-  start = spot(block, :recruiting)
-  nearness = ((stage.head_x - start - 40.0) / 240.0).clamp(0.0, 1.0)
+  nearness = ((stage.head_x - spot(block, :recruiting) - 40.0) / 240.0).clamp(0.0, 1.0)
   aside = if parade.events.has(:cleared(obstacle)) { nearness } else { 0.0 }
-  brush.at(start + 345.0, sidewalk + 4.0, () => {
+  brush.at(0, 4, () => {
     hazards.draw(brush, obstacle, aside, stage.seconds)
     if parade.block() == block and parade.step == :recruiting {
       brush.sign("Needs {obstacle.legs} legs", 0, -165, 15, board: paper, color: ink)
@@ -42,27 +74,10 @@ fn draw_obstacle(brush: Brush, block: Int, parade: Parade, stage: Stage) {
   })
 }
 
-fn draw_bystanders(brush: Brush, block: Int, parade: Parade, stage: Stage) {
-  for side in Side.all {
-    person = parade.town.bystanders[block].on(side)
-    if parade.events.any(event => event is :joined(joiner, _) and joiner == person) { continue }
-    brush.at(spot(block, :recruiting) + 160.0 + 68.0 * F64(Int(side)), sidewalk, () => {
-      figures.bystander(brush, person, 1.0, stage.seconds)
-      if parade.block() == block and parade.step == :recruiting {
-        brush.at(0, -142, () => paddles.draw_letter(brush, side))
-      }
-    })
-  }
-}
-
-// Those who have just left stay where the dragon was, and it walks on without them.
-fn draw_leavers(brush: Brush, parade: Parade, stage: Stage) {
-  var x = stage.origin_x + 100.0
-  for event in parade.news() {
-    :parted(person, why) = event else continue
-    cheer = if why == :errand_done { 1.0 } else { -1.0 }
-    brush.at(x, sidewalk, () => figures.bystander(brush, person, cheer, stage.seconds))
-    x -= 60.0
+fn draw_bystander(brush: Brush, block: Int, side: Side, parade: Parade, stage: Stage) {
+  figures.bystander(brush, parade.town.bystanders[block].on(side), 1.0, stage.seconds)
+  if parade.block() == block and parade.step == :recruiting {
+    brush.at(0, -142, () => paddles.draw_letter(brush, side))
   }
 }
 
