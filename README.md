@@ -66,6 +66,8 @@ run it for the first 20, and slow/every_town.sh for all 9,999. No test listens t
   second when every recruit still to come would leave the dragon under 12 legs, and the third when a
   promise is broken. The first two then say "lost", and the third "broken". Running out of errands
   doesn't darken the third.
+- **Where the dragon stands still,** no outsider, obstacle, signpost or place's sign overlaps it or
+  its paddles. It only passes in front of them as it walks.
 - **On a phone,** choosing an answer scrolls its card into view, and the pleas stay at the foot of
   the window with "Call the vote" while the cards scroll behind them.
 - **One afternoon is saved at a time,** so every way of starting another asks first. A press in a

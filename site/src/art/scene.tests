@@ -12,21 +12,22 @@ table reach(subject: Subject) -> (F64, F64) {
   :leaver(_, _)    => (38.0, 38.0)
 }
 
-const landmark_reach = 175.0
+// A landmark has its name on a sign, at the height of the paddles.
+const sign_reach = 80.0
 
 // The tip of the tail and the whiskers reach this far past the feet, and further than any paddle.
 const overhang = 118.0
 
 fn expect_clear(parade: Parade, stage: Stage) {
+  // The longest dragon has a guest from every block.
   (tail, nose) = (stage.head_x - spacing * F64(block_count) - overhang, stage.head_x + overhang)
   expect props.lineup(parade, stage).filter(prop => {
     (left, right) = reach(prop.subject)
     prop.x - left < nose and tail < prop.x + right
   }) == []
 
-  // A landmark has its name on a sign, at the height of the paddles.
   for block in 1..=parade.route.size {
-    expect landmark_x(block) + landmark_reach < tail or nose < landmark_x(block) - landmark_reach
+    expect landmark_x(block) + sign_reach < tail or nose < landmark_x(block) - sign_reach
   }
 }
 

@@ -5,14 +5,15 @@ import ../rules/parade { Parade, Step }
 
 // Distances are along the street, in units of which a person is about a hundred high.
 pub const spacing = 62.0
-pub const block_width = 1750.0
+pub const block_width = 3020.0
 
-// This is where in its block the head stands for each step.
+// This is where in its block the head stands for each step. They're far enough apart for the
+// longest dragon to stand clear of whatever it has just passed.
 pub table offset_of(step: Step) -> F64 {
   :recruiting => 0.0
-  :stopping   => 680.0
-  :turning    => 1230.0
-  :arrived    => 1500.0
+  :stopping   => 1080.0
+  :turning    => 2070.0
+  :arrived    => 2340.0
 }
 
 pub fn spot(block: Int, step: Step) -> F64 { F64(block) * block_width + offset_of(step) }
@@ -81,7 +82,7 @@ pub fn Stage.advance(edit self, parade: Parade, seconds: F64) {
 fn Stage.walk(edit self, seconds: F64) {
   distance = @goal_x - @head_x
   @pace = approach(@pace, if distance > 0.0 { 1.0 } else { 0.0 }, 6.0 * seconds)
-  @head_x = min(@head_x + @pace * (130.0 + distance) * seconds, @goal_x)
+  @head_x = min(@head_x + @pace * (220.0 + distance) * seconds, @goal_x)
 }
 
 fn rise_for(parade: Parade) -> F64 {
