@@ -19,3 +19,13 @@ test "the first and last legs are in view on any screen" {
   camera = Camera(width, height, 5000.0, length)
   expect camera.left < 5000.0 - length - spacing and 5000.0 + spacing < camera.right
 }
+
+test "the head is hoisted only at the window, and only on twelve legs or more" (
+  town: Int,
+  seed: Int,
+) {
+  for parade in random_walk(town, seed) {
+    is_hoisted = parade.step == :arrived and parade.dragon.size() >= 6
+    expect Stage.settled(parade).rise == if is_hoisted { 1.0 } else { 0.0 }
+  }
+}

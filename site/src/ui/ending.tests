@@ -1,8 +1,11 @@
 import json
 import random
-import test_tabs { BrowserTab, css, role }
+import test_tabs { BrowserTab, css, role, wait }
+import ../art/camera { Camera }
+import ../art/stage { spacing }
 import ../player {
-  light_every_lantern, open_after, open_page, reach_baths, save_after, story, vote,
+  filling_votes, full_town, light_every_lantern, open_after, open_page, reach_baths, save_after,
+  story, vote,
 }
 import ../rules/diary { Diary, TownNumber }
 import ../rules/people { Person }
@@ -162,4 +165,31 @@ test "all afternoon, the dark lanterns are just those that are lost, and each ha
   }
 
   expect seen.size == 6
+}
+
+test "the story, the results and the picture all agree on how the afternoon ended" {
+  set_time_limit(120s)
+  (town, letters, results, lit) = each(
+    (2, "ABABABABABABABABABA", "5:50, 10 legs, 4 errands", [true, false, true]),
+    (3, "ABABABABABABABABABA", "6:05, 14 legs, 3 errands", [false, true, true]),
+    (full_town, "{filling_votes}A", "6:00, 14 legs, 3 errands", [true, true, true]),
+    (2, "BABABABABABABABABAB", "5:40, 12 legs, 2 errands", [true, true, false]),
+  )
+
+  tab = open_after(letters, town: town)
+  expect tab.texts(css(".results b")).join(", ") == results
+  expect tab.has_text(css("#ending"), if lit.has(false) { "two lanterns" } else { "all three" })
+  expect story(tab).contains(if lit[0] { "gold in the last of the light" } else { "in the dark" })
+  expect story(tab).contains(if lit[1] { "hoisted the head" } else { "she leaned out" })
+  tab.resize(1100, 824)
+  wait(1s)
+
+  // The lanterns under the window hang 34 apart, and the first is about 175 ahead of the head's
+  // feet.
+  guests = tab.count(css(".roster li")) - 1
+  head_x = -Camera(1100.0, 354.0, 0.0, spacing * F64(guests)).left
+  for at, is_lit in lit {
+    expect tab.count(css(".results .lit:nth-child({at + 1})")) == if is_lit { 1 } else { 0 }
+    expect is_lit == (tab.color_at(css("canvas"), head_x + 178.0 + 34.0 * F64(at), 151.0).r > 200)
+  }
 }
