@@ -73,9 +73,12 @@ test "an afternoon that's saved after any move reopens just as it was left" (
   seed: Int,
 ) {
   var diary = Diary(town)
-  for parade in random_walk(town, seed)[1..] {
+  states = random_walk(town, seed)
+  for parade in states[1..] {
     diary.moves.push(last_move(parade))
     reopened = read_save(json.encode(diary)) else panic("a save can be read")
     expect reopened.parade() == parade and not reopened.has_refused_move()
   }
+
+  expect diary.chapters() == states.filter(parade => parade.tally is none)
 }

@@ -1,10 +1,18 @@
 // Checks the story against what happened. That's worked out here from the parade before and after
 // each vote, and not from the events that the story is written from.
+import ../rules/dragon { Errand }
+import ../rules/obstacles { Obstacle }
 import ../rules/outcome { is_lit }
 import ../rules/parade { Parade }
+import ../rules/people { Person }
+import ../rules/places { Place }
+import ../rules/questions { Question, Side }
+import ../rules/voting { Tally }
 import ../rules/walks { random_walk }
-import ./narrator { Phrase }
+import ./cast
+import ./narrator { Phrase, tell }
 import ./script { passage }
+import ./sights
 
 // Gives the passage in the head's own plain words, whoever lent them.
 fn plain_story(parade: Parade) -> Text {
@@ -32,4 +40,149 @@ test "the ending agrees with the clock, the legs and the lanterns, right up to t
   }
 
   expect [145, 150, 155].all(minutes => [10, 12, 14].all(legs => seen.has((minutes, legs))))
+}
+
+// One vote, and what came of it.
+data Chapter { before: Parade, question: Question, tally: Tally, after: Parade, story: Text }
+
+fn chapters(town: Int, seed: Int) -> List<Chapter> {
+  states = random_walk(town, seed)
+  states[1..].chunks(2).map(two => Chapter {
+    before: two[0],
+    question: two[0].question() else panic("a count has a question"),
+    tally: two[0].tally else panic("every other state has a count"),
+    after: two[1],
+    story: plain_story(two[1]),
+  })
+}
+
+// Expects a line of the script to be told once if it's true, and otherwise not at all.
+fn Chapter.expect_told(self, line: Str, is_true: Bool) {
+  words = tell(line, @after.dragon).map(plain_words).join("")
+  expect (words, @story.split_text(words).list().size - 1) == (words, if is_true { 1 } else { 0 })
+}
+
+fn Chapter.ballots_for(self, side: Side) -> Int { @tally.ballots.count(it => it.side == side) }
+
+fn Chapter.stop(self) -> Place? {
+  if @question is :adventure(place) and @tally.winner() == :left { place } else { none }
+}
+
+// Gives the time that was lost at an obstacle, if one was tackled.
+fn Chapter.delay(self) -> Int? {
+  if @question is :recruit(_) { @after.minutes - @before.minutes } else { none }
+}
+
+fn Chapter.is_short_of_legs(self) -> Bool {
+  @after.step == :recruiting and 2 * @after.dragon.size() < @after.obstacle().legs
+}
+
+test "the story's numbers are the score, the minutes that were lost and the legs that are needed" (
+  town: Int,
+  seed: Int,
+) {
+  for chapter in chapters(town, seed) {
+    winner = chapter.tally.winner()
+    (ayes, noes) = (chapter.ballots_for(winner), chapter.ballots_for(winner.other()))
+    var numbers = List<Int>()
+    if noes > 0 { numbers.extend([ayes, noes]) }
+    if chapter.delay() is some(minutes) and minutes > 0 { numbers.push(minutes) }
+    if chapter.is_short_of_legs() { numbers.push(chapter.after.obstacle().legs) }
+    expect chapter.story.words()
+        .list()
+        .filter_map(word => word.replace(",", "").replace(".", "").to_int())
+      == numbers
+    chapter.expect_told("nobody disagreed", noes == 0 and ayes > 1)
+    chapter.expect_told("the head had the last word", ayes == noes)
+    chapter.expect_told("the head was carried along backward", winner != chapter.tally.head)
+  }
+}
+
+test "the story tells of just those who joined, ran an errand, left or visited" (
+  town: Int,
+  seed: Int,
+) {
+  set_time_limit(120s)
+  for chapter in chapters(town, seed) {
+    Chapter { before, question, after, .. } = chapter
+    chapter.expect_told("there was a [we]", question is :recruit(_) and before.dragon.size() == 1)
+    for person in Person.all {
+      (was, now) = (before.dragon.guest(person), after.dragon.guest(person))
+      has_joined = was is none and now is not none
+      has_left = was is not none and now is none
+      ran_errand = was is not none and person.errand is some(place) and chapter.stop() == place
+      has_visited = after.step == :arrived and now is not none and person.errand is none
+      was_promised = was?.errand == Errand.promised
+      chapter.expect_told("{person.title} crawled under the sheet", has_joined)
+      chapter.expect_told("had {cast.errand(person)}.", has_joined)
+      chapter.expect_told(cast.errand_done(person), ran_errand or has_visited)
+      chapter.expect_told("{person.title} thanked", has_left and ran_errand)
+      chapter.expect_told(
+        "{person.title} had been promised",
+        has_left and not ran_errand and was_promised,
+      )
+      is_outvoted = has_left and not ran_errand and not was_promised
+      chapter.expect_told("{person.title}, outvoted three times", is_outvoted)
+      if is_outvoted { expect was?.losses == 2 }
+    }
+  }
+}
+
+test "the story tells of just the roads, stops and obstacles that the dragon met" (
+  town: Int,
+  seed: Int,
+) {
+  set_time_limit(120s)
+  var stops = List<Place>()
+  for chapter in chapters(town, seed) {
+    Chapter { before, question, after, .. } = chapter
+    if chapter.stop() is some(place) { stops.push(place) }
+    for place in Place.all {
+      has_turned = question is :turn(_) and after.route.last() == place
+      is_long_way = after.minutes - before.minutes > 10
+      has_passed = question == :adventure(place) and chapter.stop() is none
+      chapter.expect_told("the long way, to the {place.title}", has_turned and is_long_way)
+      chapter.expect_told("the short way to the {place.title}", has_turned and not is_long_way)
+      chapter.expect_told(sights.approach(place), after.question() == Question.adventure(place))
+      chapter.expect_told(sights.adventure(place), chapter.stop() == place)
+      chapter.expect_told("the {place.title} had to manage without", has_passed)
+      chapter.expect_told(sights.keepsake(place), after.step == :arrived and stops.has(place))
+    }
+
+    chapter.expect_told("nothing but the [dragon]", after.step == :arrived and stops.is_empty())
+    if after.question() is some(:turn(roads)) {
+      chapter.expect_told("{roads.left.to.title} one way and the {roads.right.to.title}", true)
+    }
+
+    for obstacle in Obstacle.all {
+      delay = if before.obstacle() == obstacle { chapter.delay() } else { none }
+      is_ahead = after.step == :recruiting and after.obstacle() == obstacle
+      chapter.expect_told(sights.warning(obstacle), is_ahead)
+      chapter.expect_told(sights.triumph(obstacle), delay == 0)
+      chapter.expect_told(sights.setback(obstacle), delay is some(minutes) and minutes > 0)
+    }
+
+    has_the_legs = after.step == :recruiting and not chapter.is_short_of_legs()
+    chapter.expect_told("had the [legs] for it", has_the_legs)
+  }
+}
+
+test "the story's sun keeps time with the clock" (town: Int, seed: Int) {
+  for chapter in chapters(town, seed) {
+    (now, is_at_fork) = (chapter.after.minutes, chapter.after.step == :turning)
+    chapter.expect_told("[Sun] was still high", is_at_fork and now < 30)
+    chapter.expect_told("[Sun] had begun to lean", is_at_fork and 30 <= now < 70)
+    chapter.expect_told("[Sun] hung just over the chimneys", is_at_fork and 70 <= now < 110)
+    chapter.expect_told("[Sun] was sinking", is_at_fork and 110 <= now <= 150)
+    chapter.expect_told("The stars were coming out", is_at_fork and now > 150)
+    chapter.expect_told("[Sun] went down", chapter.before.minutes <= 150 < now)
+  }
+}
+
+// The tests above take these lines as given.
+test "each line of the tables names its own person or place, and spells out the true number" {
+  expect Person.all.all(person => cast.errand_done(person).starts_with(person.title))
+  expect Place.all.all(place => sights.approach(place).contains(place.title))
+  expect sights.warning(:inspector).contains("fewer than ten legs")
+    and Obstacle.inspector.legs == 10
 }

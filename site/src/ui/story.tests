@@ -1,5 +1,5 @@
 import test_tabs { css }
-import ../player { decide, open_after, open_page, story }
+import ../player { call_vote, decide, open_after, open_page, story }
 import ../rules/people { Person }
 
 with test_tabs
@@ -28,4 +28,16 @@ test "whatever a tooltip tells is also on a button or in the page's own text" {
       expect tab.has_text(css(".roster li", showing: person.title), place.title)
     }
   }
+}
+
+test "the story gives the whole of a delay" {
+  expect story(open_after("A".repeat(15))).contains("It cost 20 minutes.")
+}
+
+test "a visitor who has just lost a vote still has their visit told" {
+  tab = open_after("ABABABABABABABABAB", town: 2)
+  call_vote(tab, tab.texts(css(".answer strong"))[0])
+  expect tab.texts(css(".answer.lost .supporter b")).has("Notary Wen")
+  tab.click("Go on")
+  expect story(tab).contains("Notary Wen got page nine signed.")
 }
