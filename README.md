@@ -39,11 +39,28 @@ It's proved that the page starts an afternoon over only after a yes to a questio
 else writes the save but voting and going on. It's only tested that those two just add to it, and
 that a tab that's behind can't change it.
 
+**A lantern that's shown as lost is never lit at the window.** It's proved that the rules call a
+lantern lost in just the cases below, that no move wins it back, and that it's then unlit at the
+window. That takes a town to have six forks, which is checked whenever an afternoon starts or is
+loaded. It's only tested that the goals show what the rules say, and that a lantern that's earned is
+lit.
+
+**A saved afternoon reopens just as it was left, or the page says that it can't.** It's proved that
+reading a save never gives a move from another edition, and that one from this edition reads back as
+it was written. It's only tested that the page reads its save that way, shows its notices, and
+leaves another edition's save alone, and that the rules haven't changed since their edition was
+marked. The page can't tell if whole votes have gone missing from a save, as when a browser is
+killed.
+
+**The story never contradicts the clock or the lanterns.** That's only tested, by checking each
+chapter of drawn afternoons against what happened: its numbers, people, places, sun and ending.
+
 The proofs are about calls that return, so it's only tested that nothing panics. They take the
 tables of people, places, obstacles and words as given, and say nothing of what a view shows or of
-which lines the story tells. The lanterns, the clock's face and its time to spare, and the layout of
-towns are only tested. A search shows that all three lanterns can be lit in every town. The tests
-run it for the first 20, and slow/every_town.sh for all 9,999. No test listens to the drums.
+which lines the story tells. The clock's face and its time to spare, the layout of towns, the pleas'
+place on a phone and the room around the dragon are only tested. A search shows that all three
+lanterns can be lit in every town. The tests run it for the first 20, and slow/every_town.sh for all
+9,999. No test listens to the drums.
 
 ## Where the brief was silent
 
@@ -84,8 +101,9 @@ run it for the first 20, and slow/every_town.sh for all 9,999. No test listens t
 
 In site/src, rules/ has the game and story/ has the narrator, and neither knows about the page. art/
 paints the canvas, ui/ has the views, and game.stet has the state. Only the moves are saved, and
-they're played again on loading. So a change to the rules, or to how towns are dealt, changes a game
-that's under way. The claims about a whole move are on `Parade.play`. The `spec` functions that
+they're played again on loading. So after a change to the rules, or to how towns are dealt, raise
+`current_edition` in rules/diary.stet and add the new fingerprint to rules/editions.tests, which
+fails until you do. The claims about a whole move are on `Parade.play`. The `spec` functions that
 claims use state the rules a second time on purpose, so don't merge them with the code.
 
 The page uses Stet's look, icons, dialogs and tooltips. It leaves extra/data_table, since the roster
