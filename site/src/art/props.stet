@@ -29,7 +29,10 @@ pub fn lineup(parade: Parade, stage: Stage) -> List<Prop> {
     for side in Side.all {
       person = bystanders.on(side)
       if parade.events.any(event => event is :joined(joiner, _) and joiner == person) { continue }
-      props.push(Prop { x: start + 160.0 + 68.0 * F64(Int(side)), subject: :bystander(block, side) })
+      props.push(Prop {
+        x: start + 160.0 + 68.0 * F64(Int(side)),
+        subject: :bystander(block, side),
+      })
     }
 
     if parade.town.forks.get(block) is some(roads) {
@@ -55,8 +58,12 @@ pub fn draw(brush: Brush, camera: Camera, parade: Parade, stage: Stage) {
       :obstacle(block) => draw_obstacle(brush, block, parade, stage)
       :bystander(block, side) => draw_bystander(brush, block, side, parade, stage)
       :signpost(roads) => draw_signpost(brush, roads)
-      :leaver(person, why) =>
-        figures.bystander(brush, person, if why == :errand_done { 1.0 } else { -1.0 }, stage.seconds)
+      :leaver(person, why) => figures.bystander(
+        brush,
+        person,
+        if why == :errand_done { 1.0 } else { -1.0 },
+        stage.seconds,
+      )
     })
   }
 }

@@ -236,12 +236,10 @@ fn make_promise(edit dragon: Dragon, person: Person) {
 
 fn Parade.carry_out(edit self, question: Question, tally: Tally) {
   // These are the claims that `play` makes about going on.
-  proved require @tally is none and @step != :arrived
+  proved require @tally is none and @step != :arrived and @question() == question
   proved require every person: Person {
     (tally.ballot_of(:guest(person)) is not none) == @dragon.has(:guest(person))
   }
-
-  proved require @question() == question
 
   claim every person: Person {
     is_honored(person, old @dragon, @dragon, @news(), question, tally)
@@ -249,7 +247,6 @@ fn Parade.carry_out(edit self, question: Question, tally: Tally) {
 
   claim most_members(self) <= most_members(old self)
   claim earliest_arrival(self) >= earliest_arrival(old self)
-
   claim obeys(old self, self, question, tally.winner())
   claim identical(@events, old @events + @news())
   claim every person: Person {
@@ -273,7 +270,8 @@ fn Parade.carry_out(edit self, question: Question, tally: Tally) {
 
   spec deeds = @news()
 
-  // Taking these three in turn keeps the proof quick.
+  // Taking these four in turn keeps the proof quick.
+  prove every event in deeds { event is not :ran_errand(_) | :parted(_, _) }
   prove @minutes == old @minutes + minutes_for(old self, question, tally.winner())
   prove every place: Place {
     deeds.has(:stopped_at(place)) == (question == :adventure(place) and tally.winner() == :left)
@@ -287,6 +285,7 @@ fn Parade.carry_out(edit self, question: Question, tally: Tally) {
   if @is_past_dusk() and not was_past_dusk { @events.push(:dusk_fell) }
   @events.push(next)
   proof news_has_three_parts(@news(), deeds, fates, @news()[deeds.size + fates.size..])
+  proof prospects.arrival_only_slips(old self, self)
 }
 
 fn Parade.recruit(edit self, person: Person) {
