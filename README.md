@@ -19,6 +19,30 @@ browser, and each town deals the places and the people differently.
 
 It's written in Stet, whose pages are experimental. It has only been tried in Chromium.
 
+## By-laws
+
+Just before a fork, a folk with two or more inside moves its by-law, once an afternoon, win or lose.
+"Adopt it" offers the wishes below, and is worth 6 more to a guest of that folk. "Leave things as
+they are" offers calm. A motion takes no time, and is otherwise an ordinary vote.
+
+| Folk | By-law | Offers | While it stands | On the dragon |
+|-|-|-|-|-|
+| Sailors | Hoist a sail | haste, music | Every road takes 10 minutes, so neither offers haste. Stops take 5 minutes more | A sail |
+| Cooks | Second helpings | food, music | Nobody leaves for being outvoted, though lost votes are still counted. Pressing on offers no haste | A steaming pot |
+| Children | No speeches | mischief, haste | You can't mention a wish, but may still promise. Stops take 10 minutes less | A pinwheel |
+| Lawyers | Put it in writing | applause, mischief | Every errand still wanted on the way becomes a promise, including each recruit's | A scroll |
+| Actors | The show must go on | applause, music | Nobody gets off at their errand. Two lost votes running make a guest leave | A feather boa |
+
+- Several can stand at once. Their minutes add up, and the cooks' rule on leaving beats the actors'.
+- A by-law lapses for good once fewer than two of its folk are inside.
+- Whatever comes of a vote follows the by-laws that stood when it was called. Then by-laws begin and
+  lapse, and then the lawyers' promises are made.
+- A guest only leaves as outvoted on a vote that they've just lost. A promise, or their errand being
+  run, still keeps them.
+- The lawyers' promises buy no ballot, but are otherwise like yours, for the third lantern too. They
+  outlast the by-law.
+- A guest who stayed past their errand doesn't get off when the actors' by-law lapses.
+
 ## The rules that it keeps
 
 | Rule | Proved | Only tested |
@@ -68,8 +92,15 @@ lanterns can be lit in every town. The tests run it for the first 20, and slow/e
   one, with plain words. Groups that tie take turns, word by word, starting afresh in each
   paragraph.
 - **People can leave:** at their errand, over a broken promise, or on being outvoted three times
-  running. A guest stays if a promise holds them, or if their third lost vote runs their errand.
-  Their leaving is told without their words.
+  running, unless a by-law says otherwise. A guest stays if a promise holds them, or if their last
+  lost vote runs their errand. That starts their count again, and it's this count that the story
+  gives. Their leaving is told without their words.
+- **A by-law can lapse as it's adopted,** if its own motion drives out one of its two movers. The
+  story tells both, and it has no effect. One doesn't lapse if a vote loses one of its two folk and
+  recruits another.
+- **Any by-law that takes a plea away is named beside the pleas.** That includes the sailors' at a
+  fork and the cooks' at a stop, where haste can't be mentioned, and the lawyers', which leaves
+  nothing to promise.
 - **"The story so far"** keeps each chapter as it was told, with the words of people who have left
   since.
 - **Every block adds someone.** The vote is on which of two bystanders it is.
