@@ -58,7 +58,9 @@ pub proof fn warnings_come_true(guest: Guest, question: Question, tally: Tally) 
 // it was, promised or not.
 spec fn errand_after(guest: Guest, question: Question, tally: Tally) -> Errand {
   if guest.errand is :done | :missed { return guest.errand }
-  if question is :adventure(place) and guest.person.errand == place and tally.winner() == :left {
+  if question is :adventure(stop)
+      and guest.person.errand == stop.place
+      and tally.winner() == :left {
     return :done
   }
 
@@ -89,7 +91,7 @@ fn has_won(guest: Guest, tally: Tally) -> Bool {
 }
 
 fn is_errand_here(guest: Guest, question: Question) -> Bool {
-  question is :adventure(place) and guest.person.errand == place
+  question is :adventure(stop) and guest.person.errand == stop.place
 }
 
 // Gives everyone who voted their fate, and returns what there is to tell about it.

@@ -1,3 +1,4 @@
+import ./by_laws { stop_under }
 import ./questions { Pair, Road, Side }
 import ./voting { Ballot }
 
@@ -12,7 +13,7 @@ fn count(guest: Guest, side: Side, winner: Side) -> Tally {
   Tally { ballots, head: winner, plea: :silence }
 }
 
-const elsewhere: Question = :adventure(:library)
+const elsewhere: Question = :adventure(stop_under([], :library))
 
 test "the third loss in a row is the last, and a win starts the count again" {
   twice = Guest { person: :ada, losses: 2 }
@@ -33,7 +34,7 @@ test "an errand is missed by turning away or by pressing on, and only a promise 
     right: Road { to: :market, minutes: 15 },
   })
 
-  for question in [fork, :adventure(:bell_tower)] {
+  for question in [fork, :adventure(stop_under([], :bell_tower))] {
     hoping = Guest { person: :ada }
     promised = Guest { person: :ada, errand: :promised }
     expect fate(hoping, question, count(hoping, :left, :right))
@@ -46,7 +47,8 @@ test "an errand is missed by turning away or by pressing on, and only a promise 
 test "once their errand is done, some stay and some get off" {
   ada = Guest { person: :ada, errand: :promised }
   finn = Guest { person: :finn }
-  expect fate(ada, :adventure(:bell_tower), count(ada, :left, :left))
+  expect fate(ada, :adventure(stop_under([], :bell_tower)), count(ada, :left, :left))
     == Fate { guest: Guest { person: :ada, errand: :done }, parting: none }
-  expect fate(finn, :adventure(:baths), count(finn, :left, :left)).parting == Parting.errand_done
+  expect fate(finn, :adventure(stop_under([], :baths)), count(finn, :left, :left)).parting
+    == Parting.errand_done
 }

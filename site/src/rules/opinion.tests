@@ -1,8 +1,9 @@
+import ./by_laws { stop_under }
 import ./people { Person }
 import ./questions { Pair }
 
 // Stopping offers music and food, and pressing on offers haste.
-const stop: Question = :adventure(:bandstand)
+const stop: Question = :adventure(stop_under([], :bandstand))
 
 fn both_answers(guest: Guest, question: Question, heard: Heard = :nothing) -> List<Int> {
   Side.all.map(side => desire(guest, question, side, heard))

@@ -1,6 +1,7 @@
 // One afternoon's journey, from the doorstep to Grandmother's window.
 import json { Json }
 import ./aftermath { is_settled, settle }
+import ./by_laws { ByLaw, fork_under, stop_under }
 import ./dragon { Dragon, Guest, Member }
 import ./events { Event, news_has_three_parts }
 import ./obstacles { Obstacle }
@@ -9,7 +10,7 @@ import ./people { Person }
 import ./places { Place }
 import ./promises { is_honored }
 import ./prospects { earliest_arrival, is_out_of_reach, most_members }
-import ./questions { Question, Road, Side }
+import ./questions { Question, Road, Side, Stop }
 import ./town { Town, block_count }
 import ./voting { Plea, Tally, pleas, take_vote }
 
@@ -29,6 +30,8 @@ pub type Parade {
   pub readonly minutes: Int = 0,
   // This has the place in each block so far, apart from the first, which has only the doorstep.
   pub readonly route: List<Place> = [],
+  // These are the by-laws that stand, in the order that they were adopted.
+  pub readonly by_laws: List<ByLaw> = [],
   // A vote that has been counted waits here until the dragon goes on.
   pub readonly tally: Tally? = none,
   pub readonly events: List<Event>,
@@ -89,12 +92,16 @@ pub fn Parade.least_minutes_left(self) -> Int {
 
 pub fn Parade.question(self) -> Question? {
   // The adventure on offer is the one at the place that the dragon last turned to.
-  claim if result is some(:adventure(place)) { @route.last() == place }
+  claim if result is some(:adventure(stop)) { @route.last() == stop.place }
+
+  // The stop and the roads are as the standing by-laws make them.
+  claim if result is some(:adventure(stop)) { stop == stop_under(@by_laws, stop.place) }
+  claim if result is some(:turn(roads)) { roads == fork_under(@by_laws, @town.forks[@route.size]) }
 
   match @step {
     :recruiting => Question.recruit(@town.bystanders[@block()])
-    :stopping => Question.adventure(@route[@block() - 1])
-    :turning => Question.turn(@town.forks[@block()])
+    :stopping => Question.adventure(stop_under(@by_laws, @route[@block() - 1]))
+    :turning => Question.turn(fork_under(@by_laws, @town.forks[@block()]))
     :arrived => none
   }
 }
@@ -194,14 +201,19 @@ pub fn Parade.play(edit self, move: Move) -> Bool {
 
 // The dragon does what has won a vote, and nothing that hasn't.
 spec fn obeys(before: Parade, after: Parade, question: Question, winner: Side) -> Bool {
-  stop = if question is :adventure(place) and winner == :left { some(place) } else { none }
   takes_in(before.dragon, after.dragon, recruit_for(question, winner))
-    and (every place: Place { after.news().has(:stopped_at(place)) == (stop == place) })
+    and (every place: Place {
+      after.news().has(:stopped_at(place)) == stops_at(place, question, winner)
+    })
     and after.minutes
       == before.minutes
         + minutes_for(before, question, winner)
         + (if after.step == :arrived { 10 } else { 0 })
     and (question is :turn(_) or after.route == before.route)
+}
+
+spec fn stops_at(place: Place, question: Question, winner: Side) -> Bool {
+  question is :adventure(stop) and stop.place == place and winner == :left
 }
 
 spec fn recruit_for(question: Question, winner: Side) -> Person? {
@@ -225,7 +237,7 @@ spec fn minutes_for(before: Parade, question: Question, winner: Side) -> Int {
       10 * max(before.obstacle().legs / 2 - members, 0)
     }
     :turn(roads) => roads.on(winner).minutes
-    :adventure(place) => if winner == :left { place.minutes } else { 0 }
+    :adventure(stop) => if winner == :left { stop.minutes } else { 0 }
   }
 }
 
@@ -260,10 +272,10 @@ fn Parade.carry_out(edit self, question: Question, tally: Tally) {
   @events.push(:voted(tally))
   match question {
     :recruit(bystanders) => @recruit(bystanders.on(tally.winner()))
-    :adventure(place) => if tally.winner() == :left {
-      @stop_at(place)
+    :adventure(stop) => if tally.winner() == :left {
+      @stop_at(stop)
     } else {
-      @events.push(:passed_by(place))
+      @events.push(:passed_by(stop.place))
     }
     :turn(roads) => @take_road(roads.on(tally.winner()))
   }
@@ -274,7 +286,7 @@ fn Parade.carry_out(edit self, question: Question, tally: Tally) {
   prove every event in deeds { event is not :ran_errand(_) | :parted(_, _) }
   prove @minutes == old @minutes + minutes_for(old self, question, tally.winner())
   prove every place: Place {
-    deeds.has(:stopped_at(place)) == (question == :adventure(place) and tally.winner() == :left)
+    deeds.has(:stopped_at(place)) == stops_at(place, question, tally.winner())
   }
 
   prove takes_in(old @dragon, @dragon, recruit_for(question, tally.winner()))
@@ -300,9 +312,9 @@ fn Parade.recruit(edit self, person: Person) {
   )
 }
 
-fn Parade.stop_at(edit self, place: Place) {
-  @minutes += place.minutes
-  @events.push(:stopped_at(place))
+fn Parade.stop_at(edit self, stop: Stop) {
+  @minutes += stop.minutes
+  @events.push(:stopped_at(stop.place))
 }
 
 fn Parade.take_road(edit self, road: Road) {

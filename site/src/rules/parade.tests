@@ -17,7 +17,10 @@ test "each block votes on its own bystanders, then its own adventure, and then i
   var expected = List<Question>()
   for block, bystanders in end.town.bystanders {
     expected.push(:recruit(bystanders))
-    if block > 0 { expected.push(:adventure(end.route[block - 1])) }
+    if block > 0 {
+      expected.push(:adventure(stop_under([], end.route[block - 1])))
+    }
+
     if block < 6 { expected.push(:turn(end.town.forks[block])) }
   }
 
@@ -88,7 +91,7 @@ test "the dragon does what wins each vote" (town: Int, seed: Int) {
     match before.question() else panic("a count has a question") {
       :recruit(two) => expect after.dragon.has(:guest(if is_left { two.left } else { two.right }))
       :turn(two) => expect after.route.last() == if is_left { two.left.to } else { two.right.to }
-      :adventure(place) => expect after.news().has(:stopped_at(place)) == is_left
+      :adventure(stop) => expect after.news().has(:stopped_at(stop.place)) == is_left
     }
   }
 }

@@ -20,7 +20,7 @@ pub spec fn is_honored(
 ) -> Bool {
   has_walked_out = news.has(:parted(person, :promise_broken))
   is_stopping_there =
-    question is :adventure(place) and person.errand == place and count.winner() == :left
+    question is :adventure(stop) and person.errand == stop.place and count.winner() == :left
   if not is_held(before, person) {
     not is_held(after, person) and not has_walked_out
   } else if question.rules_out(count.winner(), person.errand) {

@@ -33,8 +33,11 @@ pub fn Pair.on(self, side: Side) -> T {
 
 pub data Road { to: Place, minutes: Int }
 
-// For an adventure, the left answer is to stop and the right one is to press on.
-pub type Question = recruit(Pair<Person>) | turn(Pair<Road>) | adventure(Place)
+pub data Stop { place: Place, minutes: Int, is_passing_hasty: Bool }
+
+// For an adventure, the left answer is to stop and the right one is to press on. Roads and stops
+// are given as the by-laws have left them.
+pub type Question = recruit(Pair<Person>) | turn(Pair<Road>) | adventure(Stop)
 
 // Lists the wishes that an answer would satisfy. A recruit brings their own tastes along.
 pub fn Question.wishes(self, side: Side) -> List<Wish> {
@@ -44,8 +47,8 @@ pub fn Question.wishes(self, side: Side) -> List<Wish> {
       :recruit(bystanders) => wish == bystanders.on(side).loves or wish == bystanders.on(side).likes
       :turn(roads) if wish == :haste => roads.on(side).minutes < roads.on(side.other()).minutes
       :turn(roads) => wish == roads.on(side).to.offers or wish == roads.on(side).to.also_offers
-      :adventure(_) if side == :right => wish == :haste
-      :adventure(place) => wish == place.offers or wish == place.also_offers
+      :adventure(stop) if side == :right => wish == :haste and stop.is_passing_hasty
+      :adventure(stop) => wish == stop.place.offers or wish == stop.place.also_offers
     }
   }
 
@@ -56,7 +59,8 @@ pub fn Question.wishes(self, side: Side) -> List<Wish> {
       is_shorter = road.minutes < roads.on(side.other()).minutes
       if is_shorter { road.to.wishes() + [Wish.haste] } else { road.to.wishes() }
     }
-    :adventure(place) => if side == :left { place.wishes() } else { [:haste] }
+    :adventure(stop) if side == :left => stop.place.wishes()
+    :adventure(stop) => if stop.is_passing_hasty { [:haste] } else { [] }
   }
 }
 
@@ -65,7 +69,7 @@ pub fn Question.serves(self, side: Side) -> Place? {
   match self {
     :recruit(_) => none
     :turn(roads) => roads.on(side).to
-    :adventure(place) => if side == :left { place } else { none }
+    :adventure(stop) => if side == :left { stop.place } else { none }
   }
 }
 
@@ -74,7 +78,7 @@ pub fn Question.rules_out(self, side: Side, errand: Place?) -> Bool {
   claim result == match self {
     :recruit(_) => false
     :turn(roads) => errand == roads.on(side.other()).to and errand != roads.on(side).to
-    :adventure(place) => errand == place and side == :right
+    :adventure(stop) => errand == stop.place and side == :right
   }
 
   errand is not none and @serves(side.other()) == errand and @serves(side) != errand

@@ -65,7 +65,11 @@ fn Chapter.expect_told(self, line: Str, is_true: Bool) {
 fn Chapter.ballots_for(self, side: Side) -> Int { @tally.ballots.count(it => it.side == side) }
 
 fn Chapter.stop(self) -> Place? {
-  if @question is :adventure(place) and @tally.winner() == :left { place } else { none }
+  if @question is :adventure(stop) and @tally.winner() == :left { stop.place } else { none }
+}
+
+fn is_about(question: Question?, place: Place) -> Bool {
+  question is some(:adventure(stop)) and stop.place == place
 }
 
 // Gives the time that was lost at an obstacle, if one was tackled.
@@ -140,10 +144,10 @@ test "the story tells of just the roads, stops and obstacles that the dragon met
     for place in Place.all {
       has_turned = question is :turn(_) and after.route.last() == place
       is_long_way = after.minutes - before.minutes > 10
-      has_passed = question == :adventure(place) and chapter.stop() is none
+      has_passed = is_about(question, place) and chapter.stop() is none
       chapter.expect_told("the long way, to the {place.title}", has_turned and is_long_way)
       chapter.expect_told("the short way to the {place.title}", has_turned and not is_long_way)
-      chapter.expect_told(sights.approach(place), after.question() == Question.adventure(place))
+      chapter.expect_told(sights.approach(place), is_about(after.question(), place))
       chapter.expect_told(sights.adventure(place), chapter.stop() == place)
       chapter.expect_told("the {place.title} had to manage without", has_passed)
       chapter.expect_told(sights.keepsake(place), after.step == :arrived and stops.has(place))

@@ -46,7 +46,7 @@ fn caption(question: Question, side: Side) -> Text {
   match question {
     :recruit(bystanders) => bystanders.on(side).folk.singular
     :turn(roads) => "{roads.on(side).minutes} min"
-    :adventure(place) => if side == :left { "{place.minutes} min" } else { "0 min" }
+    :adventure(stop) => if side == :left { "{stop.minutes} min" } else { "0 min" }
   }
 }
 

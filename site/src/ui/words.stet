@@ -16,7 +16,7 @@ pub fn answer(question: Question, side: Side) -> Text {
   match question {
     :recruit(bystanders) => bystanders.on(side).title
     :turn(roads) => "To the {roads.on(side).to.title}"
-    :adventure(place) => if side == :left { sights.invitation(place) } else { "Press on" }
+    :adventure(stop) => if side == :left { sights.invitation(stop.place) } else { "Press on" }
   }
 }
 

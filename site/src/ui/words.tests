@@ -1,5 +1,7 @@
+import ../rules/by_laws { stop_under }
+
 // Stopping at the Bandstand offers music and food, and pressing on offers haste.
-const stop: Question = :adventure(:bandstand)
+const stop: Question = :adventure(stop_under([], :bandstand))
 
 test "a plea praises what the head's answer offers, and warns against what the other does" {
   expect speech(:appeal(:music), stop, :left) == "Think of the music!"
