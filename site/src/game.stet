@@ -25,7 +25,7 @@ pub live plea: Plea = if @parade.tally is some(tally) { tally.plea } else { @dra
 
 pub live allowed_pleas: List<Plea> = if @parade.question() is some(question)
     and @side is some(side) {
-  pleas(@parade.dragon, question, side)
+  pleas(@parade.dragon, question, side, @parade.by_laws)
 } else {
   []
 }

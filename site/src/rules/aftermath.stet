@@ -1,4 +1,5 @@
 // What the result of a vote does to each guest.
+import ./by_laws { ByLaw }
 import ./dragon { Dragon, Errand, Guest }
 import ./events { Event, Parting }
 import ./people { Person }
@@ -8,10 +9,22 @@ import ./voting { Tally }
 // A guest who loses this many votes in a row leaves, unless a promise holds them or the last of
 // those votes runs their errand.
 pub const patience = 3
+pub const patience_in_a_show = 2
+
+// Gives none if nobody leaves for being outvoted.
+fn patience_under(by_laws: [ByLaw]) -> Int? {
+  if by_laws.has(:second_helpings) { return none }
+  if by_laws.has(:show_goes_on) { patience_in_a_show } else { patience }
+}
+
+pub fn gets_off_under(by_laws: [ByLaw], person: Person) -> Bool {
+  person.gets_off() and not by_laws.has(:show_goes_on)
+}
 
 pub data Fate { guest: Guest, parting: Parting? }
 
-pub fn fate(guest: Guest, question: Question, tally: Tally) -> Fate {
+// `by_laws` are those that stood when the vote was called.
+pub fn fate(guest: Guest, question: Question, tally: Tally, by_laws: [ByLaw]) -> Fate {
   spec is_let_down = question.rules_out(tally.winner(), guest.person.errand)
   claim result.guest.person == guest.person
 
@@ -20,10 +33,10 @@ pub fn fate(guest: Guest, question: Question, tally: Tally) -> Fate {
 
   claim result.guest.errand == errand_after(guest, question, tally)
   claim result.guest.losses == losses_after(guest, question, tally)
-  claim result.parting == parting_after(guest, question, tally)
+  claim result.parting == parting_after(guest, question, tally, by_laws)
 
   // Nobody gives up while they hold a promise, or just after getting their way.
-  claim if result.parting == Parting.outvoted {
+  claim if result.parting is some(:outvoted(_)) {
     guest.errand != :promised and not has_won(guest, tally)
   }
 
@@ -34,24 +47,26 @@ pub fn fate(guest: Guest, question: Question, tally: Tally) -> Fate {
     if guest.errand == :promised { return Fate { guest: after, parting: :promise_broken } }
   } else if is_pending and tally.winner() == :left and is_errand_here(guest, question) {
     after = Guest { ..guest, errand: :done, losses: 0 }
-    if guest.person.gets_off() { return Fate { guest: after, parting: :errand_done } }
+    if gets_off_under(by_laws, guest.person) { return Fate { guest: after, parting: :errand_done } }
   }
 
-  has_had_enough = after.losses >= patience and guest.errand != :promised
-  Fate { guest: after, parting: if has_had_enough { Parting.outvoted } else { none } }
+  has_had_enough =
+    patience_under(by_laws) is some(limit) and after.losses >= limit and guest.errand != :promised
+  Fate { guest: after, parting: if has_had_enough { Parting.outvoted(after.losses) } else { none } }
 }
 
 // Says whether a guest will have had enough if `winner` beats their vote. The roster warns by this.
-pub fn would_give_up(guest: Guest, question: Question, winner: Side) -> Bool {
+pub fn would_give_up(guest: Guest, question: Question, winner: Side, by_laws: [ByLaw]) -> Bool {
+  limit = patience_under(by_laws) else return false
   gets_errand = guest.errand == :wanted and winner == :left and is_errand_here(guest, question)
-  guest.losses >= patience - 1 and guest.errand != :promised and not gets_errand
+  guest.losses >= limit - 1 and guest.errand != :promised and not gets_errand
 }
 
 // No warning is empty, and nobody gives up without one.
-pub proof fn warnings_come_true(guest: Guest, question: Question, tally: Tally) {
+pub proof fn warnings_come_true(guest: Guest, question: Question, tally: Tally, by_laws: [ByLaw]) {
   spec has_lost = tally.ballot_of(:guest(guest.person))?.side != tally.winner()
-  claim (fate(guest, question, tally).parting == Parting.outvoted)
-    == (has_lost and would_give_up(guest, question, tally.winner()))
+  claim (fate(guest, question, tally, by_laws).parting is some(:outvoted(_)))
+    == (has_lost and would_give_up(guest, question, tally.winner(), by_laws))
 }
 
 // An errand is run if the dragon stops there, and missed if it's ruled out. Until then it stays as
@@ -77,12 +92,23 @@ spec fn losses_after(guest: Guest, question: Question, tally: Tally) -> Int {
 }
 
 // These are the only three ways to leave.
-spec fn parting_after(guest: Guest, question: Question, tally: Tally) -> Parting? {
-  if runs_errand(guest, question, tally) and guest.person.gets_off() { return Parting.errand_done }
+spec fn parting_after(
+  guest: Guest,
+  question: Question,
+  tally: Tally,
+  by_laws: [ByLaw],
+) -> Parting? {
+  is_show = by_laws.has(:show_goes_on)
+  if runs_errand(guest, question, tally) and guest.person.gets_off() and not is_show {
+    return Parting.errand_done
+  }
+
   if guest.errand == :promised {
     if errand_after(guest, question, tally) == :missed { Parting.promise_broken } else { none }
   } else {
-    if losses_after(guest, question, tally) >= 3 { Parting.outvoted } else { none }
+    losses = losses_after(guest, question, tally)
+    is_fed_up = not by_laws.has(:second_helpings) and losses >= if is_show { 2 } else { 3 }
+    if is_fed_up { Parting.outvoted(losses) } else { none }
   }
 }
 
@@ -95,9 +121,22 @@ fn is_errand_here(guest: Guest, question: Question) -> Bool {
 }
 
 // Gives everyone who voted their fate, and returns what there is to tell about it.
-pub fn settle(edit dragon: Dragon, question: Question, tally: Tally) -> List<Event> {
+pub fn settle(
+  edit dragon: Dragon,
+  question: Question,
+  tally: Tally,
+  by_laws: [ByLaw],
+) -> List<Event> {
   claim every person: Person {
-    is_settled(person, old dragon.guest(person), dragon.guest(person), result, question, tally)
+    is_settled(
+      person,
+      old dragon.guest(person),
+      dragon.guest(person),
+      result,
+      question,
+      tally,
+      by_laws,
+    )
   }
 
   claim every event in result { event is :ran_errand(_) | :parted(_, _) }
@@ -109,7 +148,15 @@ pub fn settle(edit dragon: Dragon, question: Question, tally: Tally) -> List<Eve
   for at, before in voters {
     invariant every person: Person {
       if voters[..at].any(voter => voter.person == person) {
-        is_settled(person, at_first.guest(person), dragon.guest(person), events, question, tally)
+        is_settled(
+          person,
+          at_first.guest(person),
+          dragon.guest(person),
+          events,
+          question,
+          tally,
+          by_laws,
+        )
       } else {
         dragon.guest(person) == at_first.guest(person) and is_told(person, false, none, events)
       }
@@ -119,7 +166,7 @@ pub fn settle(edit dragon: Dragon, question: Question, tally: Tally) -> List<Eve
     prove not voters[..at].any(voter => voter.person == before.person)
     prove dragon.guest(before.person) == before and is_told(before.person, false, none, events)
     spec told = events
-    Fate { guest, parting } = fate(before, question, tally)
+    Fate { guest, parting } = fate(before, question, tally, by_laws)
     dragon.update(guest)
     if guest.errand == :done and before.errand != :done { events.push(:ran_errand(guest.person)) }
     prove is_told(before.person, guest.errand == :done and before.errand != :done, none, events)
@@ -129,7 +176,15 @@ pub fn settle(edit dragon: Dragon, question: Question, tally: Tally) -> List<Eve
     }
 
     prove is_told(before.person, guest.errand == :done and before.errand != :done, parting, events)
-    prove is_settled(before.person, before, dragon.guest(before.person), events, question, tally)
+    prove is_settled(
+      before.person,
+      before,
+      dragon.guest(before.person),
+      events,
+      question,
+      tally,
+      by_laws,
+    )
     prove every person: Person {
       person == before.person
         or events.count(event => event is :ran_errand(who) and who == person)
@@ -156,9 +211,10 @@ pub spec fn is_settled(
   events: [Event],
   question: Question,
   tally: Tally,
+  by_laws: [ByLaw],
 ) -> Bool {
   if before is some(guest) and tally.ballot_of(:guest(person)) is not none {
-    parting = parting_after(guest, question, tally)
+    parting = parting_after(guest, question, tally, by_laws)
     is_told(person, runs_errand(guest, question, tally), parting, events) and match after {
       none => parting is not none
       some(stayer) => parting is none

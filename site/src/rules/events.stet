@@ -5,7 +5,7 @@ import ./places { Place }
 import ./questions { Pair, Road }
 import ./voting { Tally }
 
-pub type Parting = errand_done | promise_broken | outvoted
+pub type Parting = errand_done | promise_broken | outvoted(losses: Int)
 
 pub type Event =
   | set_out

@@ -119,7 +119,7 @@ pub fn Parade.play(edit self, move: Move) -> Bool {
     == (old @step != :arrived and match move {
       :vote(side, plea) => old @tally is none
         and old @question() is some(asked)
-        and pleas(old @dragon, asked, side).has(plea)
+        and pleas(old @dragon, asked, side, old @by_laws).has(plea)
       :go_on => old @tally is not none
     })
 
@@ -170,7 +170,7 @@ pub fn Parade.play(edit self, move: Move) -> Bool {
   claim if result and old @tally is some(count) and old @question() is some(asked) {
     every person: Person {
       if old @dragon.guest(person) is some(guest) {
-        is_settled(person, guest, @dragon.guest(person), @news(), asked, count)
+        is_settled(person, guest, @dragon.guest(person), @news(), asked, count, old @by_laws)
       }
     }
   }
@@ -186,7 +186,10 @@ pub fn Parade.play(edit self, move: Move) -> Bool {
   question = @question() else return false
   match move {
     :vote(side, plea) => {
-      if @tally is not none or not pleas(@dragon, question, side).has(plea) { return false }
+      if @tally is not none or not pleas(@dragon, question, side, @by_laws).has(plea) {
+        return false
+      }
+
       if plea is :promise(person) { make_promise(edit @dragon, person) }
       @tally = take_vote(@dragon, question, side, plea)
     }
@@ -263,7 +266,7 @@ fn Parade.carry_out(edit self, question: Question, tally: Tally) {
   claim identical(@events, old @events + @news())
   claim every person: Person {
     if old @dragon.guest(person) is some(guest) {
-      is_settled(person, guest, @dragon.guest(person), @news(), question, tally)
+      is_settled(person, guest, @dragon.guest(person), @news(), question, tally, old @by_laws)
     }
   }
 
@@ -290,7 +293,7 @@ fn Parade.carry_out(edit self, question: Question, tally: Tally) {
   }
 
   prove takes_in(old @dragon, @dragon, recruit_for(question, tally.winner()))
-  settled = settle(edit @dragon, question, tally)
+  settled = settle(edit @dragon, question, tally, @by_laws)
   spec fates = settled
   @events.append(settled)
   next = @advance()

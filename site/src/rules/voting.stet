@@ -1,5 +1,6 @@
 // How a vote is taken and counted.
 import json { Json }
+import ./by_laws { ByLaw }
 import ./dragon { Dragon, Guest, Member }
 import ./opinion { Heard, Motive, opinion }
 import ./people { Person }
@@ -114,11 +115,12 @@ pub proof fn guests_think_for_themselves(guest: Guest, question: Question, plea:
 
 // Lists what the head may say for an answer. An appeal has to name a wish that tells the two
 // answers apart. A promise has to be new, and can't be one that this very answer would break.
-pub fn pleas(dragon: Dragon, question: Question, head: Side) -> List<Plea> {
+pub fn pleas(dragon: Dragon, question: Question, head: Side, by_laws: [ByLaw]) -> List<Plea> {
   claim result.has(:silence)
   claim every wish: Wish {
     result.has(:appeal(wish))
       == (dragon.size() > 1
+        and not by_laws.has(:no_speeches)
         and question.wishes(:left).has(wish) != question.wishes(:right).has(wish))
   }
 
@@ -132,9 +134,11 @@ pub fn pleas(dragon: Dragon, question: Question, head: Side) -> List<Plea> {
 
   var allowed: List<Plea> = [:silence]
   if dragon.guests.is_empty() { return allowed }
-  for wish in Wish.all {
-    if question.wishes(:left).has(wish) != question.wishes(:right).has(wish) {
-      allowed.push(:appeal(wish))
+  if not by_laws.has(:no_speeches) {
+    for wish in Wish.all {
+      if question.wishes(:left).has(wish) != question.wishes(:right).has(wish) {
+        allowed.push(:appeal(wish))
+      }
     }
   }
 

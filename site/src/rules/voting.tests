@@ -63,9 +63,15 @@ test "guests would rather recruit their own folk" {
 
 test "the head can't make a promise that its own vote would break, or one that's free" {
   dragon = dragon_of([:zuzu, :moss])
-  expect pleas(dragon, fork, :left).has(:promise(:zuzu))
-  expect not pleas(dragon, fork, :right).has(:promise(:zuzu))
-  expect not pleas(dragon, fork, :left).has(:promise(:moss))
+  expect pleas(dragon, fork, :left, []).has(:promise(:zuzu))
+  expect not pleas(dragon, fork, :right, []).has(:promise(:zuzu))
+  expect not pleas(dragon, fork, :left, []).has(:promise(:moss))
 }
 
-test "there's nobody to plead with alone" { expect pleas(Dragon(), fork, :left) == [:silence] }
+test "there's nobody to plead with alone" { expect pleas(Dragon(), fork, :left, []) == [:silence] }
+
+test "with no speeches, the head can promise but can't mention a wish" {
+  dragon = dragon_of([:zuzu, :moss])
+  expect pleas(dragon, fork, :left, [:sail]).has(:appeal(:music))
+  expect pleas(dragon, fork, :left, [:no_speeches]) == [:silence, :promise(:zuzu)]
+}

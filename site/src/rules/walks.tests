@@ -12,7 +12,8 @@ pub fn random_walk(town: Int, seed: Int) -> List<Parade> {
   var states: List<Parade> = [parade]
   while parade.question() is some(question) {
     side = rng.choice(Side.all) else panic("there are two sides")
-    plea = rng.choice(pleas(parade.dragon, question, side)) else panic("silence is always allowed")
+    plea = rng.choice(pleas(parade.dragon, question, side, parade.by_laws))
+      else panic("silence is always allowed")
     expect parade.play(:vote(side, plea))
     states.push(parade)
     expect parade.play(:go_on)
@@ -34,7 +35,7 @@ pub fn can_light_all(parade: Parade) -> Bool {
   is_too_short = parade.events.count(event => event is :parted(_, _)) > 2
   if is_too_late or is_too_short or promises_broken(parade) > 0 { return false }
   for side in Side.all {
-    plea = pleas(parade.dragon, question, side).first_where(plea => {
+    plea = pleas(parade.dragon, question, side, parade.by_laws).first_where(plea => {
       take_vote(parade.dragon, question, side, plea).winner() == side
     })
 

@@ -107,8 +107,18 @@ fn write_parting(person: Person, why: Parting) -> Text {
   match why {
     :errand_done => "With that, {person.title} thanked [us] and [left]."
     :promise_broken => "[Alas] {person.title} had been promised, and said so, and [left]."
-    :outvoted => "{person.title}, outvoted three times running, [left] with great dignity."
+    :outvoted(losses) =>
+      "{person.title}, outvoted {how_often(losses)} running, [left] with great dignity."
   }
+}
+
+const numbers = [
+  "three", "four", "five", "six", "seven", "eight", "nine", "ten", "eleven", "twelve",
+]
+
+fn how_often(times: Int) -> Text {
+  if times == 2 { return "twice" }
+  if numbers.get(times - 3) is some(number) { "{number} times" } else { "{times} times" }
 }
 
 table write_sun(minutes: Int) -> Str {

@@ -99,7 +99,9 @@ fn every_event() -> List<Event> {
 
   for person in Person.all {
     events.extend([:joined(person, true), :joined(person, false), :ran_errand(person)])
-    for why in Parting.all { events.push(:parted(person, why)) }
+    for why in [Parting.errand_done, :promise_broken, :outvoted(2), :outvoted(3)] {
+      events.push(:parted(person, why))
+    }
   }
 
   events
@@ -166,6 +168,14 @@ test "no gap follows a or an, since the word that fills it may need the other" {
   for line in written {
     expect not spaced(line).contains(" a [") and not spaced(line).contains(" an [")
   }
+}
+
+test how_often {
+  2  => "twice"
+  3  => "three times"
+  4  => "four times"
+  12 => "twelve times"
+  13 => "13 times"
 }
 
 expect list_in_words(["a duck"]) == "a duck"

@@ -1,6 +1,7 @@
 // The card for one answer: what it offers, and who is for it.
 import ../art/figures { color_of }
 import ../game
+import ../rules/aftermath { gets_off_under }
 import ../rules/people { Person }
 import ../rules/questions { Question, Side }
 import ../rules/town { block_of }
@@ -58,7 +59,7 @@ view Bystander(person: Person) {
     if person.errand is some(place) {
       ", at the {place.title} in block {block_of(game.parade.town.forks, place) + 1}"
     }
-    if person.gets_off() { ", and gets off there." } else { "." }
+    if gets_off_under(game.parade.by_laws, person) { ", and gets off there." } else { "." }
   </span>
 }
 

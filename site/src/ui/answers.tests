@@ -98,7 +98,7 @@ test "at each vote as the dragon fills, the page has every plea and every ballot
       decide(tab, words.answer(question, side))
     } else {
       tab.click(role(:radio, words.answer(question, side)))
-      expect tab.count(css(".plea")) == pleas(parade.dragon, question, side).size
+      expect tab.count(css(".plea")) == pleas(parade.dragon, question, side, parade.by_laws).size
       call_vote(tab, words.answer(question, side))
       tally = parade.tally else panic("a vote leaves a count")
       for at, card in Side.all {

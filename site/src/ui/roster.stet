@@ -1,7 +1,7 @@
 // Who is inside, what they want, and how near each is to leaving.
 import ../art/figures { color_of }
 import ../game
-import ../rules/aftermath { would_give_up }
+import ../rules/aftermath { gets_off_under, would_give_up }
 import ../rules/dragon { Guest }
 import ./wishes { Tastes }
 
@@ -36,8 +36,11 @@ view Row(guest: Guest) {
 // Only stopping for their errand can spare a guest, and stopping is the left answer.
 fn warning(guest: Guest) -> Text? {
   question = try game.parade.question()
-  if would_give_up(guest, question, :left) { return "Will leave if outvoted once more" }
-  if would_give_up(guest, question, :right) {
+  if would_give_up(guest, question, :left, game.parade.by_laws) {
+    return "Will leave if outvoted once more"
+  }
+
+  if would_give_up(guest, question, :right, game.parade.by_laws) {
     "Will leave if outvoted into pressing on"
   } else {
     none
@@ -48,7 +51,7 @@ fn describe_errand(guest: Guest) -> Text {
   is_at_window = game.parade.step == :arrived
   visit = if is_at_window { "visited Grandmother" } else { "going to Grandmother's" }
   place = guest.person.errand else return visit
-  getting_off = if guest.person.gets_off() { "off at " } else { "" }
+  getting_off = if gets_off_under(game.parade.by_laws, guest.person) { "off at " } else { "" }
   match guest.errand {
     :wanted => "{getting_off}{place.title}"
     :promised => "{getting_off}{place.title}, promised"
