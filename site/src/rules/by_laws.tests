@@ -24,3 +24,14 @@ test "with second helpings, pressing on offers nothing" {
   expect Question.adventure(stop_under([:second_helpings], :baths)).wishes(:left) == [:calm, :music]
   expect Question.adventure(stop_under([:sail], :baths)).wishes(:right) == [:haste]
 }
+
+test "adopting a by-law offers its two wishes, and leaving things as they are offers calm" {
+  expect ByLaw.all.map(by_law => (by_law.folk, Question.motion(by_law).wishes(:left))) == [
+    (:sailor, [:haste, :music]),
+    (:cook, [:food, :music]),
+    (:child, [:mischief, :haste]),
+    (:lawyer, [:applause, :mischief]),
+    (:actor, [:applause, :music]),
+  ]
+  expect ByLaw.all.all(by_law => Question.motion(by_law).wishes(:right) == [:calm])
+}

@@ -1,4 +1,5 @@
 // What can happen on the way. The narrator puts these into words.
+import ./by_laws { ByLaw }
 import ./obstacles { Obstacle }
 import ./people { Person }
 import ./places { Place }
@@ -19,8 +20,13 @@ pub type Event =
   | passed_by(Place)
   | ran_errand(Person)
   | parted(Person, Parting)
+  | moved(ByLaw)
+  | adopted(ByLaw)
+  | rejected(ByLaw)
+  | lapsed(ByLaw)
+  | promised_in_writing(List<Person>)
   | came_to_fork(Pair<Road>)
-  | turned(Road)
+  | turned(Road, is_under_sail: Bool)
   | dusk_fell
   | arrived
 

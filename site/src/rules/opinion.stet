@@ -13,6 +13,7 @@ pub type Heard = nothing | appeal(Wish) | bargain(Side)
 pub table Motive  | weight: Int {
   promised_errand | 100
   bargain         | 50
+  own_by_law      | 6
   errand          | 4
   loves           | 3
   grandmother     | 3
@@ -71,12 +72,14 @@ spec fn worth(guest: Guest, question: Question, side: Side, heard: Heard) -> Int
   is_in_a_hurry = guest.errand == :done or person.errand is none
   saves_errand = guest.errand == :wanted and question.rules_out(side.other(), person.errand)
   is_own_kind = question is :recruit(bystanders) and bystanders.on(side).folk == person.folk
+  is_own_by_law = question is :motion(by_law) and by_law.folk == person.folk and side == :left
   wish_worth(3, person.loves, offered, heard)
     + wish_worth(2, person.likes, offered, heard)
     + wish_worth(-2, person.hates, offered, heard)
     + (if is_in_a_hurry { wish_worth(3, :haste, offered, heard) } else { 0 })
     + (if saves_errand { 4 } else { 0 })
     + (if is_own_kind { 2 } else { 0 })
+    + (if is_own_by_law { 6 } else { 0 })
 }
 
 spec fn wish_worth(points: Int, wish: Wish, offered: [Wish], heard: Heard) -> Int {
@@ -96,6 +99,7 @@ spec fn is_reason(
   match motive {
     :promised_errand => guest.errand == :promised and saves_errand
     :bargain => heard == :bargain(side)
+    :own_by_law => question is :motion(by_law) and by_law.folk == person.folk and side == :left
     :errand => guest.errand == :wanted and saves_errand
     :loves => alone_offers(question, side, person.loves)
     :likes => alone_offers(question, side, person.likes)
@@ -138,6 +142,8 @@ fn applies(motive: Motive, guest: Guest, question: Question, side: Side, heard: 
     :promised_errand => guest.errand == :promised and saves_errand
     :errand => guest.errand == :wanted and saves_errand
     :bargain => heard == :bargain(side)
+    :own_by_law =>
+      side == :left and question is :motion(by_law) and by_law.folk == guest.person.folk
     :own_folk => question.recruits(side) == guest.person.folk
     :loves | :likes | :hates | :grandmother => {
       wish_behind(motive, guest) is some(wish) and question.wishes(side).has(wish)

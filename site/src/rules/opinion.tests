@@ -31,3 +31,11 @@ test "a wish that's mentioned counts triple, and the rest count as before" {
   expect both_answers(Guest { person: :pho }, stop, heard: :appeal(:music)) == [3 - 6, 2]
   expect both_answers(Guest { person: :wen }, stop, heard: :appeal(:haste)) == [0, 6 + 9]
 }
+
+test "adopting a by-law is worth 6 more to its own folk, and no plea triples that" {
+  sail: Question = :motion(:sail)
+  expect both_answers(Guest { person: :finn }, sail) == [6 + 2 - 2, 3]
+  expect both_answers(Guest { person: :finn }, sail, heard: :appeal(:calm)) == [6, 9]
+  expect both_answers(Guest { person: :finn }, sail, heard: :appeal(:music)) == [6 + 6 - 2, 3]
+  expect both_answers(Guest { person: :vale }, sail) == [3 - 2, 2]
+}

@@ -241,6 +241,7 @@ spec fn minutes_for(before: Parade, question: Question, winner: Side) -> Int {
     }
     :turn(roads) => roads.on(winner).minutes
     :adventure(stop) => if winner == :left { stop.minutes } else { 0 }
+    :motion(_) => 0
   }
 }
 
@@ -281,6 +282,8 @@ fn Parade.carry_out(edit self, question: Question, tally: Tally) {
       @events.push(:passed_by(stop.place))
     }
     :turn(roads) => @take_road(roads.on(tally.winner()))
+    :motion(by_law) =>
+      @events.push(if tally.winner() == :left { :adopted(by_law) } else { :rejected(by_law) })
   }
 
   spec deeds = @news()
@@ -325,7 +328,7 @@ fn Parade.take_road(edit self, road: Road) {
 
   @minutes += road.minutes
   @route.push(road.to)
-  @events.push(:turned(road))
+  @events.push(:turned(road, is_under_sail: @by_laws.has(:sail)))
 }
 
 // Moves on to the next step, and returns what the dragon finds there.

@@ -33,7 +33,7 @@ test "each block votes on its own bystanders, then its own adventure, and then i
 test "the clock is the sum of the roads, the stops and the delays" (town: Int, seed: Int) {
   for parade in random_walk(town, seed) {
     expect parade.minutes == parade.events.sum(event => match event {
-      :turned(road) => road.minutes
+      :turned(road, _) => road.minutes
       :stopped_at(place) => place.minutes
       :delayed(_, minutes) => minutes
       :arrived => 10
@@ -57,7 +57,7 @@ test "the earliest arrival slips only by a long road, a stop or someone's leavin
     slip = after.minutes + after.least_minutes_left() - before.minutes - before.least_minutes_left()
     news = after.events[before.events.size..]
     dawdling = news.sum(event => match event {
-      :turned(road) => road.minutes - 10
+      :turned(road, _) => road.minutes - 10
       :stopped_at(place) => place.minutes
       else => 0
     })
@@ -92,6 +92,7 @@ test "the dragon does what wins each vote" (town: Int, seed: Int) {
       :recruit(two) => expect after.dragon.has(:guest(if is_left { two.left } else { two.right }))
       :turn(two) => expect after.route.last() == if is_left { two.left.to } else { two.right.to }
       :adventure(stop) => expect after.news().has(:stopped_at(stop.place)) == is_left
+      :motion(by_law) => expect after.news().has(:adopted(by_law)) == is_left
     }
   }
 }

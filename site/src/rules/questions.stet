@@ -1,5 +1,6 @@
 // What the dragon votes on. Every question has two answers, a left one and a right one.
 import json { Json }
+import ./by_laws { ByLaw }
 import ./people { Folk, Person }
 import ./places { Place }
 import ./wishes { Wish }
@@ -35,13 +36,14 @@ pub data Road { to: Place, minutes: Int }
 
 pub data Stop { place: Place, minutes: Int, is_passing_hasty: Bool }
 
-// For an adventure, the left answer is to stop and the right one is to press on. Roads and stops
-// are given as the by-laws have left them.
-pub type Question = recruit(Pair<Person>) | turn(Pair<Road>) | adventure(Stop)
+// For an adventure, the left answer is to stop and the right one is to press on. For a motion, the
+// left one is to adopt it. Roads and stops are given as the by-laws have left them.
+pub type Question = recruit(Pair<Person>) | turn(Pair<Road>) | adventure(Stop) | motion(ByLaw)
 
 // Lists the wishes that an answer would satisfy. A recruit brings their own tastes along.
 pub fn Question.wishes(self, side: Side) -> List<Wish> {
-  // Haste is offered by the shorter road and by pressing on, and the rest by the place or person.
+  // Haste is offered by the shorter road and by pressing on, and calm by rejecting a motion. The
+  // rest are offered by the place, the person or the by-law.
   claim every wish: Wish {
     result.has(wish) == match self {
       :recruit(bystanders) => wish == bystanders.on(side).loves or wish == bystanders.on(side).likes
@@ -49,6 +51,8 @@ pub fn Question.wishes(self, side: Side) -> List<Wish> {
       :turn(roads) => wish == roads.on(side).to.offers or wish == roads.on(side).to.also_offers
       :adventure(stop) if side == :right => wish == :haste and stop.is_passing_hasty
       :adventure(stop) => wish == stop.place.offers or wish == stop.place.also_offers
+      :motion(_) if side == :right => wish == :calm
+      :motion(by_law) => wish == by_law.offers or wish == by_law.also_offers
     }
   }
 
@@ -61,13 +65,14 @@ pub fn Question.wishes(self, side: Side) -> List<Wish> {
     }
     :adventure(stop) if side == :left => stop.place.wishes()
     :adventure(stop) => if stop.is_passing_hasty { [:haste] } else { [] }
+    :motion(by_law) => if side == :left { [by_law.offers, by_law.also_offers] } else { [:calm] }
   }
 }
 
 // Gives the place whose errands an answer keeps alive.
 pub fn Question.serves(self, side: Side) -> Place? {
   match self {
-    :recruit(_) => none
+    :recruit(_) | :motion(_) => none
     :turn(roads) => roads.on(side).to
     :adventure(stop) => if side == :left { stop.place } else { none }
   }
@@ -76,7 +81,7 @@ pub fn Question.serves(self, side: Side) -> Place? {
 // An answer rules out an errand if only the other answer would have served it.
 pub fn Question.rules_out(self, side: Side, errand: Place?) -> Bool {
   claim result == match self {
-    :recruit(_) => false
+    :recruit(_) | :motion(_) => false
     :turn(roads) => errand == roads.on(side.other()).to and errand != roads.on(side).to
     :adventure(stop) => errand == stop.place and side == :right
   }

@@ -1,4 +1,5 @@
 // Writes up the latest events, with gaps for the narrator to fill.
+import ../rules/by_laws { ByLaw }
 import ../rules/events { Event, Parting }
 import ../rules/obstacles { Obstacle }
 import ../rules/outcome { adventures, is_lit }
@@ -7,6 +8,7 @@ import ../rules/people { Folk, Person }
 import ../rules/questions { Pair, Road }
 import ../rules/voting { Tally }
 import ./cast
+import ./motions
 import ./narrator { Phrase, headcount, tell }
 import ./sights
 
@@ -60,9 +62,16 @@ fn write(event: Event, parade: Parade) -> Text {
     :passed_by(place) => "[We] [hurried], and the {place.title} had to manage without the [dragon]."
     :ran_errand(person) => cast.errand_done(person)
     :parted(person, why) => write_parting(person, why)
+    :moved(by_law) => write_motion(by_law)
+    :adopted(by_law) => "“{by_law.title}” was adopted. {motions.adoption(by_law)}"
+    :rejected(by_law) => "“{by_law.title}” was rejected. {motions.rejection(by_law)}"
+    :lapsed(by_law) => "{motions.lapse(by_law)} “{by_law.title}” had lapsed."
+    :promised_in_writing(people) => write_promises(people)
     :came_to_fork(roads) => "{write_sun(parade.minutes)} {write_fork(roads)}"
-    :turned(road) if road.minutes > 10 => "[We] [went] the long way, to the {road.to.title}."
-    :turned(road) => "[We] [hurried], by the short way to the {road.to.title}."
+    :turned(road, true) =>
+      "The wind took the sail, and blew [us] all the way to the {road.to.title}."
+    :turned(road, false) if road.minutes > 10 => "[We] [went] the long way, to the {road.to.title}."
+    :turned(road, false) => "[We] [hurried], by the short way to the {road.to.title}."
     :dusk_fell => "[Alas] [Sun] went down, and the lamps came on along the [street]."
     :arrived => write_arrival(parade)
   }
@@ -81,6 +90,15 @@ fn write_obstacle(obstacle: Obstacle, is_short_of_legs: Bool) -> Text {
 fn write_welcome(person: Person, is_only_guest: Bool) -> Text {
   change = if is_only_guest { ", and just like that, there was a [we]" } else { "" }
   "{person.title} crawled under the sheet{change}. [Our] new [friend] had {cast.errand(person)}."
+}
+
+fn write_motion(by_law: ByLaw) -> Text {
+  "Just short of the corner, the {by_law.folk.plural} moved a by-law: “{by_law.title}”. {motions.argument(by_law)}"
+}
+
+fn write_promises(people: [Person]) -> Text {
+  names = list_in_words(people.map(person => person.title))
+  "The lawyers took down {if people.size == 1 { "a promise" } else { "promises" }} to {names}, and had [us] sign."
 }
 
 fn write_fork(roads: Pair<Road>) -> Text {

@@ -73,7 +73,7 @@ test "a count of several ballots is always told as several people's" (town: Int,
   }
 }
 
-// Lists each thing that can happen, with every place, person and obstacle in it.
+// Lists each thing that can happen, with every place, person, obstacle and by-law in it.
 fn every_event() -> List<Event> {
   var events: List<Event> = [:set_out, :dusk_fell]
   for obstacle in Obstacle.all {
@@ -92,12 +92,18 @@ fn every_event() -> List<Event> {
       :stopped_at(place),
       :passed_by(place),
       :came_to_fork(roads),
-      :turned(roads.left),
-      :turned(roads.right),
+      :turned(roads.left, false),
+      :turned(roads.right, false),
+      :turned(roads.left, true),
     ])
   }
 
+  for by_law in ByLaw.all {
+    events.extend([:moved(by_law), :adopted(by_law), :rejected(by_law), :lapsed(by_law)])
+  }
+
   for person in Person.all {
+    events.extend([:promised_in_writing([person]), :promised_in_writing([person, :pip])])
     events.extend([:joined(person, true), :joined(person, false), :ran_errand(person)])
     for why in [Parting.errand_done, :promise_broken, :outvoted(2), :outvoted(3)] {
       events.push(:parted(person, why))
@@ -158,6 +164,19 @@ test "every gap in the script is one that the narrator can fill" {
   }
 }
 
+fn scenes(by_law: ByLaw) -> List<Text> {
+  [
+    motions.argument(by_law),
+    motions.adoption(by_law),
+    motions.rejection(by_law),
+    motions.lapse(by_law),
+  ]
+}
+
+test "each by-law has four scenes of its own" {
+  expect Set.of(ByLaw.all.flat_map(by_law => scenes(by_law))).size == 4 * 5
+}
+
 test "no gap follows a or an, since the word that fills it may need the other" {
   var written = Place.all.map(place => "{sights.approach(place)} {sights.adventure(place)}")
   for it in Obstacle.all {
@@ -165,6 +184,7 @@ test "no gap follows a or an, since the word that fills it may need the other" {
   }
 
   for person in Person.all { written.push(cast.errand_done(person)) }
+  for by_law in ByLaw.all { written.append(scenes(by_law)) }
   for line in written {
     expect not spaced(line).contains(" a [") and not spaced(line).contains(" an [")
   }

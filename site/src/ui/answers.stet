@@ -33,6 +33,9 @@ pub view Answer(question: Question, side: Side) {
       <small>{caption(question, side)}</small>
     </span>
     <span class="about" id="about-{side.name}">
+      if question is :motion(by_law) and side == :left {
+        <span class="effect">{words.effect(by_law)}</span>
+      }
       if question is :recruit(bystanders) {
         <Bystander person={bystanders.on(side)}/>
       } else {
@@ -48,6 +51,7 @@ fn caption(question: Question, side: Side) -> Text {
     :recruit(bystanders) => bystanders.on(side).folk.singular
     :turn(roads) => "{roads.on(side).minutes} min"
     :adventure(stop) => if side == :left { "{stop.minutes} min" } else { "0 min" }
+    :motion(_) => "0 min"
   }
 }
 

@@ -1,4 +1,5 @@
 // The page's own wording, which is always plain, unlike the narrator's.
+import ../rules/by_laws { ByLaw }
 import ../rules/opinion { Motive }
 import ../rules/people { Person }
 import ../rules/questions { Question, Side }
@@ -6,10 +7,13 @@ import ../rules/voting { Plea, Tally }
 import ../rules/wishes { Wish }
 import ../story/sights
 
-pub table heading(question: Question) -> Str {
-  :recruit(_)   => "Who comes inside?"
-  :turn(_)      => "Which way?"
-  :adventure(_) => "Is there time to stop?"
+pub fn heading(question: Question) -> Text {
+  match question {
+    :recruit(_) => "Who comes inside?"
+    :turn(_) => "Which way?"
+    :adventure(_) => "Is there time to stop?"
+    :motion(by_law) => "The {by_law.folk.plural} move “{by_law.title}”"
+  }
 }
 
 pub fn answer(question: Question, side: Side) -> Text {
@@ -17,13 +21,23 @@ pub fn answer(question: Question, side: Side) -> Text {
     :recruit(bystanders) => bystanders.on(side).title
     :turn(roads) => "To the {roads.on(side).to.title}"
     :adventure(stop) => if side == :left { sights.invitation(stop.place) } else { "Press on" }
+    :motion(_) => if side == :left { "Adopt it" } else { "Leave things as they are" }
   }
+}
+
+pub table effect(by_law: ByLaw) -> Str {
+  :sail            => "Every road takes 10 minutes, so neither offers haste. Stops take 5 minutes more."
+  :second_helpings => "Nobody leaves for being outvoted, though lost votes are still counted. Pressing on offers no haste."
+  :no_speeches     => "You can't mention a wish, but may still promise. Stops take 10 minutes less."
+  :in_writing      => "Every errand still wanted on the way becomes a promise, including each recruit's."
+  :show_goes_on    => "Nobody gets off at their errand. Two lost votes running make a guest leave."
 }
 
 pub fn reason(person: Person, motive: Motive?) -> Text {
   match motive else return "on a whim" {
     :promised_errand => "holds you to your word"
     :bargain => "takes your word"
+    :own_by_law => "stands with the {person.folk.plural}"
     :errand => "has an errand there"
     :loves => "loves {person.loves.name}"
     :likes => "likes {person.likes.name}"

@@ -19,6 +19,7 @@ test reason {
   :pip, none                   => "on a whim"
   :pip, Motive.promised_errand => "holds you to your word"
   :pip, Motive.bargain         => "takes your word"
+  :pip, Motive.own_by_law      => "stands with the children"
   :pip, Motive.errand          => "has an errand there"
   :pip, Motive.loves           => "loves mischief"
   :pip, Motive.likes           => "likes music"
