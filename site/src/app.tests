@@ -1,8 +1,9 @@
 import test_tabs { css, role, wait }
 import ./player {
-  call_vote, decide, fill_dragon, open_after, open_page, reach_baths, reach_fireworks, save_after,
-  status, story, supporters, vote,
+  always_a, call_vote, decide, fill_dragon, open_after, open_page, reach_baths, reach_fireworks,
+  save_after, status, story, supporters, vote,
 }
+import ./rules/diary { current_edition }
 
 with test_tabs
 
@@ -123,7 +124,7 @@ test "a vote from a tab that's behind isn't counted for a question that it never
 }
 
 test "a tab that was left at the window doesn't erase the game that another has begun since" {
-  tab = open_after("A".repeat(19))
+  tab = open_after(always_a)
   other_tabs = save_after("B", town: 2)
   tab.store(:local, "afternoon", other_tabs, is_heard: false)
   tab.click("On to the next town")
@@ -145,7 +146,7 @@ test "no button on any screen lets a tab that's behind change the saved game" {
   screen = each("alone", "voting", "counted", "arrived")
   tab = open_after(match screen {
     "alone" => ""
-    "arrived" => "A".repeat(19)
+    "arrived" => always_a
     else => "AA"
   })
 
@@ -187,7 +188,8 @@ test "each borrowed word on the page is marked as lent by someone in the largest
 test "a damaged save starts the afternoon again" {
   set_time_limit(120s)
   tab = reach_fireworks()
-  tab.store(:local, "afternoon", each("nonsense", `{"town":0}`, `{"moves":["go_on"]}`))
+  save = each("nonsense", `{"town":0}`, `{"moves":["go_on"]}`)
+  tab.store(:local, "afternoon", save.replace("}", ",\"edition\":{current_edition}}"))
   tab.reload()
   expect story(tab).starts_with("I made the dragon")
   decide(tab, "Tenor Luca")
@@ -203,7 +205,7 @@ test "the game can be played when nothing can be saved" {
 }
 
 test "on a phone, nothing overflows, and going on brings the story and the block into view" {
-  tab = open_after("A".repeat(10))
+  tab = open_after("A".repeat(11))
   tab.resize(360, 640)
   call_vote(tab, "To the Bandstand")
   expect not tab.overflows_horizontally(css("html"))

@@ -1,6 +1,5 @@
 import test_tabs { css, role }
 import ./player { decide, open_page, open_save, save_after, story }
-import ./rules/diary { current_edition }
 
 with test_tabs
 
@@ -51,16 +50,13 @@ test "whatever a save from other rules holds, no button touches it before a yes"
   expect tab.is_visible("The game has changed") and tab.stored(:local, "afternoon") == save
 }
 
-test "a save that doesn't say which rules it was played under opens as it was left" {
-  tab = open_save(save_after("AAAAA", town: 8, edition: 1).replace(`,"edition":1`, ""))
-  expect tab.stored(:local, "afternoon")?.contains("edition") == false
-
-  // Those were the first edition's, so once the rules change, the page has to say so.
-  expect tab.is_visible("The game has changed") == (current_edition != 1)
-  if current_edition != 1 { return }
-  expect tab.count(role(:alert)) == 0 and tab.texts(css(".clock b")) == ["4:10"]
-  expect tab.texts(css(".roster .name b")) == ["You", "Judge Okafor", "Old Finn"]
-  expect tab.texts(css(".place.taken")) == ["Your doorstep", "Dumpling Market", "Bathhouse"]
+test "a save from before the by-laws isn't opened, whether or not it says which rules it's from" {
+  says_so = each(true, false)
+  first = save_after("AAAAA", town: 8, edition: 1)
+  tab = open_save(if says_so { first } else { first.replace(`,"edition":1`, "") })
+  expect tab.stored(:local, "afternoon")?.contains("edition") == says_so
+  expect tab.is_visible("The game has changed") and tab.is_visible("Set out again in town 8")
+  expect tab.count(css("#story, .vote")) == 0
 }
 
 test "a save says which rules it was played under, from its first vote or a fresh start" {

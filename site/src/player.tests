@@ -58,15 +58,15 @@ pub fn supporters(tab: BrowserTab, answer: Int) -> List<Text> {
   tab.texts(css(".answer:nth-child({answer}) .supporter"))
 }
 
-// Runs the errands of Lu, Finn and Winnie, and loses only Finn. The roads take 90 minutes, and the
-// stops 55.
+// Runs the errands of Lu, Finn and Winnie, loses only Finn, and has every motion rejected. The
+// roads take 90 minutes, and the stops 55.
 pub fn light_every_lantern() -> BrowserTab {
   tab = open_page()
   decide(tab, "Deckhand Lu")
-  for answer in ["To the Firework Shop", "Old Finn", "Try breathing fire", "To the Bathhouse"] {
-    vote(tab, answer)
-  }
+  for answer in ["To the Firework Shop", "Old Finn", "Try breathing fire"] { vote(tab, answer) }
 
+  vote(tab, "Leave things as they are", plea: "Mention calm")
+  vote(tab, "To the Bathhouse")
   vote(tab, "Bailiff Stig", plea: "Mention food")
   for answer in ["Give the dragon a bath", "To the Harbor", "Dame Odile", "Press on"] {
     vote(tab, answer)
@@ -76,9 +76,9 @@ pub fn light_every_lantern() -> BrowserTab {
     vote(tab, answer)
   }
 
-  for answer in ["Understudy Kit", "Press on", "To the Library", "Signor Fausto"] {
-    vote(tab, answer)
-  }
+  for answer in ["Counsel Priya", "Press on"] { vote(tab, answer) }
+  vote(tab, "Leave things as they are", plea: "Mention calm")
+  for answer in ["To the Library", "Signor Fausto"] { vote(tab, answer) }
 
   vote(tab, "Tiptoe through", plea: "Mention mischief")
   tab
@@ -92,6 +92,9 @@ pub fn save_after(letters: Str, town: Int = 1, edition: Int = current_edition) -
     .replace("B", `,{"vote":["right","silence"]},"go_on"`)
   "\{\"town\":{town},\"moves\":[{moves.strip_prefix(",") else ""}],\"edition\":{edition}}"
 }
+
+// In town 1, it takes twenty votes to reach the window by always voting for A.
+pub const always_a = "A".repeat(20)
 
 pub fn open_after(letters: Str, town: Int = 1) -> BrowserTab {
   open_save(save_after(letters, town: town))
@@ -107,7 +110,8 @@ pub fn open_save(save: Str) -> BrowserTab {
 
 // In this town, nobody leaves a head who votes for these letters. That fills the dragon with Luca,
 // Bao, Ada, Odile, Bruno, Kit and Fausto, and leaves one vote to go, outside the Opera House.
+// The eleventh vote adopts "The show must go on".
 pub const full_town = 139
-pub const filling_votes = "BAABBBBBABBBBAAABB"
+pub const filling_votes = "BBABBBBBABBABBAAABB"
 
 pub fn fill_dragon() -> BrowserTab { open_after(filling_votes, town: full_town) }

@@ -7,7 +7,7 @@ import ./town { Town }
 pub type TownNumber = Int where 1 <= it <= 9999
 
 // Raise this with any change that could make saved moves play out differently.
-pub const current_edition = 1
+pub const current_edition = 2
 
 // `edition` says which rules the moves were played under. The first edition's saves may not say.
 pub data Diary { town: TownNumber = 1, moves: List<Move> = [], edition: Int = 1 }

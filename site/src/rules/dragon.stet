@@ -1,5 +1,5 @@
 // Who is inside the dragon, and the legs that it stands on.
-import ./people { Person }
+import ./people { Folk, Person }
 
 // The head is the player, and never leaves.
 pub type Member = head | guest(Person)
@@ -45,6 +45,10 @@ pub fn Dragon.guest(self, person: Person) -> Guest? {
   }
 
   @guests.first_where(guest => guest.person == person)
+}
+
+pub fn headcount(dragon: Dragon, folk: Folk) -> Int {
+  dragon.guests.count(guest => guest.person.folk == folk)
 }
 
 // Lists everyone inside, from the head to the tail.

@@ -2,6 +2,7 @@
 import codec
 import json
 import sha256 { Sha256 }
+import ./by_laws { ByLaw }
 import ./diary { Diary, TownNumber, current_edition, read_save }
 import ./obstacles { Obstacle }
 import ./outcome { Lantern, is_lit }
@@ -13,7 +14,7 @@ import ./walks { last_move, random_walk }
 
 // There's one for each edition of the rules. Players have saves from these, so never change one. If
 // the rules are meant to change, raise `current_edition`, and add the new fingerprint at the end.
-const fingerprints: List<Text> = ["bcbfb49db839933d"]
+const fingerprints: List<Text> = ["bcbfb49db839933d", "13d70f2e0e2ca7fb"]
 
 test "the rules play out just as they did when their edition was marked" {
   set_time_limit(120s)
@@ -31,6 +32,10 @@ fn fingerprint() -> Text {
 
   for place in Place.all {
     sum.add("{place.name} {place.offers.name} {place.also_offers.name} {place.minutes}")
+  }
+
+  for by_law in ByLaw.all {
+    sum.add("{by_law.name} {by_law.folk.name} {by_law.offers.name} {by_law.also_offers.name}")
   }
 
   for obstacle in Obstacle.all { sum.add("{obstacle.name} {obstacle.legs}") }
@@ -53,6 +58,7 @@ fn describe_town(town: Town) -> Text {
 fn describe(parade: Parade) -> Text {
   var facts: List<Text> = [parade.step.name, "{parade.minutes}"]
   for place in parade.route { facts.push(place.name) }
+  for by_law in parade.by_laws { facts.push(by_law.name) }
   for guest in parade.dragon.guests {
     facts.push("{guest.person.name} {guest.errand.name} {guest.losses}")
   }

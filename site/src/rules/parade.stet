@@ -4,6 +4,7 @@ import ./aftermath { is_settled, settle }
 import ./by_laws { ByLaw, fork_under, stop_under }
 import ./dragon { Dragon, Guest, Member }
 import ./events { Event, news_has_three_parts }
+import ./motions { amend, due_motion, promise_in_writing }
 import ./obstacles { Obstacle }
 import ./outcome { Lantern }
 import ./people { Person }
@@ -20,7 +21,8 @@ pub const minutes_from_last_block = 10
 pub type Move = vote(Side, Plea) | go_on
 pub Move is Json
 
-// Each block asks for a recruit, then offers its adventure, and then forks.
+// Each block asks for a recruit, then offers its adventure, and then forks. A motion is part of
+// turning, and comes before the roads.
 pub type Step = recruiting | stopping | turning | arrived
 
 pub type Parade {
@@ -32,6 +34,8 @@ pub type Parade {
   pub readonly route: List<Place> = [],
   // These are the by-laws that stand, in the order that they were adopted.
   pub readonly by_laws: List<ByLaw> = [],
+  // These have been voted on, and can't be moved again.
+  pub readonly moved: List<ByLaw> = [],
   // A vote that has been counted waits here until the dragon goes on.
   pub readonly tally: Tally? = none,
   pub readonly events: List<Event>,
@@ -101,7 +105,10 @@ pub fn Parade.question(self) -> Question? {
   match @step {
     :recruiting => Question.recruit(@town.bystanders[@block()])
     :stopping => Question.adventure(stop_under(@by_laws, @route[@block() - 1]))
-    :turning => Question.turn(fork_under(@by_laws, @town.forks[@block()]))
+    :turning => match due_motion(@dragon, @moved) {
+      some(by_law) => Question.motion(by_law)
+      none => Question.turn(fork_under(@by_laws, @town.forks[@block()]))
+    }
     :arrived => none
   }
 }
@@ -282,8 +289,10 @@ fn Parade.carry_out(edit self, question: Question, tally: Tally) {
       @events.push(:passed_by(stop.place))
     }
     :turn(roads) => @take_road(roads.on(tally.winner()))
-    :motion(by_law) =>
+    :motion(by_law) => {
+      @moved.push(by_law)
       @events.push(if tally.winner() == :left { :adopted(by_law) } else { :rejected(by_law) })
+    }
   }
 
   spec deeds = @news()
@@ -299,7 +308,13 @@ fn Parade.carry_out(edit self, question: Question, tally: Tally) {
   settled = settle(edit @dragon, question, tally, @by_laws)
   spec fates = settled
   @events.append(settled)
-  next = @advance()
+  @events.append(amend(edit @by_laws, question.adopts(tally.winner()), @dragon))
+  if @by_laws.has(:in_writing) {
+    promised = promise_in_writing(edit @dragon)
+    if not promised.is_empty() { @events.push(:promised_in_writing(promised)) }
+  }
+
+  next = @advance(has_turned: question is :turn(_))
   if @is_past_dusk() and not was_past_dusk { @events.push(:dusk_fell) }
   @events.push(next)
   proof news_has_three_parts(@news(), deeds, fates, @news()[deeds.size + fates.size..])
@@ -332,10 +347,10 @@ fn Parade.take_road(edit self, road: Road) {
 }
 
 // Moves on to the next step, and returns what the dragon finds there.
-fn Parade.advance(edit self) -> Event {
-  claim result is :blocked(_, _) | :reached(_) | :came_to_fork(_) | :arrived
+fn Parade.advance(edit self, has_turned: Bool) -> Event {
+  claim result is :blocked(_, _) | :reached(_) | :moved(_) | :came_to_fork(_) | :arrived
 
-  if @step == :turning {
+  if has_turned {
     @step = :recruiting
     return :blocked(@obstacle(), is_short_of_legs: @dragon.legs().size < @obstacle().legs)
   }
@@ -347,6 +362,7 @@ fn Parade.advance(edit self) -> Event {
 
   if @block() < block_count - 1 {
     @step = :turning
+    if due_motion(@dragon, @moved) is some(by_law) { return :moved(by_law) }
     return :came_to_fork(@town.forks[@block()])
   }
 

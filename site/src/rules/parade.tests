@@ -1,40 +1,57 @@
+import ./dragon { headcount }
 import ./outcome { votes_taken }
 import ./walks { can_light_all, random_walk }
 
 test "every afternoon ends at the window, with a recruit from each block" (town: Int, seed: Int) {
   parade = random_walk(town, seed).last() else panic("a walk has a start")
   partings = parade.events.count(event => event is :parted(_, _))
-  expect parade.step == :arrived and votes_taken(parade) == 19
+  expect parade.step == :arrived and votes_taken(parade) == 19 + parade.moved.size
   expect parade.dragon.legs().size == 2 + 2 * 7 - 2 * partings
 }
 
-test "each block votes on its own bystanders, then its own adventure, and then its own fork" (
+test "each block votes on its own bystanders, its own adventure, any motion, and then its own fork" (
   town: Int,
   seed: Int,
 ) {
   states = random_walk(town, seed)
   end = states.last() else panic("a walk has a start")
+  counts = states.filter(parade => parade.tally is not none)
   var expected = List<Question>()
   for block, bystanders in end.town.bystanders {
     expected.push(:recruit(bystanders))
     if block > 0 {
-      expected.push(:adventure(stop_under([], end.route[block - 1])))
+      expected.push(:adventure(stop_under(counts[expected.size].by_laws, end.route[block - 1])))
     }
 
-    if block < 6 { expected.push(:turn(end.town.forks[block])) }
+    if block == 6 { continue }
+    for by_law in ByLaw.all {
+      has_two = headcount(counts[expected.size].dragon, by_law.folk) >= 2
+      if has_two and not expected.has(:motion(by_law)) { expected.push(:motion(by_law)) }
+    }
+
+    expected.push(:turn(fork_under(counts[expected.size].by_laws, end.town.forks[block])))
   }
 
-  expect states.filter(parade => parade.tally is not none).filter_map(parade => parade.question())
-    == expected
+  expect counts.filter_map(parade => parade.question()) == expected
   var ended = copy end
   expect not ended.play(:go_on) and not ended.play(:vote(:left, :silence))
 }
 
+// Gives the length of a stop that was voted for in one of these states.
+fn minutes_at(place: Place, states: [Parade]) -> Int {
+  asked = states.first_where(parade => parade.step == :stopping and parade.route.last() == place)
+  by_laws = (asked else panic("a stop is voted on")).by_laws
+  place.minutes
+    + (if by_laws.has(:sail) { 5 } else { 0 })
+    - (if by_laws.has(:no_speeches) { 10 } else { 0 })
+}
+
 test "the clock is the sum of the roads, the stops and the delays" (town: Int, seed: Int) {
-  for parade in random_walk(town, seed) {
+  states = random_walk(town, seed)
+  for parade in states {
     expect parade.minutes == parade.events.sum(event => match event {
       :turned(road, _) => road.minutes
-      :stopped_at(place) => place.minutes
+      :stopped_at(place) => minutes_at(place, states)
       :delayed(_, minutes) => minutes
       :arrived => 10
       else => 0
@@ -58,7 +75,7 @@ test "the earliest arrival slips only by a long road, a stop or someone's leavin
     news = after.events[before.events.size..]
     dawdling = news.sum(event => match event {
       :turned(road, _) => road.minutes - 10
-      :stopped_at(place) => place.minutes
+      :stopped_at(place) => minutes_at(place, states)
       else => 0
     })
 
@@ -75,7 +92,13 @@ test "the earliest arrival slips only by a long road, a stop or someone's leavin
 test "every promise is either kept or paid for with a pair of legs" (town: Int, seed: Int) {
   parade = random_walk(town, seed).last() else panic("a walk has a start")
   for event in parade.events {
-    if event is :voted(tally) and tally.plea is :promise(person) {
+    promised: List<Person> = match event {
+      :voted(tally) => if tally.plea is :promise(person) { [person] } else { [] }
+      :promised_in_writing(people) => people
+      else => []
+    }
+
+    for person in promised {
       expect parade.events.has(:ran_errand(person))
         != parade.events.has(:parted(person, :promise_broken))
     }

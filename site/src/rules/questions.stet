@@ -92,3 +92,7 @@ pub fn Question.rules_out(self, side: Side, errand: Place?) -> Bool {
 pub fn Question.recruits(self, side: Side) -> Folk? {
   if self is :recruit(bystanders) { bystanders.on(side).folk } else { none }
 }
+
+pub fn Question.adopts(self, side: Side) -> ByLaw? {
+  if self is :motion(by_law) and side == :left { by_law } else { none }
+}

@@ -23,6 +23,17 @@ pub fn random_walk(town: Int, seed: Int) -> List<Parade> {
   states
 }
 
+// Gives the parade once the head has voted for these letters in turn, without a word.
+pub fn after_votes(town: Int, letters: Str) -> Parade {
+  var parade = Parade(Town(town))
+  for letter in letters.bytes {
+    expect parade.play(:vote(if letter == 'A' { :left } else { :right }, :silence))
+    expect parade.play(:go_on)
+  }
+
+  parade
+}
+
 // Gives the move that a walk has just made.
 pub fn last_move(parade: Parade) -> Move {
   if parade.tally is some(tally) { :vote(tally.head, tally.plea) } else { :go_on }

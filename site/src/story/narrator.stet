@@ -1,5 +1,5 @@
 // Tells a line of the script in the voice of whoever is inside the dragon.
-import ../rules/dragon { Dragon, Member }
+import ../rules/dragon { Dragon, Member, headcount }
 import ../rules/people { Folk, Person }
 import ./vocabulary { Pronoun, Term }
 
@@ -17,10 +17,6 @@ pub fn Phrase.text(self) -> Text {
   }
 
   if @is_capital { words[..1].upper_ascii() + words[1..] } else { words }
-}
-
-pub fn headcount(dragon: Dragon, folk: Folk) -> Int {
-  dragon.guests.count(guest => guest.person.folk == folk)
 }
 
 // The head belongs to no folk, and so is a group of one.

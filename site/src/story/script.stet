@@ -1,5 +1,6 @@
 // Writes up the latest events, with gaps for the narrator to fill.
 import ../rules/by_laws { ByLaw }
+import ../rules/dragon { headcount }
 import ../rules/events { Event, Parting }
 import ../rules/obstacles { Obstacle }
 import ../rules/outcome { adventures, is_lit }
@@ -9,7 +10,7 @@ import ../rules/questions { Pair, Road }
 import ../rules/voting { Tally }
 import ./cast
 import ./motions
-import ./narrator { Phrase, headcount, tell }
+import ./narrator { Phrase, tell }
 import ./sights
 
 const opening = "[We] made the [dragon] out of a cardboard box and three bedsheets. [Grandmother] "

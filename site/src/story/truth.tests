@@ -102,6 +102,11 @@ test "the story's numbers are the score, the minutes that were lost and the legs
   }
 }
 
+const times: List<Text> = [
+  "once", "twice", "three times", "four times", "five times", "six times", "seven times",
+  "eight times", "nine times", "ten times", "eleven times", "twelve times",
+] + List.filled_by(10, i => "{i + 13} times")
+
 test "the story tells of just those who joined, ran an errand, left or visited" (
   town: Int,
   seed: Int,
@@ -126,8 +131,10 @@ test "the story tells of just those who joined, ran an errand, left or visited" 
         has_left and not ran_errand and was_promised,
       )
       is_outvoted = has_left and not ran_errand and not was_promised
-      chapter.expect_told("{person.title}, outvoted three times", is_outvoted)
-      if is_outvoted { expect was?.losses == 2 }
+      chapter.expect_told("{person.title}, outvoted", is_outvoted)
+      if is_outvoted and was is some(guest) {
+        chapter.expect_told("{person.title}, outvoted {times[guest.losses]} running", true)
+      }
     }
   }
 }
@@ -141,12 +148,15 @@ test "the story tells of just the roads, stops and obstacles that the dragon met
   for chapter in chapters(town, seed) {
     Chapter { before, question, after, .. } = chapter
     if chapter.stop() is some(place) { stops.push(place) }
+    is_under_sail = before.by_laws.has(:sail)
     for place in Place.all {
       has_turned = question is :turn(_) and after.route.last() == place
       is_long_way = after.minutes - before.minutes > 10
+      (has_sailed, has_walked) = (has_turned and is_under_sail, has_turned and not is_under_sail)
       has_passed = is_about(question, place) and chapter.stop() is none
-      chapter.expect_told("the long way, to the {place.title}", has_turned and is_long_way)
-      chapter.expect_told("the short way to the {place.title}", has_turned and not is_long_way)
+      chapter.expect_told("the long way, to the {place.title}", has_walked and is_long_way)
+      chapter.expect_told("the short way to the {place.title}", has_walked and not is_long_way)
+      chapter.expect_told("blew [us] all the way to the {place.title}", has_sailed)
       chapter.expect_told(sights.approach(place), is_about(after.question(), place))
       chapter.expect_told(sights.adventure(place), chapter.stop() == place)
       chapter.expect_told("the {place.title} had to manage without", has_passed)
@@ -173,7 +183,7 @@ test "the story tells of just the roads, stops and obstacles that the dragon met
 
 test "the story's sun keeps time with the clock" (town: Int, seed: Int) {
   for chapter in chapters(town, seed) {
-    (now, is_at_fork) = (chapter.after.minutes, chapter.after.step == :turning)
+    (now, is_at_fork) = (chapter.after.minutes, chapter.after.question() is some(:turn(_)))
     chapter.expect_told("[Sun] was still high", is_at_fork and now < 30)
     chapter.expect_told("[Sun] had begun to lean", is_at_fork and 30 <= now < 70)
     chapter.expect_told("[Sun] hung just over the chimneys", is_at_fork and 70 <= now < 110)

@@ -14,18 +14,17 @@ fn totals(tab: BrowserTab) -> List<Text> { tab.texts(css(".supporters .eyebrow")
 test "a full dragon's cards show how everyone leans, and the head once it has chosen" {
   tab = fill_dragon()
   expect supporters(tab, 1) == [
-    "Tenor Luca loves music",
     "Little Bao likes applause",
     "Dame Odile loves applause",
     "Chef Bruno loves applause",
     "Understudy Kit has an errand there",
     "Signor Fausto loves music",
   ]
-  expect supporters(tab, 2) == ["Bosun Ada is keen to get there"]
-  expect totals(tab) == ["6 leaning", "1 leaning"]
+  expect supporters(tab, 2) == ["Tenor Luca on a whim", "Bosun Ada is keen to get there"]
+  expect totals(tab) == ["5 leaning", "2 leaning"]
   tab.click(role(:radio, "Press on"))
-  expect supporters(tab, 2) == ["You", "Bosun Ada is keen to get there"]
-  expect totals(tab) == ["6 leaning", "2 leaning"]
+  expect supporters(tab, 2) == ["You", "Tenor Luca on a whim", "Bosun Ada is keen to get there"]
+  expect totals(tab) == ["5 leaning", "3 leaning"]
 }
 
 test "all eight ballots show on the first card, in a window of any size" {
@@ -38,7 +37,7 @@ test "all eight ballots show on the first card, in a window of any size" {
   call_vote(tab, "Go on in Act Two", plea: "Mention music")
   expect supporters(tab, 1) == [
     "You",
-    "Tenor Luca loves music",
+    "Tenor Luca loves music swayed",
     "Little Bao likes applause",
     "Bosun Ada loves music swayed",
     "Dame Odile loves applause",
@@ -61,25 +60,25 @@ test "all eight ballots show on the first card, in a window of any size" {
 }
 
 test "all eight ballots show on the second card" {
-  tab = open_after("AAAAABBBBBAABBBABB", town: 110)
+  tab = open_after("AAAAAAAAAAAAAABAAAA", town: 110)
   call_vote(tab, "Press on", plea: "Mention haste")
   expect tab.texts(css(".answer:nth-child(2) .supporter b")) == [
-    "You", "Stoker Yusuf", "Clerk Hobbs", "Counsel Priya", "Tariq", "Winnie", "Signor Fausto",
+    "You", "Stoker Yusuf", "Clerk Hobbs", "Understudy Kit", "Auntie Pho", "Winnie", "Signor Fausto",
     "Notary Wen",
   ]
   expect supporters(tab, 1) == [] and totals(tab) == ["0 votes", "8 votes"]
 }
 
 test "the head breaks a tie of four against four, and its card is the one that's marked" {
-  tab = fill_dragon()
+  tab = open_after("BABABAAAAABAABBAAAAA", town: full_town)
 
   // Haste is now worth 9 to Kit and to Fausto, against 6 and 5 for the opera.
   call_vote(tab, "Press on", plea: "Mention haste")
   expect tab.texts(css(".answer.lost .supporter b"))
-    == ["Tenor Luca", "Little Bao", "Dame Odile", "Chef Bruno"]
+    == ["Tenor Luca", "Baker Ines", "Dame Odile", "Chef Bruno"]
   expect tab.texts(css(".answer.won .supporter")) == [
     "You",
-    "Bosun Ada is keen to get there",
+    "Clerk Hobbs loves haste",
     "Understudy Kit loves haste swayed",
     "Signor Fausto is keen to get there swayed",
   ]

@@ -4,12 +4,12 @@ import test_tabs { BrowserTab, css, role, wait }
 import ../art/camera { Camera }
 import ../art/stage { spacing }
 import ../player {
-  filling_votes, full_town, light_every_lantern, open_after, open_page, reach_baths, save_after,
-  story, vote,
+  always_a, full_town, light_every_lantern, open_after, open_page, reach_baths, save_after, story,
+  vote,
 }
 import ../rules/diary { Diary, TownNumber }
 import ../rules/people { Person }
-import ../rules/walks { last_move, random_walk }
+import ../rules/walks { after_votes, last_move, random_walk }
 import ../story/cast
 
 with test_tabs
@@ -19,7 +19,7 @@ test "a whole afternoon, played well, lights every lantern and leads on to the n
   tab = light_every_lantern()
   expect tab.is_visible("Grandmother lights all three lanterns!")
   expect tab.texts(css(".results .lit b")) == ["5:55", "14 legs", "3 errands"]
-  expect tab.is_visible("In town 1, you were outvoted in 0 of 19 votes.")
+  expect tab.is_visible("In town 1, you were outvoted in 0 of 21 votes.")
   expect story(tab).contains("gold in the last of the light")
   expect story(tab).contains("a singed whisker, a rubber duck and a book due back on Tuesday")
   tab.click("On to the next town")
@@ -31,12 +31,12 @@ test "a whole afternoon, played well, lights every lantern and leads on to the n
 }
 
 test "a dragon that stops for everything is late and short of legs" {
-  // The roads take 95 minutes, the stops 130, and four missing pairs of legs 40.
-  tab = open_after("A".repeat(19))
+  // The roads take 85 minutes, the stops 140, and four missing pairs of legs 40.
+  tab = open_after(always_a)
   expect tab.is_visible("Grandmother lights one lantern")
   expect tab.texts(css(".results li:not(.lit) b")) == ["7:55", "8 legs"]
   expect tab.texts(css(".clock")) == ["7:55 Dusk at 6:00 · 115 min late"]
-  expect tab.is_visible("In town 1, you were outvoted in 1 of 19 votes.")
+  expect tab.is_visible("In town 1, you were outvoted in 1 of 20 votes.")
   expect story(tab).contains("in the dark") and story(tab).contains("she leaned out")
   tab.click("Try this town again")
   tab.click("Go back")
@@ -88,14 +88,14 @@ test "the help opens and closes, and leaves a half-made vote alone" {
 
 // On some screens this button comes up right under the pointer, where "Go on" was.
 test "one stray click at the window doesn't throw the story away" {
-  tab = open_after("A".repeat(19))
+  tab = open_after(always_a)
   tab.click("Try this town again")
   tab.reload()
   expect story(tab).contains("she leaned out")
 }
 
 test "the page says why Wen's visit to Grandmother isn't a third errand" {
-  tab = open_after("BABABABABABABABABAB", town: 2)
+  tab = open_after("ABBABBABBBAABABBBBBBA", town: 2)
   expect story(tab).contains("Notary Wen got page nine signed.")
   expect tab.texts(css(".results b")) == ["5:40", "12 legs", "2 errands"]
   expect tab.texts(css(".results .lit b")) == ["5:40", "12 legs"]
@@ -108,8 +108,15 @@ test "the page says why Wen's visit to Grandmother isn't a third errand" {
 test "every errand that the story tells is either counted by the lantern or marked as a visit" {
   set_time_limit(120s)
   town = each(1..=6)
-  var rng = random.new(town)
-  tab = open_after(List.filled_by(19, _ => ["A", "B"][rng.below(2)]).join(""), town: town)
+  var rng = random.new(town), letters = ""
+  while after_votes(town, letters).step != :arrived {
+    letters.add(["A", "B"][rng.below(2)])
+
+    // The results give no count once one of the lawyers' promises is broken, so draw again.
+    if promises_broken(after_votes(town, letters)) > 0 { letters = "" }
+  }
+
+  tab = open_after(letters, town: town)
   visitors = tab.texts(css(".roster .name b")).filter(name => {
     tab.has_text(css(".roster li", showing: name), "visited Grandmother")
   })
@@ -129,19 +136,19 @@ fn lost_goals(tab: BrowserTab) -> List<Text> { tab.texts(css(".goals li.lost")) 
 test "a goal's lantern goes dark when it's lost, and not before" {
   set_time_limit(120s)
   (late, short) = ("Reach the window by 6:00 lost", "Arrive on 12 legs or more lost")
-  tab = open_after("A".repeat(9))
-  expect tab.texts(css(".clock")) == ["5:00 Dusk at 6:00 · 20 min to spare"]
+  tab = open_after("A".repeat(10))
+  expect tab.texts(css(".clock")) == ["4:55 Dusk at 6:00 · 25 min to spare"]
   expect lost_goals(tab) == [] and tab.count(css(".goals li")) == 3
-  tab.store(:local, "afternoon", save_after("A".repeat(10)))
+  tab.store(:local, "afternoon", save_after("A".repeat(11)))
   expect tab.texts(css(".clock")) == ["5:25 Dusk at 6:00 · running 25 min late"]
   expect lost_goals(tab) == [late]
 
-  // There are two recruits to come, after 13 votes and after 14.
-  tab.store(:local, "afternoon", save_after("A".repeat(13)))
-  expect tab.is_visible("Inside: 4 votes, 8 legs") and lost_goals(tab) == [late]
+  // There are two recruits to come, after 14 votes and after 15.
   tab.store(:local, "afternoon", save_after("A".repeat(14)))
+  expect tab.is_visible("Inside: 4 votes, 8 legs") and lost_goals(tab) == [late]
+  tab.store(:local, "afternoon", save_after("A".repeat(15)))
   expect tab.is_visible("Inside: 3 votes, 6 legs") and lost_goals(tab) == [late, short]
-  tab.store(:local, "afternoon", save_after("A".repeat(18)))
+  tab.store(:local, "afternoon", save_after("A".repeat(19)))
   expect lost_goals(tab) == [late, short]
 }
 
@@ -170,10 +177,10 @@ test "all afternoon, the dark lanterns are just those that are lost, and each ha
 test "the story, the results and the picture all agree on how the afternoon ended" {
   set_time_limit(120s)
   (town, letters, results, lit) = each(
-    (2, "ABABABABABABABABABA", "5:50, 10 legs, 4 errands", [true, false, true]),
-    (3, "ABABABABABABABABABA", "6:05, 14 legs, 3 errands", [false, true, true]),
-    (full_town, "{filling_votes}A", "6:00, 14 legs, 3 errands", [true, true, true]),
-    (2, "BABABABABABABABABAB", "5:40, 12 legs, 2 errands", [true, true, false]),
+    (2, "ABAAABAAABAAAAAAAAAA", "5:50, 10 legs, 4 errands", [true, false, true]),
+    (3, "AAABAAAABAABABBBAAAA", "6:05, 14 legs, 3 errands", [false, true, true]),
+    (full_town, "BAABAAAABBAABBAAAAAAA", "6:00, 14 legs, 3 errands", [true, true, true]),
+    (2, "ABBABBABBBAABABBBBBBA", "5:40, 12 legs, 2 errands", [true, true, false]),
   )
 
   tab = open_after(letters, town: town)

@@ -58,9 +58,9 @@ test "the canvas gains two legs with each later recruit, up to sixteen" {
   set_time_limit(120s)
   (votes, recruit, legs) = each(
     (8, "Dame Odile", 10),
-    (11, "Chef Bruno", 12),
-    (14, "Understudy Kit", 14),
-    (17, "Signor Fausto", 16),
+    (12, "Chef Bruno", 12),
+    (15, "Understudy Kit", 14),
+    (18, "Signor Fausto", 16),
   )
 
   tab = open_after(filling_votes[..votes], town: full_town)
@@ -113,10 +113,10 @@ test "a full dragon holds up all eight paddles" {
   call_vote(tab, "Press on", plea: "Mention haste")
   wait(2s)
 
-  // The head's feet are at x = 614.5. Ada, Kit and Fausto vote with it.
+  // The head's feet are at x = 614.5. Luca, Ada, Kit and Fausto vote with it.
   paddles =
     [656.5, 528.5, 466.5, 404.5, 342.5, 280.5, 218.5, 156.5].map(x => paddle_at(tab, x + 11.0))
-  expect paddles == ["B", "A", "A", "B", "A", "A", "B", "B"]
+  expect paddles == ["B", "B", "A", "B", "A", "A", "B", "B"]
 }
 
 fn paddle_at(tab: BrowserTab, x: F64) -> Str {
@@ -174,11 +174,11 @@ test "no bystander who was left out stands among a full dragon's legs" {
 
 test "no signpost stands behind the dragon, before or during the count" {
   set_time_limit(120s)
-  tab = open_after("A".repeat(17), town: 3)
+  tab = open_after("A".repeat(18), town: 3)
   tab.resize(1366, 768)
   wait(1s)
-  expect strays(tab, 5) == []
+  expect strays(tab, 6) == []
   call_vote(tab, "Moss")
   wait(1s)
-  expect strays(tab, 5) == []
+  expect strays(tab, 6) == []
 }

@@ -17,7 +17,7 @@ test "the map still shows the dragon's block once the window is narrower" {
 
 test "the dragon's block is in view at any point of the walk, however the phone is turned" {
   set_time_limit(120s)
-  tab = open_after("A".repeat(each(0, 5, 11, 17, 19)))
+  tab = open_after("A".repeat(each(0, 6, 12, 18, 20)))
   for (width, height) in [(844, 390), (390, 844), (844, 390), (320, 568)] {
     tab.resize(width, height)
     wait(250ms)

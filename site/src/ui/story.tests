@@ -15,7 +15,7 @@ test "someone with only a keyboard can find out who lent a word" {
 
 test "whatever a tooltip tells is also on a button or in the page's own text" {
   set_time_limit(120s)
-  tab = open_after("A".repeat(each(3, 19)))
+  tab = open_after("A".repeat(each(3, 20)))
   if each(false, true) { tab.click("The story so far") }
   part = if tab.count(css("dialog")) > 0 { "dialog" } else { "#story" }
   tab.tap(css("{part} [type=checkbox]"))
@@ -31,11 +31,11 @@ test "whatever a tooltip tells is also on a button or in the page's own text" {
 }
 
 test "the story gives the whole of a delay" {
-  expect story(open_after("A".repeat(15))).contains("It cost 20 minutes.")
+  expect story(open_after("A".repeat(16))).contains("It cost 20 minutes.")
 }
 
 test "a visitor who has just lost a vote still has their visit told" {
-  tab = open_after("ABABABABABABABABAB", town: 2)
+  tab = open_after("ABABABABABAABABABAB", town: 2)
   call_vote(tab, tab.texts(css(".answer strong"))[0])
   expect tab.texts(css(".answer.lost .supporter b")).has("Notary Wen")
   tab.click("Go on")

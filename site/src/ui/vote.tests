@@ -35,7 +35,7 @@ test "on any phone, either card can be tapped and seen, and every plea stays wit
   set_time_limit(120s)
 
   // These are a turn for two, the tallest cards, and eight pleas, which a search couldn't better.
-  (town, letters) = each((1, "B"), (full_town, filling_votes[..17]), (2, "BBBBBBBBBBABA"))
+  (town, letters) = each((1, "B"), (full_town, filling_votes[..18]), (2, "AABAAABAABAAAAA"))
   (width, height) = each((320, 568), (360, 640), (844, 390))
   tab = open_blank_tab()
   tab.add_touch_screen()

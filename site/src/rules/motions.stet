@@ -1,0 +1,49 @@
+// When a by-law is moved, begins and lapses, and the promises that the lawyers' one makes.
+import ./by_laws { ByLaw }
+import ./dragon { Dragon, Guest, headcount }
+import ./events { Event }
+import ./people { Person }
+
+// It takes this many of a folk to move their by-law, and to keep it standing.
+pub const quorum = 2
+
+// Gives the by-law that has to be voted on before the dragon comes to a fork.
+pub fn due_motion(dragon: Dragon, moved: [ByLaw]) -> ByLaw? {
+  claim if result is some(by_law) { has_two_inside(by_law, dragon) and not moved.has(by_law) }
+  claim if result is none {
+    every by_law: ByLaw { moved.has(by_law) or not has_two_inside(by_law, dragon) }
+  }
+
+  ByLaw.all.first_where(by_law => not moved.has(by_law) and has_quorum(by_law, dragon))
+}
+
+// Begins the by-law that has just been adopted, if any, and then lets those lapse that have too few
+// of their folk inside. Returns what there is to tell about that.
+pub fn amend(edit by_laws: List<ByLaw>, adopted: ByLaw?, dragon: Dragon) -> List<Event> {
+  claim every by_law: ByLaw {
+    by_laws.has(by_law)
+      == ((old by_laws.has(by_law) or adopted == by_law) and has_two_inside(by_law, dragon))
+  }
+
+  claim every event in result { event is :lapsed(_) }
+
+  if adopted is some(by_law) { by_laws.push(by_law) }
+  lapsed = by_laws.filter(by_law => not has_quorum(by_law, dragon))
+  by_laws.retain(by_law => has_quorum(by_law, dragon))
+  lapsed.map(by_law => Event.lapsed(by_law))
+}
+
+// Promises every errand that's still wanted on the way, and returns whose they are.
+pub fn promise_in_writing(edit dragon: Dragon) -> List<Person> {
+  hopefuls =
+    dragon.guests.filter(guest => guest.errand == :wanted and guest.person.errand is not none)
+  for guest in hopefuls { dragon.update(Guest { ..guest, errand: :promised }) }
+  hopefuls.map(guest => guest.person)
+}
+
+fn has_quorum(by_law: ByLaw, dragon: Dragon) -> Bool { headcount(dragon, by_law.folk) >= quorum }
+
+// This counts for itself, so that a slip in `headcount` would show.
+pub spec fn has_two_inside(by_law: ByLaw, dragon: Dragon) -> Bool {
+  dragon.guests.count(guest => guest.person.folk == by_law.folk) >= 2
+}
