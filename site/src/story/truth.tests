@@ -1,5 +1,6 @@
 // Checks the story against what happened. That's worked out here from the parade before and after
 // each vote, and not from the events that the story is written from.
+import ../rules/by_laws { ByLaw }
 import ../rules/dragon { Errand }
 import ../rules/obstacles { Obstacle }
 import ../rules/outcome { is_lit }
@@ -10,8 +11,9 @@ import ../rules/questions { Question, Side }
 import ../rules/voting { Tally }
 import ../rules/walks { random_walk }
 import ./cast
+import ./motions
 import ./narrator { Phrase, tell }
-import ./script { passage }
+import ./script { list_in_words, passage }
 import ./sights
 
 // Gives the passage in the head's own plain words, whoever lent them.
@@ -179,6 +181,38 @@ test "the story tells of just the roads, stops and obstacles that the dragon met
     has_the_legs = after.step == :recruiting and not chapter.is_short_of_legs()
     chapter.expect_told("had the [legs] for it", has_the_legs)
   }
+}
+
+test "the story tells of just the motions, results, lapses and written promises that there were" {
+  set_time_limit(120s)
+  var lapses = Set<ByLaw>(), rejections = Set<ByLaw>()
+  for chapter in List.filled_by(300, town => town).flat_map(town => chapters(town, town)) {
+    Chapter { before, question, after, .. } = chapter
+    for by_law in ByLaw.all {
+      is_next = after.question() == Question.motion(by_law)
+      is_adopted = question == :motion(by_law) and chapter.tally.winner() == :left
+      is_rejected = question == :motion(by_law) and not is_adopted
+      has_lapsed = (is_adopted or before.by_laws.has(by_law)) and not after.by_laws.has(by_law)
+      chapter.expect_told("the {by_law.folk.plural} moved a by-law: “{by_law.title}”", is_next)
+      chapter.expect_told(motions.argument(by_law), is_next)
+      chapter.expect_told("“{by_law.title}” was adopted. {motions.adoption(by_law)}", is_adopted)
+      chapter.expect_told("“{by_law.title}” was rejected. {motions.rejection(by_law)}", is_rejected)
+      chapter.expect_told("{motions.lapse(by_law)} “{by_law.title}” had lapsed", has_lapsed)
+      if has_lapsed { lapses.add(by_law) }
+      if is_rejected { rejections.add(by_law) }
+    }
+
+    names = after.dragon.guests
+      .filter(
+        guest => guest.errand == :promised
+          and before.dragon.guest(guest.person)?.errand != Errand.promised
+      )
+      .map(guest => guest.person.title)
+    chapter.expect_told("The lawyers took down", not names.is_empty())
+    chapter.expect_told(" to {list_in_words(names)}, and had [us] sign", not names.is_empty())
+  }
+
+  expect lapses.size == 5 and rejections.size == 5
 }
 
 test "the story's sun keeps time with the clock" (town: Int, seed: Int) {
