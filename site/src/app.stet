@@ -4,6 +4,7 @@ import icons { Icon }
 import widgets/dialog
 import widgets/tooltips
 import ./game
+import ./ui/by_laws { ByLaws }
 import ./ui/clock { Time }
 import ./ui/dialogs { Help, WholeStory }
 import ./ui/drums
@@ -45,6 +46,7 @@ view Afternoon() {
     } else {
       <Ending on.read={@reading = :whole_story}/>
     }
+    if not game.parade.by_laws.is_empty() { <ByLaws/> }
     <aside>
       <Roster/>
       if game.parade.step != :arrived { <Goals/> }

@@ -4,7 +4,7 @@ import ./outcome { is_lost }
 import ./parade { Parade }
 import ./questions { Question, Side }
 import ./voting { Plea }
-import ./walks { after_votes }
+import ./walks { after_votes, random_walk }
 
 fn vote(edit parade: Parade, side: Side, plea: Plea) {
   expect parade.play(:vote(side, plea)) and parade.play(:go_on)
@@ -71,4 +71,19 @@ test "three by-laws can stand at once, and the cooks' rule on leaving beats the 
     == [0, 1, 2, 3]
   expect after_votes(6, letters[..18]).dragon.guest(:rosa)?.losses == 3
   expect after_votes(6, letters).by_laws == [:second_helpings, :show_goes_on, :no_speeches]
+}
+
+test "a recruit brings a by-law just if taking them in would make it due at a fork" (
+  town: Int,
+  seed: Int,
+) {
+  for parade in random_walk(town, seed) {
+    some(:recruit(bystanders)) = parade.question() else continue
+    for person in [bystanders.left, bystanders.right] {
+      var with_them = copy parade.dragon
+      with_them.admit(person)
+      next = if parade.block() < 6 { due_motion(with_them, parade.moved) } else { none }
+      expect parade.by_law_brought_by(person) == next
+    }
+  }
 }

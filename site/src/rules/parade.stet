@@ -2,9 +2,9 @@
 import json { Json }
 import ./aftermath { is_settled, settle }
 import ./by_laws { ByLaw, fork_under, stop_under }
-import ./dragon { Dragon, Guest, Member }
+import ./dragon { Dragon, Guest, Member, headcount }
 import ./events { Event, news_has_three_parts }
-import ./motions { amend, due_motion, promise_in_writing }
+import ./motions { amend, due_motion, promise_in_writing, quorum }
 import ./obstacles { Obstacle }
 import ./outcome { Lantern }
 import ./people { Person }
@@ -111,6 +111,13 @@ pub fn Parade.question(self) -> Question? {
     }
     :arrived => none
   }
+}
+
+// Gives the by-law that this recruit's folk could move with them inside, and not without.
+pub fn Parade.by_law_brought_by(self, recruit: Person) -> ByLaw? {
+  has_fork_to_come = @block() < @town.forks.size
+  if not has_fork_to_come or headcount(@dragon, recruit.folk) != quorum - 1 { return none }
+  ByLaw.all.first_where(by_law => by_law.folk == recruit.folk and not @moved.has(by_law))
 }
 
 // Returns false, and changes nothing, if the move can't be made now.

@@ -3,9 +3,11 @@ import icons { Icon }
 import widgets/dialog
 import ../game
 import ../rules/aftermath { patience }
+import ../rules/by_laws { ByLaw }
 import ../rules/outcome { errands_for_lantern, legs_to_reach_window }
 import ../story/script { passage }
 import ./story { LenderSwitch, Passage }
+import ./words
 
 // Each chapter keeps the voice of those who were inside when it was told.
 pub view WholeStory(on.close) {
@@ -36,6 +38,24 @@ pub view Help(on.close) {
       <dt>"Legs"</dt>
       <dd>
         "An obstacle costs 10 minutes for each pair of legs that you're short. Some people get off at their errand, and anyone who is outvoted {patience} times running leaves, unless a promise holds them or that vote runs their errand."
+      </dd>
+      <dt>"Motions"</dt>
+      <dd>
+        "Just before a fork, a folk with two or more inside moves its by-law, once an afternoon, win or lose. Adopting it offers the wishes below, and is worth 6 more to a guest of that folk. Leaving things as they are offers calm. A motion takes no time, and is otherwise an ordinary vote: you may plead, you break ties, and losing it counts toward leaving."
+      </dd>
+      <dt>"By-laws"</dt>
+      for by_law in ByLaw.all {
+        <dd>
+          <b>{by_law.title}</b>
+          " ({by_law.folk.plural}, offers {by_law.offers.name} and {by_law.also_offers.name}). {words.effect(by_law)}"
+        </dd>
+      }
+      <dt>"How by-laws meet"</dt>
+      <dd>
+        "Several can stand at once. Their minutes add up, and the cooks' rule on leaving beats the actors'. One lapses for good once fewer than two of its folk are inside. Whatever comes of a vote follows the by-laws that stood when it was called. Then by-laws begin and lapse, and then the lawyers' promises are made."
+      </dd>
+      <dd>
+        "A guest only leaves as outvoted on a vote that they've just lost, and a promise, or their errand being run, still keeps them. The lawyers' promises buy you no vote, but are otherwise like yours, for the third lantern too, and they outlast the by-law. A guest who stayed past their errand doesn't get off when the actors' by-law lapses."
       </dd>
       <dt>"Lanterns"</dt>
       <dd>

@@ -1,5 +1,8 @@
 import test_tabs { css }
 import ../player { open_page }
+import ../rules/aftermath { patience_in_a_show }
+import ../rules/by_laws { minutes_of_speeches, minutes_to_furl_sail, minutes_under_sail }
+import ../rules/motions { quorum }
 import ../rules/obstacles { Obstacle }
 import ../rules/opinion { Motive, appeal_strength }
 
@@ -8,6 +11,7 @@ test "the help gives the numbers that the rules use" with test_tabs {
   tab.click("How to play")
   help = tab.texts(css("dd")).join(" ")
   times = ["nothing", "once", "double", "triple", "quadruple"][appeal_strength]
+  numbers = ["zero", "one", "two", "three", "four"]
   for sentence in [
     "loves is worth {Motive.loves.weight} to them, what they like {Motive.likes.weight},",
     "what they hate −{-Motive.hates.weight}.",
@@ -17,6 +21,12 @@ test "the help gives the numbers that the rules use" with test_tabs {
     "it counts {times} for everyone",
     "costs {Obstacle.cart.delay(2)} minutes for each pair",
     "outvoted {patience} times running",
+    "a folk with {numbers[quorum]} or more inside",
+    "worth {Motive.own_by_law.weight} more to a guest of that folk",
+    "Hoist a sail (sailors, offers haste and music). Every road takes {minutes_under_sail} minutes",
+    "Stops take {minutes_to_furl_sail} minutes more",
+    "Stops take {minutes_of_speeches} minutes less",
+    "{["No", "One", "Two", "Three"][patience_in_a_show]} lost votes running make a guest leave",
     "come on {legs_to_reach_window} legs or more",
     "run {errands_for_lantern} errands on the way",
   ] {

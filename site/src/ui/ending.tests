@@ -81,7 +81,10 @@ test "the help opens and closes, and leaves a half-made vote alone" {
   tab = open_page()
   tab.click(role(:radio, "Tenor Luca"))
   tab.click("How to play")
-  expect tab.texts(css("dt")) == ["Votes", "Wishes", "Your plea", "Legs", "Lanterns", "The story"]
+  expect tab.texts(css("dt")) == [
+    "Votes", "Wishes", "Your plea", "Legs", "Motions", "By-laws", "How by-laws meet", "Lanterns",
+    "The story",
+  ]
   tab.click("Close")
   expect tab.is_checked(role(:radio, "Tenor Luca"))
 }

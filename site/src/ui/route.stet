@@ -1,6 +1,7 @@
 // The map: every block, the places in it, and whose errands are there.
 import ../art/figures { color_of }
 import ../game
+import ../rules/by_laws { fork_under }
 import ../rules/obstacles { Obstacle }
 import ../rules/outcome { legs_to_reach_window }
 import ../rules/questions { Road, Side }
@@ -38,7 +39,10 @@ pub view Route() {
           <span class="place taken">"Your doorstep"</span>
         } else {
           for side in Side.all {
-            <Stop road={@parade.town.forks[block - 1].on(side)} block={block}/>
+            <Stop
+              road={fork_under(@parade.by_laws, @parade.town.forks[block - 1]).on(side)}
+              block={block}
+            />
           }
         }
       </li>

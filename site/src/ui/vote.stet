@@ -80,6 +80,11 @@ view Pleas(side: Side) {
         }
       </label>
     }
+    for by_law in game.parade.by_laws {
+      if words.pleas_taken(by_law, game.parade) is some(text) {
+        <small class="barred">{text}</small>
+      }
+    }
   </div>
 }
 
@@ -90,6 +95,7 @@ fn advice(question: Question) -> Text {
   }
 
   side = game.side else return "Choose A or B. You have one vote, like everyone else."
+  if game.allowed_pleas.size == 1 { return "There's no plea that you can make." }
   speech = words.speech(game.plea, question, side) else return "You may make one short plea."
   "“{speech}” {effect(game.plea)}"
 }

@@ -34,8 +34,15 @@ test "on a phone, the pleas come into view with the button as soon as an answer 
 test "on any phone, either card can be tapped and seen, and every plea stays with the button" {
   set_time_limit(120s)
 
-  // These are a turn for two, the tallest cards, and eight pleas, which a search couldn't better.
-  (town, letters) = each((1, "B"), (full_town, filling_votes[..18]), (2, "AABAAABAABAAAAA"))
+  // These are a turn for two, the tallest cards, eight pleas, which a search couldn't better, a
+  // motion, and pleas with a by-law's note.
+  (town, letters) = each(
+    (1, "B"),
+    (full_town, filling_votes[..18]),
+    (2, "AABAAABAABAAAAA"),
+    (1, "AAAA"),
+    (1, "AAAAA"),
+  )
   (width, height) = each((320, 568), (360, 640), (844, 390))
   tab = open_blank_tab()
   tab.add_touch_screen()
@@ -53,9 +60,9 @@ test "on any phone, either card can be tapped and seen, and every plea stays wit
       and title.y + title.height <= tab.bounding_box(css(".pleas")).y
 
     // What the page says about a plea takes more room than its offer of one.
-    tab.tap(css(".plea:last-child input"))
+    tab.tap(css(".plea:last-of-type input"))
     wait(1s)
-    expect tab.is_checked(css(".plea:last-child input"))
+    expect tab.is_checked(css(".plea:last-of-type input"))
     expect_pleas_in_view(tab, width, height)
   }
 }

@@ -18,6 +18,7 @@ pub view WishIcon(wish: Wish) {
 
 pub view Offers(wishes: List<Wish>) {
   <span class="wishes">
+    if wishes.is_empty() { "Offers nothing" }
     for wish in wishes {
       <span class="wish"><WishIcon wish={wish}/>{wish.name}</span>
     }

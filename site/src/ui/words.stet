@@ -1,6 +1,7 @@
 // The page's own wording, which is always plain, unlike the narrator's.
 import ../rules/by_laws { ByLaw }
 import ../rules/opinion { Motive }
+import ../rules/parade { Parade }
 import ../rules/people { Person }
 import ../rules/questions { Question, Side }
 import ../rules/voting { Plea, Tally }
@@ -31,6 +32,22 @@ pub table effect(by_law: ByLaw) -> Str {
   :no_speeches     => "You can't mention a wish, but may still promise. Stops take 10 minutes less."
   :in_writing      => "Every errand still wanted on the way becomes a promise, including each recruit's."
   :show_goes_on    => "Nobody gets off at their errand. Two lost votes running make a guest leave."
+}
+
+// Says which pleas a standing by-law has taken away from this vote, if any.
+pub fn pleas_taken(by_law: ByLaw, parade: Parade) -> Text? {
+  question = try parade.question()
+  can_mention = not parade.by_laws.has(:no_speeches)
+  loss = match by_law {
+    :no_speeches => "you can't mention a wish"
+    :sail if can_mention and question is :turn(_) => "there's no haste to mention"
+    :second_helpings if can_mention and question is :adventure(_) => "there's no haste to mention"
+    :in_writing if parade.dragon.guests.any(guest => guest.errand == :promised) =>
+      "every errand is already promised"
+    else => return none
+  }
+
+  "{by_law.title}: {loss}."
 }
 
 pub fn reason(person: Person, motive: Motive?) -> Text {
