@@ -1,17 +1,19 @@
 // The dragon: a cardboard head, some bedsheets, and the legs of everyone inside.
 import math { pi }
 import ../rules/aftermath { patience }
+import ../rules/by_laws { ByLaw }
 import ../rules/dragon { Dragon, Guest, Leg }
 import ./brush { Brush, Point, dark_red, gold, ink, jade, paper, red }
 import ./figures
 import ./stage { Stage, spacing }
+import ./trappings
 
 const cardboard = "#d9a566"
 const dark_cardboard = "#b9824a"
 const spine_height = -82.0
 
 // Draws the dragon with its head's feet on the origin, and the rest of it off to the left.
-pub fn draw(brush: Brush, dragon: Dragon, stage: Stage) {
+pub fn draw(brush: Brush, dragon: Dragon, by_laws: [ByLaw], stage: Stage) {
   // Every one of the dragon's legs is drawn, and drawn once.
   claim every leg in dragon.legs() { draw_leg(leg: leg) called }
   claim figures.leg.calls.size == 2 * dragon.size()
@@ -20,11 +22,9 @@ pub fn draw(brush: Brush, dragon: Dragon, stage: Stage) {
   brush.oval(-length / 2.0, 1, length / 2.0 + 55.0, 6, "rgb(30 15 30 / 0.25)")
   for leg in dragon.legs() { draw_leg(brush, leg, stage) }
   draw_sheet(brush, stage)
-  for guest in dragon.guests {
-    draw_guest(brush, guest, stage)
-    draw_patch(brush, guest, stage)
-  }
-
+  for guest in dragon.guests { draw_patch(brush, guest, stage) }
+  trappings.draw_on_sheet(brush, by_laws, dragon, stage)
+  for guest in dragon.guests { draw_guest(brush, guest, stage) }
   (x, y) = head_center(stage)
   draw_neck(brush, (x, y), stage)
   brush.at(x, y, angle: 0.05 * (stage.seconds * 2.0).sin(), () => draw_head(brush, stage.seconds))

@@ -41,11 +41,13 @@ pub fn lineup(parade: Parade, stage: Stage) -> List<Prop> {
   }
 
   // Those who have just left stay where the dragon was, and it walks on without them.
-  var x = stage.origin_x + 100.0
+  // After a motion it stays put, so it's they who walk on, to beyond the signpost.
+  has_stayed = parade.news().any(event => event is :adopted(_) | :rejected(_))
+  var x = if has_stayed { stage.goal_x + 400.0 } else { stage.origin_x + 100.0 }
   for event in parade.news() {
     :parted(person, why) = event else continue
     props.push(Prop { x, subject: :leaver(person, why) })
-    x -= 60.0
+    x += if has_stayed { 60.0 } else { -60.0 }
   }
 
   props

@@ -14,6 +14,7 @@ import ./props
 import ./sky
 import ./stage { Stage, spot }
 import ./street { sidewalk }
+import ./trappings
 
 // This is how the head is voting and what it's saying, whether or not the vote has been called.
 pub data Stance { side: Side?, speech: Text? }
@@ -33,13 +34,14 @@ pub fn paint(brush: Brush, size: (F64, F64), parade: Parade, stance: Stance, sta
 }
 
 fn paint_dragon(brush: Brush, camera: Camera, parade: Parade, stance: Stance, stage: Stage) {
+  trappings.draw_behind(brush, parade.by_laws, stage)
   if parade.tally is some(tally) {
     paddles.draw_count(brush, tally, stage)
   } else if stance.side is some(side) {
     paddles.draw_paddle(brush, :head, side, 1.0, stage)
   }
 
-  costume.draw(brush, parade.dragon, stage)
+  costume.draw(brush, parade.dragon, parade.by_laws, stage)
   if stance.speech is some(speech) { paddles.draw_speech(brush, speech, camera, stage) }
 }
 

@@ -4,7 +4,9 @@ import ./words
 import ../art/brush { Brush }
 import ../art/scene
 import ../art/stage { Stage }
+import ../art/trappings
 import ../game
+import ../story/script { list_in_words }
 
 var size = fit(Window.size())
 
@@ -57,10 +59,11 @@ fn sharpen(canvas: HTMLCanvasElement) {
 
 pub view Picture() {
   live legs = game.parade.dragon.legs().size
+  live worn = list_in_words(game.parade.by_laws.map(by_law => trappings.name_of(by_law)))
 
   <canvas
     role="img"
-    aria-label="A parade dragon on {@legs} legs"
+    aria-label="A parade dragon on {@legs} legs{if @worn.is_empty() { "" } else { ", with {@worn}" }}"
     style.aspect-ratio="{@size.0} / {@size.1}"
     on.mount={await animate(element)}
   ></canvas>

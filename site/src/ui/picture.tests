@@ -1,11 +1,15 @@
 import test_tabs { BrowserTab, TestColor, css, wait }
 import ../art/camera { Camera }
-import ../art/stage { spacing }
+import ../art/costume { spine }
+import ../art/figures { skin_of }
+import ../art/stage { Stage, spacing }
 import ../art/street { sidewalk }
 import ../player {
   call_vote, decide, fill_dragon, filling_votes, full_town, open_after, open_page, reach_baths,
   reach_fireworks, vote,
 }
+import ../rules/by_laws { ByLaw }
+import ../rules/walks { after_votes }
 
 with test_tabs
 
@@ -16,13 +20,13 @@ fn distance(a: TestColor, b: TestColor) -> Int {
 // Counts the stretches that aren't road, along a line at the height of the dragon's shins. That's
 // above a lifted shoe, whose edge can blend into the road's color. Most of the tests use a window
 // in which the canvas is 354 pixels high, so that a pixel is one of the street's units.
-fn legs_drawn(tab: BrowserTab, scale: F64 = 1.0) -> Int {
+fn legs_drawn(tab: BrowserTab, scale: F64 = 1.0, from: F64 = 100.0) -> Int {
   canvas = tab.bounding_box(css("canvas"))
   shins = canvas.height - (36.0 + 18.0) * scale
   road = tab.color_at(css("canvas"), 2.0, shins)
   var legs = 0, was_leg = false
-  for x in 100..900 by 4 {
-    is_leg = distance(tab.color_at(css("canvas"), F64(x) * scale, shins), road) > 40
+  for x in 0..800 by 4 {
+    is_leg = distance(tab.color_at(css("canvas"), (from + F64(x)) * scale, shins), road) > 40
     if is_leg and not was_leg { legs += 1 }
     was_leg = is_leg
   }
@@ -82,7 +86,8 @@ test "a full dragon keeps its sixteen legs during a count, on the way to the win
   expect legs_drawn(tab) == 16
   wait(8s)
   expect legs_drawn(tab) == 16
-  expect tab.attribute(css("canvas"), "aria-label") == "A parade dragon on 16 legs"
+  expect tab.attribute(css("canvas"), "aria-label")
+    == "A parade dragon on 16 legs, with a feather boa"
 }
 
 test "all sixteen legs show on a phone, with motion or without" {
@@ -174,11 +179,68 @@ test "no bystander who was left out stands among a full dragon's legs" {
 
 test "no signpost stands behind the dragon, before or during the count" {
   set_time_limit(120s)
-  tab = open_after("A".repeat(18), town: 3)
+  tab = open_after("AABABAAAAAAAABAAAA", town: 3)
   tab.resize(1366, 768)
   wait(1s)
-  expect strays(tab, 6) == []
+  expect strays(tab, 5) == []
   call_vote(tab, "Moss")
   wait(1s)
-  expect strays(tab, 6) == []
+  expect strays(tab, 5) == []
+}
+
+fn color_of_hex(hex: Str) -> TestColor {
+  value = hex[1..].parse_digits(16) else panic("a color is written in hex")
+  TestColor { r: value >> 16, g: (value >> 8) & 255, b: value & 255 }
+}
+
+// Reads a still picture, at a place that's given from the head's feet and the middle of the sheet.
+fn is_painted(tab: BrowserTab, stage: Stage, seat: F64, offset: (F64, F64), hex: Str) -> Bool {
+  canvas = tab.bounding_box(css("canvas"))
+  camera = Camera(canvas.width, canvas.height, 0.0, stage.length())
+  (x, y) = (seat + offset.0 - camera.left, spine(seat, stage) + offset.1 - camera.top)
+  distance(tab.color_at(css("canvas"), x * camera.scale, y * camera.scale), color_of_hex(hex)) < 40
+}
+
+test "each standing by-law shows on a full dragon, and hides no leg, face or paddle" {
+  set_time_limit(120s)
+
+  // Between them, these two have all five. The second has its last lawyer in the fifth seat.
+  (town, letters, label) = each(
+    (6, "ABAABABBBBABABABBAAAB", "a steaming pot, a feather boa and a pinwheel"),
+    (655, "BBAAAAABABABBAABBABBA", "a sail, a scroll and a feather boa"),
+  )
+
+  (width, height) = each((1366, 768), (390, 800))
+  tab = open_after(letters, town: town)
+  tab.set_reduced_motion(true)
+  tab.resize(width, height, pixel_ratio: 2.0)
+  call_vote(tab, "Press on")
+  wait(1s)
+  expect tab.attribute(css("canvas"), "aria-label") == "A parade dragon on 16 legs, with {label}"
+  var parade = after_votes(town, letters)
+  expect parade.play(:vote(:right, :silence))
+  stage = Stage.settled(parade)
+  rump = -stage.length() - spacing / 2.0
+  shown = ByLaw.all.filter(by_law => match by_law {
+    :sail => is_painted(tab, stage, -102.0, (-12.0, -166.0), "#1f63b8")
+    :second_helpings => is_painted(tab, stage, rump, (-32.0, 42.0), "#b8560a")
+    :no_speeches => is_painted(tab, stage, rump, (-44.0, -120.0), "#237a3c")
+    :in_writing => is_painted(tab, stage, -5.0 * spacing, (-25.0, 0.0), "#e9d5a8")
+    :show_goes_on => is_painted(tab, stage, -3.0 * spacing, (0.0, 23.0), "#ff8fd0")
+  })
+
+  expect Set.of(shown) == Set.of(parade.by_laws)
+  canvas = tab.bounding_box(css("canvas"))
+  camera = Camera(canvas.width, canvas.height, 0.0, stage.length())
+  expect legs_drawn(tab, scale: camera.scale, from: -camera.left - stage.length() - 40.0) == 16
+  for ballot in (parade.tally else panic("a vote leaves a count")).ballots {
+    seat = stage.seat(ballot.voter)
+    paddle = seat + if ballot.voter == :head { 42.0 } else { -24.0 }
+    paint = if ballot.side == :left { "#ffc53d" } else { "#2b1d2e" }
+    for x in [-11.0, 11.0] { expect is_painted(tab, stage, paddle, (x, -108.0), paint) }
+    :guest(person) = ballot.voter else continue
+    for x in [-7.5, 7.5] {
+      expect is_painted(tab, stage, seat, (x, -34.5), skin_of(person))
+    }
+  }
 }
