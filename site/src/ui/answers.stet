@@ -34,7 +34,7 @@ pub view Answer(question: Question, side: Side) {
     </span>
     <span class="about" id="about-{side.name}">
       if question is :motion(by_law) and side == :left {
-        <span class="effect">{words.effect(by_law)}</span>
+        <span class="effect">{words.effect_beside(by_law, game.parade.by_laws)}</span>
       }
       if question is :recruit(bystanders) {
         <Bystander person={bystanders.on(side)}/>

@@ -10,7 +10,7 @@ pub view ByLaws() {
       for by_law in game.parade.by_laws {
         <li style.border-color={color_of(by_law.folk)}>
           <b style.color={color_of(by_law.folk)}>{by_law.title}</b>
-          " {words.effect(by_law)}"
+          " {words.effect_beside(by_law, game.parade.by_laws)}"
         </li>
       }
     </ul>

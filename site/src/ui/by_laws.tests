@@ -1,5 +1,7 @@
 import test_tabs { BrowserTab, css, role, wait }
-import ../player { call_vote, open_after, status, story, supporters, vote }
+import ../player {
+  call_vote, filling_votes, full_town, open_after, status, story, supporters, vote,
+}
 
 with test_tabs
 
@@ -134,4 +136,20 @@ test "three by-laws are in view above a full roster, outlast a reload, and last 
   expect tab.texts(css(".results b")) == ["6:00", "16 legs", "2 errands"]
   expect tab.is_visible("Grandmother lights two lanterns")
   expect tab.is_visible("In town 6, you were outvoted in 4 of 22 votes.")
+}
+
+test "while the cooks' by-law stands, the actors' isn't said to drive anyone out" {
+  expect open_after("AAAA", town: 16).has_text(css(".effect"), "errand. Two lost votes running")
+  tab = open_after("ABAABABBBBABAB", town: 6)
+  expect tab.has_text(css(".effect"), "If the cooks' by-law lapses, two lost votes")
+  vote(tab, "Adopt it")
+  expect tab.has_text(css(".by-laws"), "If the cooks' by-law lapses, two lost votes")
+}
+
+test "a recruit isn't said to get off while the show goes on" {
+  tab = open_after(filling_votes[..15], town: full_town)
+  expect standing(tab) == ["The show must go on"]
+  expect tab.texts(css(".answer .errand"))[0]
+    == "Wants to see if anyone has fallen ill, at the Opera House in block 7."
+  expect open_after("AA").texts(css(".answer .errand"))[0].ends_with(", and gets off there.")
 }

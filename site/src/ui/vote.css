@@ -23,7 +23,7 @@ h2 { margin: 0; font-size: 1.3rem; line-height: 1.1 }
 .plea:has(:checked) { border-color: var(--ink); background: var(--ink); color: var(--paper) }
 .plea:has(:focus-visible) { outline: 2px solid var(--ink); outline-offset: 2px }
 
-.barred { font-size: 0.78rem; line-height: 1.3; color: var(--soft-ink) }
+.barred { flex-basis: 100%; margin: 0; font-size: 0.78rem; line-height: 1.3; color: var(--soft-ink) }
 
 /* The pleas and the button stay in view together when the cards are taller than the window. */
 .actions { position: sticky; bottom: 0; display: grid; gap: 0.5rem; padding-top: 0.3rem; background: var(--paper) }

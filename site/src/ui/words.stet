@@ -34,6 +34,12 @@ pub table effect(by_law: ByLaw) -> Str {
   :show_goes_on    => "Nobody gets off at their errand. Two lost votes running make a guest leave."
 }
 
+// The actors' rule on leaving gives way to the cooks'.
+pub fn effect_beside(by_law: ByLaw, standing: [ByLaw]) -> Text {
+  if by_law != :show_goes_on or not standing.has(:second_helpings) { return effect(by_law) }
+  "Nobody gets off at their errand. If the cooks' by-law lapses, two lost votes running make a guest leave."
+}
+
 // Says which pleas a standing by-law has taken away from this vote, if any.
 pub fn pleas_taken(by_law: ByLaw, parade: Parade) -> Text? {
   question = try parade.question()
