@@ -3,6 +3,7 @@ import ./by_laws { ByLaw }
 import ./dragon { Dragon, Errand, Guest }
 import ./events { Event, Parting }
 import ./people { Person }
+import ./promises { errand_in_writing, in_writing, is_held, is_honored }
 import ./questions { Question, Side }
 import ./voting { Tally }
 
@@ -108,7 +109,9 @@ spec fn parting_after(
   } else {
     losses = losses_after(guest, question, tally)
     is_fed_up = not by_laws.has(:second_helpings) and losses >= if is_show { 2 } else { 3 }
-    if is_fed_up { Parting.outvoted(losses) } else { none }
+
+    // A proof's numbers have no limit, and a parting's does.
+    if is_fed_up and losses <= Int.max_value() { Parting.outvoted(losses) } else { none }
   }
 }
 
@@ -136,6 +139,7 @@ pub fn settle(
       question,
       tally,
       by_laws,
+      [],
     )
   }
 
@@ -156,6 +160,7 @@ pub fn settle(
           question,
           tally,
           by_laws,
+          [],
         )
       } else {
         dragon.guest(person) == at_first.guest(person) and is_told(person, false, none, events)
@@ -184,6 +189,7 @@ pub fn settle(
       question,
       tally,
       by_laws,
+      [],
     )
     prove every person: Person {
       person == before.person
@@ -203,7 +209,8 @@ pub fn settle(
 }
 
 // Someone who voted is inside afterward just if their fate has no parting, and the events tell that
-// fate. Nothing happens to anyone else.
+// fate. Nothing happens to anyone else. Their fate follows `by_laws`, and then the lawyers'
+// promises follow `by_laws_after`.
 pub spec fn is_settled(
   person: Person,
   before: Guest?,
@@ -212,13 +219,15 @@ pub spec fn is_settled(
   question: Question,
   tally: Tally,
   by_laws: [ByLaw],
+  by_laws_after: [ByLaw],
 ) -> Bool {
   if before is some(guest) and tally.ballot_of(:guest(person)) is not none {
     parting = parting_after(guest, question, tally, by_laws)
     is_told(person, runs_errand(guest, question, tally), parting, events) and match after {
       none => parting is not none
       some(stayer) => parting is none
-        and stayer.errand == errand_after(guest, question, tally)
+        and stayer.errand
+          == errand_in_writing(person, errand_after(guest, question, tally), by_laws_after)
         and stayer.losses == losses_after(guest, question, tally)
     }
   } else {
@@ -230,4 +239,53 @@ spec fn is_told(person: Person, has_run_errand: Bool, parting: Parting?, events:
   events.count(event => event is :ran_errand(who) and who == person)
       == (if has_run_errand { 1 } else { 0 })
     and every why: Parting { events.has(:parted(person, why)) == (parting == why) }
+}
+
+// The lawyers' promises change nothing else about a guest's fate.
+pub proof fn writing_comes_last(
+  guest: Guest,
+  stayer: Guest?,
+  after: Guest?,
+  events: [Event],
+  question: Question,
+  tally: Tally,
+  by_laws: [ByLaw],
+  by_laws_after: [ByLaw],
+) {
+  require tally.ballot_of(:guest(guest.person)) is not none
+  require if stayer is some(it) { it.person == guest.person }
+  require is_settled(guest.person, guest, stayer, events, question, tally, by_laws, [])
+  require after == in_writing(stayer, by_laws_after)
+  claim is_settled(guest.person, guest, after, events, question, tally, by_laws, by_laws_after)
+}
+
+// A promise is honored if everyone who was inside has met their fate.
+pub proof fn fates_honor_promises(
+  person: Person,
+  before: Dragon,
+  after: Dragon,
+  events: [Event],
+  question: Question,
+  tally: Tally,
+  by_laws: [ByLaw],
+  by_laws_after: [ByLaw],
+) {
+  require if before.guest(person) is some(guest) {
+    tally.ballot_of(:guest(person)) is not none
+      and is_settled(
+        person,
+        guest,
+        after.guest(person),
+        events,
+        question,
+        tally,
+        by_laws,
+        by_laws_after,
+      )
+  } else {
+    not events.has(:parted(person, :promise_broken))
+      and (not is_held(after, person) or by_laws_after.has(:in_writing))
+  }
+
+  claim is_honored(person, before, after, events, question, tally, by_laws_after)
 }

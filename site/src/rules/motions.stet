@@ -1,8 +1,9 @@
 // When a by-law is moved, begins and lapses, and the promises that the lawyers' one makes.
 import ./by_laws { ByLaw }
-import ./dragon { Dragon, Guest, headcount }
+import ./dragon { Dragon, headcount }
 import ./events { Event }
 import ./people { Person }
+import ./promises { in_writing }
 
 // It takes this many of a folk to move their by-law, and to keep it standing.
 pub const quorum = 2
@@ -28,20 +29,40 @@ pub fn amend(edit by_laws: List<ByLaw>, adopted: ByLaw?, dragon: Dragon) -> List
   claim every event in result { event is :lapsed(_) }
 
   if adopted is some(by_law) { by_laws.push(by_law) }
+  prove every by_law: ByLaw { has_quorum(by_law, dragon) == has_two_inside(by_law, dragon) }
+  spec voted_in = by_laws
   lapsed = by_laws.filter(by_law => not has_quorum(by_law, dragon))
   by_laws.retain(by_law => has_quorum(by_law, dragon))
+  prove every by_law: ByLaw {
+    by_laws.has(by_law) == (voted_in.has(by_law) and has_quorum(by_law, dragon))
+  }
+
   lapsed.map(by_law => Event.lapsed(by_law))
 }
 
-// Promises every errand that's still wanted on the way, and returns whose they are.
-pub fn promise_in_writing(edit dragon: Dragon) -> List<Person> {
-  hopefuls =
-    dragon.guests.filter(guest => guest.errand == :wanted and guest.person.errand is not none)
-  for guest in hopefuls { dragon.update(Guest { ..guest, errand: :promised }) }
-  hopefuls.map(guest => guest.person)
+// Makes the lawyers' promises if their by-law stands, and returns what there is to tell about that.
+pub fn promise_in_writing(edit dragon: Dragon, by_laws: [ByLaw]) -> List<Event> {
+  claim every person: Person {
+    dragon.guest(person) == in_writing(old dragon.guest(person), by_laws)
+  }
+
+  claim dragon.size() == old dragon.size()
+  claim every by_law: ByLaw {
+    has_two_inside(by_law, dragon) == has_two_inside(by_law, old dragon)
+  }
+
+  claim every event in result { event is :promised_in_writing(_) }
+
+  if not by_laws.has(:in_writing) { return [] }
+  promised = dragon.promise_every_errand()
+  if promised.is_empty() { [] } else { [:promised_in_writing(promised)] }
 }
 
-fn has_quorum(by_law: ByLaw, dragon: Dragon) -> Bool { headcount(dragon, by_law.folk) >= quorum }
+fn has_quorum(by_law: ByLaw, dragon: Dragon) -> Bool {
+  claim result == has_two_inside(by_law, dragon)
+
+  headcount(dragon, by_law.folk) >= quorum
+}
 
 // This counts for itself, so that a slip in `headcount` would show.
 pub spec fn has_two_inside(by_law: ByLaw, dragon: Dragon) -> Bool {

@@ -1,15 +1,15 @@
 // One afternoon's journey, from the doorstep to Grandmother's window.
 import json { Json }
 import ./aftermath { is_settled, settle }
-import ./by_laws { ByLaw, fork_under, stop_under }
+import ./by_laws { ByLaw, fork_under, minutes_under_sail, stop_under }
 import ./dragon { Dragon, Guest, Member, headcount }
 import ./events { Event, news_has_three_parts }
-import ./motions { amend, due_motion, promise_in_writing, quorum }
+import ./motions { amend, due_motion, has_two_inside, promise_in_writing, quorum }
 import ./obstacles { Obstacle }
 import ./outcome { Lantern }
 import ./people { Person }
 import ./places { Place }
-import ./promises { is_honored }
+import ./promises { in_writing, is_honored }
 import ./prospects { earliest_arrival, is_out_of_reach, most_members }
 import ./questions { Question, Road, Side, Stop }
 import ./town { Town, block_count }
@@ -50,9 +50,19 @@ pub type Parade {
     }
   }
   claim @route.size <= @town.forks.size == block_count - 1
+  // No by-law stands without a vote on it, or without two of its folk inside.
+  claim every by_law: ByLaw {
+    if @by_laws.has(by_law) { @moved.has(by_law) and has_two_inside(by_law, @dragon) }
+  }
+  // A sail is never quicker than the short road, so it can't win back the first lantern.
+  claim every fork in @town.forks {
+    min(fork.left.minutes, fork.right.minutes) <= minutes_under_sail
+  }
 
 pub fn Parade.new(town: Town) -> Parade {
   require town.forks.size == block_count - 1
+  require town.forks.all(fork => min(fork.left.minutes, fork.right.minutes) <= minutes_under_sail)
+  claim result.by_laws.is_empty() and result.moved.is_empty()
 
   Parade { town, events: [:set_out, :blocked(Obstacle.all[0], is_short_of_legs: true)] }
 }
@@ -101,6 +111,16 @@ pub fn Parade.question(self) -> Question? {
   // The stop and the roads are as the standing by-laws make them.
   claim if result is some(:adventure(stop)) { stop == stop_under(@by_laws, stop.place) }
   claim if result is some(:turn(roads)) { roads == fork_under(@by_laws, @town.forks[@route.size]) }
+
+  // A folk moves its by-law just before a fork, with two inside, and only once. The roads wait for
+  // every such motion.
+  claim if result is some(:motion(by_law)) {
+    @step == :turning and has_two_inside(by_law, @dragon) and not @moved.has(by_law)
+  }
+
+  claim if result is some(:turn(_)) {
+    every by_law: ByLaw { @moved.has(by_law) or not has_two_inside(by_law, @dragon) }
+  }
 
   match @step {
     :recruiting => Question.recruit(@town.bystanders[@block()])
@@ -176,7 +196,7 @@ pub fn Parade.play(edit self, move: Move) -> Bool {
   // It then lasts until it's kept or broken, and whoever is let down leaves.
   claim if result and old @tally is some(count) and old @question() is some(asked) {
     every person: Person {
-      is_honored(person, old @dragon, @dragon, @news(), asked, count)
+      is_honored(person, old @dragon, @dragon, @news(), asked, count, @by_laws)
     }
   }
 
@@ -184,8 +204,30 @@ pub fn Parade.play(edit self, move: Move) -> Bool {
   claim if result and old @tally is some(count) and old @question() is some(asked) {
     every person: Person {
       if old @dragon.guest(person) is some(guest) {
-        is_settled(person, guest, @dragon.guest(person), @news(), asked, count, old @by_laws)
+        is_settled(
+          person,
+          guest,
+          @dragon.guest(person),
+          @news(),
+          asked,
+          count,
+          old @by_laws,
+          @by_laws,
+        )
       }
+    }
+  }
+
+  // A by-law begins just when its motion wins, and stands for just as long as two of its folk are
+  // inside.
+  claim if result and old @tally is some(count) and old @question() is some(asked) {
+    is_amended(old self, self, asked, count.winner())
+  }
+
+  // One that has been rejected, or has lapsed, never comes back.
+  claim every by_law: ByLaw {
+    if old @moved.has(by_law) and not old @by_laws.has(by_law) {
+      @moved.has(by_law) and not @by_laws.has(by_law)
     }
   }
 
@@ -218,7 +260,7 @@ pub fn Parade.play(edit self, move: Move) -> Bool {
 
 // The dragon does what has won a vote, and nothing that hasn't.
 spec fn obeys(before: Parade, after: Parade, question: Question, winner: Side) -> Bool {
-  takes_in(before.dragon, after.dragon, recruit_for(question, winner))
+  takes_in(before.dragon, after.dragon, recruit_for(question, winner), after.by_laws)
     and (every place: Place {
       after.news().has(:stopped_at(place)) == stops_at(place, question, winner)
     })
@@ -229,6 +271,15 @@ spec fn obeys(before: Parade, after: Parade, question: Question, winner: Side) -
     and (question is :turn(_) or after.route == before.route)
 }
 
+spec fn is_amended(before: Parade, after: Parade, question: Question, winner: Side) -> Bool {
+  every by_law: ByLaw {
+    is_moved = question == :motion(by_law)
+    is_voted_in = before.by_laws.has(by_law) or (is_moved and winner == :left)
+    after.moved.has(by_law) == (before.moved.has(by_law) or is_moved)
+      and after.by_laws.has(by_law) == (is_voted_in and has_two_inside(by_law, after.dragon))
+  }
+}
+
 spec fn stops_at(place: Place, question: Question, winner: Side) -> Bool {
   question is :adventure(stop) and stop.place == place and winner == :left
 }
@@ -237,11 +288,13 @@ spec fn recruit_for(question: Question, winner: Side) -> Person? {
   if question is :recruit(bystanders) { bystanders.on(winner) } else { none }
 }
 
-// Nobody gets in but the recruit, who starts out with no promise and no lost votes.
-spec fn takes_in(before: Dragon, after: Dragon, recruit: Person?) -> Bool {
+// Nobody gets in but the recruit, who starts out with no lost votes, and no promise but the
+// lawyers'.
+spec fn takes_in(before: Dragon, after: Dragon, recruit: Person?, by_laws: [ByLaw]) -> Bool {
   every person: Person {
     before.has(:guest(person))
-      or after.guest(person) == if recruit == person { some(Guest { person }) } else { none }
+      or after.guest(person)
+        == if recruit == person { in_writing(Guest { person }, by_laws) } else { none }
   }
 }
 
@@ -260,6 +313,10 @@ spec fn minutes_for(before: Parade, question: Question, winner: Side) -> Int {
 }
 
 fn make_promise(edit dragon: Dragon, person: Person) {
+  claim every by_law: ByLaw {
+    has_two_inside(by_law, dragon) == has_two_inside(by_law, old dragon)
+  }
+
   guest = dragon.guest(person) else panic("a promise is only offered to someone inside")
   dragon.update(Guest { ..guest, errand: :promised })
 }
@@ -272,16 +329,26 @@ fn Parade.carry_out(edit self, question: Question, tally: Tally) {
   }
 
   claim every person: Person {
-    is_honored(person, old @dragon, @dragon, @news(), question, tally)
+    is_honored(person, old @dragon, @dragon, @news(), question, tally, @by_laws)
   }
 
   claim most_members(self) <= most_members(old self)
   claim earliest_arrival(self) >= earliest_arrival(old self)
   claim obeys(old self, self, question, tally.winner())
+  claim is_amended(old self, self, question, tally.winner())
   claim identical(@events, old @events + @news())
   claim every person: Person {
     if old @dragon.guest(person) is some(guest) {
-      is_settled(person, guest, @dragon.guest(person), @news(), question, tally, old @by_laws)
+      is_settled(
+        person,
+        guest,
+        @dragon.guest(person),
+        @news(),
+        question,
+        tally,
+        old @by_laws,
+        @by_laws,
+      )
     }
   }
 
@@ -311,20 +378,74 @@ fn Parade.carry_out(edit self, question: Question, tally: Tally) {
     deeds.has(:stopped_at(place)) == stops_at(place, question, tally.winner())
   }
 
-  prove takes_in(old @dragon, @dragon, recruit_for(question, tally.winner()))
+  prove takes_in(old @dragon, @dragon, recruit_for(question, tally.winner()), [])
+  prove @dragon.size() <= old @dragon.size() + if question is :recruit(_) { 1 } else { 0 }
+  prove @route.size == old @route.size + if question is :turn(_) { 1 } else { 0 }
+  prove (old @step == :recruiting) == (question is :recruit(_))
+  prove (old @step == :stopping) == (question is :adventure(_))
   settled = settle(edit @dragon, question, tally, @by_laws)
   spec fates = settled
   @events.append(settled)
+  spec stayers = @dragon
+  prove takes_in(old @dragon, stayers, recruit_for(question, tally.winner()), [])
   @events.append(amend(edit @by_laws, question.adopts(tally.winner()), @dragon))
-  if @by_laws.has(:in_writing) {
-    promised = promise_in_writing(edit @dragon)
-    if not promised.is_empty() { @events.push(:promised_in_writing(promised)) }
-  }
-
+  @events.append(promise_in_writing(edit @dragon, @by_laws))
+  prove takes_in(old @dragon, @dragon, recruit_for(question, tally.winner()), @by_laws)
+  prove @dragon.size() <= old @dragon.size() + if question is :recruit(_) { 1 } else { 0 }
   next = @advance(has_turned: question is :turn(_))
   if @is_past_dusk() and not was_past_dusk { @events.push(:dusk_fell) }
   @events.push(next)
   proof news_has_three_parts(@news(), deeds, fates, @news()[deeds.size + fates.size..])
+  prove every person: Person {
+    if old @dragon.guest(person) is some(guest) {
+      is_settled(person, guest, stayers.guest(person), @news(), question, tally, old @by_laws, [])
+    }
+  }
+
+  prove every person: Person {
+    if old @dragon.guest(person) is some(guest) {
+      is_settled(
+        person,
+        guest,
+        @dragon.guest(person),
+        @news(),
+        question,
+        tally,
+        old @by_laws,
+        @by_laws,
+      )
+    }
+  } by {
+    if old @dragon.guest(person) is some(guest) {
+      aftermath.writing_comes_last(
+        guest,
+        stayers.guest(person),
+        @dragon.guest(person),
+        @news(),
+        question,
+        tally,
+        old @by_laws,
+        @by_laws,
+      )
+    }
+  }
+
+  prove every person: Person {
+    is_honored(person, old @dragon, @dragon, @news(), question, tally, @by_laws)
+  } by {
+    aftermath.fates_honor_promises(
+      person,
+      old @dragon,
+      @dragon,
+      @news(),
+      question,
+      tally,
+      old @by_laws,
+      @by_laws,
+    )
+  }
+
+  prove most_members(self) <= most_members(old self)
   proof prospects.arrival_only_slips(old self, self)
 }
 
@@ -356,6 +477,10 @@ fn Parade.take_road(edit self, road: Road) {
 // Moves on to the next step, and returns what the dragon finds there.
 fn Parade.advance(edit self, has_turned: Bool) -> Event {
   claim result is :blocked(_, _) | :reached(_) | :moved(_) | :came_to_fork(_) | :arrived
+  claim identical(self, Parade { ..old self, step: @step, minutes: @minutes })
+  claim @minutes == old @minutes + if @step == :arrived { 10 } else { 0 }
+  claim (@step == :recruiting) == has_turned
+  claim if @step == :arrived { @route.size == 6 }
 
   if has_turned {
     @step = :recruiting

@@ -47,6 +47,9 @@ pub proof fn arrival_only_slips(before: Parade, after: Parade) {
     :stopping => after.step != :recruiting
       and after.route.size == before.route.size
       and after.minutes - before.minutes >= if after.step == :arrived { 10 } else { 0 }
+    // A motion leaves the dragon at the same fork.
+    :turning if after.step != :recruiting => after.route.size == before.route.size
+      and after.minutes - before.minutes >= if after.step == :arrived { 10 } else { 0 }
     :turning => after.step == :recruiting
       and after.route.size == before.route.size + 1
       and after.minutes - before.minutes >= shortest(before.town.forks[before.route.size])

@@ -134,14 +134,7 @@ pub fn pleas(dragon: Dragon, question: Question, head: Side, by_laws: [ByLaw]) -
 
   var allowed: List<Plea> = [:silence]
   if dragon.guests.is_empty() { return allowed }
-  if not by_laws.has(:no_speeches) {
-    for wish in Wish.all {
-      if question.wishes(:left).has(wish) != question.wishes(:right).has(wish) {
-        allowed.push(:appeal(wish))
-      }
-    }
-  }
-
+  if not by_laws.has(:no_speeches) { allowed.append(appeals(question)) }
   for guest in dragon.guests {
     errand = guest.person.errand
     if guest.errand == :wanted and errand is not none and not question.rules_out(head, errand) {
@@ -150,4 +143,21 @@ pub fn pleas(dragon: Dragon, question: Question, head: Side, by_laws: [ByLaw]) -
   }
 
   allowed
+}
+
+fn appeals(question: Question) -> List<Plea> {
+  claim every plea in result { plea is :appeal(_) }
+  claim every wish: Wish {
+    result.has(:appeal(wish))
+      == (question.wishes(:left).has(wish) != question.wishes(:right).has(wish))
+  }
+
+  var found = List<Plea>()
+  for wish in Wish.all {
+    if question.wishes(:left).has(wish) != question.wishes(:right).has(wish) {
+      found.push(:appeal(wish))
+    }
+  }
+
+  found
 }
