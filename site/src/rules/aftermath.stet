@@ -241,28 +241,10 @@ spec fn is_told(person: Person, has_run_errand: Bool, parting: Parting?, events:
     and every why: Parting { events.has(:parted(person, why)) == (parting == why) }
 }
 
-// The lawyers' promises change nothing else about a guest's fate.
+// The lawyers' promises change nothing else about anyone's fate, so every promise is still honored.
 pub proof fn writing_comes_last(
-  guest: Guest,
-  stayer: Guest?,
-  after: Guest?,
-  events: [Event],
-  question: Question,
-  tally: Tally,
-  by_laws: [ByLaw],
-  by_laws_after: [ByLaw],
-) {
-  require tally.ballot_of(:guest(guest.person)) is not none
-  require if stayer is some(it) { it.person == guest.person }
-  require is_settled(guest.person, guest, stayer, events, question, tally, by_laws, [])
-  require after == in_writing(stayer, by_laws_after)
-  claim is_settled(guest.person, guest, after, events, question, tally, by_laws, by_laws_after)
-}
-
-// A promise is honored if everyone who was inside has met their fate.
-pub proof fn fates_honor_promises(
-  person: Person,
   before: Dragon,
+  stayers: Dragon,
   after: Dragon,
   events: [Event],
   question: Question,
@@ -270,9 +252,25 @@ pub proof fn fates_honor_promises(
   by_laws: [ByLaw],
   by_laws_after: [ByLaw],
 ) {
-  require if before.guest(person) is some(guest) {
-    tally.ballot_of(:guest(person)) is not none
-      and is_settled(
+  require every person: Person {
+    (tally.ballot_of(:guest(person)) is not none) == before.has(:guest(person))
+  }
+
+  require every person: Person {
+    after.guest(person) == in_writing(stayers.guest(person), by_laws_after)
+  }
+
+  require every person: Person {
+    if before.guest(person) is some(guest) {
+      is_settled(person, guest, stayers.guest(person), events, question, tally, by_laws, [])
+    } else {
+      not events.has(:parted(person, :promise_broken)) and not is_held(stayers, person)
+    }
+  }
+
+  claim every person: Person {
+    if before.guest(person) is some(guest) {
+      is_settled(
         person,
         guest,
         after.guest(person),
@@ -282,10 +280,10 @@ pub proof fn fates_honor_promises(
         by_laws,
         by_laws_after,
       )
-  } else {
-    not events.has(:parted(person, :promise_broken))
-      and (not is_held(after, person) or by_laws_after.has(:in_writing))
+    }
   }
 
-  claim is_honored(person, before, after, events, question, tally, by_laws_after)
+  claim every person: Person {
+    is_honored(person, before, after, events, question, tally, by_laws_after)
+  }
 }

@@ -29,7 +29,6 @@ pub fn amend(edit by_laws: List<ByLaw>, adopted: ByLaw?, dragon: Dragon) -> List
   claim every event in result { event is :lapsed(_) }
 
   if adopted is some(by_law) { by_laws.push(by_law) }
-  prove every by_law: ByLaw { has_quorum(by_law, dragon) == has_two_inside(by_law, dragon) }
   spec voted_in = by_laws
   lapsed = by_laws.filter(by_law => not has_quorum(by_law, dragon))
   by_laws.retain(by_law => has_quorum(by_law, dragon))

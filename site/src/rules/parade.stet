@@ -371,7 +371,7 @@ fn Parade.carry_out(edit self, question: Question, tally: Tally) {
 
   spec deeds = @news()
 
-  // Taking these four in turn keeps the proof quick.
+  // Taking these five in turn keeps the proof quick.
   prove every event in deeds { event is not :ran_errand(_) | :parted(_, _) }
   prove @minutes == old @minutes + minutes_for(old self, question, tally.winner())
   prove every place: Place {
@@ -380,9 +380,6 @@ fn Parade.carry_out(edit self, question: Question, tally: Tally) {
 
   prove takes_in(old @dragon, @dragon, recruit_for(question, tally.winner()), [])
   prove @dragon.size() <= old @dragon.size() + if question is :recruit(_) { 1 } else { 0 }
-  prove @route.size == old @route.size + if question is :turn(_) { 1 } else { 0 }
-  prove (old @step == :recruiting) == (question is :recruit(_))
-  prove (old @step == :stopping) == (question is :adventure(_))
   settled = settle(edit @dragon, question, tally, @by_laws)
   spec fates = settled
   @events.append(settled)
@@ -391,61 +388,20 @@ fn Parade.carry_out(edit self, question: Question, tally: Tally) {
   @events.append(amend(edit @by_laws, question.adopts(tally.winner()), @dragon))
   @events.append(promise_in_writing(edit @dragon, @by_laws))
   prove takes_in(old @dragon, @dragon, recruit_for(question, tally.winner()), @by_laws)
-  prove @dragon.size() <= old @dragon.size() + if question is :recruit(_) { 1 } else { 0 }
   next = @advance(has_turned: question is :turn(_))
   if @is_past_dusk() and not was_past_dusk { @events.push(:dusk_fell) }
   @events.push(next)
   proof news_has_three_parts(@news(), deeds, fates, @news()[deeds.size + fates.size..])
-  prove every person: Person {
-    if old @dragon.guest(person) is some(guest) {
-      is_settled(person, guest, stayers.guest(person), @news(), question, tally, old @by_laws, [])
-    }
-  }
-
-  prove every person: Person {
-    if old @dragon.guest(person) is some(guest) {
-      is_settled(
-        person,
-        guest,
-        @dragon.guest(person),
-        @news(),
-        question,
-        tally,
-        old @by_laws,
-        @by_laws,
-      )
-    }
-  } by {
-    if old @dragon.guest(person) is some(guest) {
-      aftermath.writing_comes_last(
-        guest,
-        stayers.guest(person),
-        @dragon.guest(person),
-        @news(),
-        question,
-        tally,
-        old @by_laws,
-        @by_laws,
-      )
-    }
-  }
-
-  prove every person: Person {
-    is_honored(person, old @dragon, @dragon, @news(), question, tally, @by_laws)
-  } by {
-    aftermath.fates_honor_promises(
-      person,
-      old @dragon,
-      @dragon,
-      @news(),
-      question,
-      tally,
-      old @by_laws,
-      @by_laws,
-    )
-  }
-
-  prove most_members(self) <= most_members(old self)
+  proof aftermath.writing_comes_last(
+    old @dragon,
+    stayers,
+    @dragon,
+    @news(),
+    question,
+    tally,
+    old @by_laws,
+    @by_laws,
+  )
   proof prospects.arrival_only_slips(old self, self)
 }
 
