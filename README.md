@@ -3,7 +3,8 @@
 A story game of about ten minutes. You set off alone under a homemade parade dragon, to reach your
 grandmother's window by dusk. A bystander crawls in at each of seven blocks, and from then on votes
 on every turn, adventure and recruit. The story goes from I to we, and takes on the words of the
-sailors, cooks, children, lawyers or actors who fill the dragon.
+sailors, cooks, children, lawyers or actors who fill the dragon. Two of a folk can move a by-law,
+and change how the dragon is run.
 
 At each vote, choose A or B, make one plea if you like, and call the vote. A plea mentions a wish,
 which then counts triple for everyone, or promises one person their errand. Grandmother lights a
@@ -48,16 +49,27 @@ they are" offers calm. A motion takes no time, and is otherwise an ordinary vote
 | Rule | Proved | Only tested |
 |-|-|-|
 | Everyone inside has exactly one vote | Each count has one ballot from each member, and none from anyone else. No paddle in a count is drawn for a ballot that wasn't cast | That every ballot shows on a card, in dragons of two to eight, and that every paddle shows with its own color, in dragons of three and eight |
-| The head breaks ties | The winner has over half of the ballots, or just half and is the head's choice. A vote can't be taken again, and one that comes in its turn with a plea that's on offer is never refused. With a guest inside, a wish can be mentioned exactly when one answer offers it and the other doesn't | That the page passes on the player's answer and plea, and drops a vote from a tab that's behind |
-| The whole dragon votes on turns, adventures and recruits | It takes the road that wins, and stops or presses on as voted. It takes in the recruit who wins, given that they weren't inside already, and nobody else. The minutes that pass are those of the road, the stop or the obstacle, and ten more for the last stretch | That the 19 questions come in the right order. That no bystander turns up twice, in each of the 9,999 towns |
-| Each person votes from their own wishes | A guest's ballot depends only on that guest, the question and the plea. With no promise at stake, they take the answer that's worth more to them: 3 for a love, 2 for a liking, −2 for a hate, 4 for their errand, 2 for their own kind, and 3 for haste if they have nothing to do but reach Grandmother's. A wish that's mentioned counts triple, and moves only those who have it. Each answer offers the wishes of its place or recruit, and the shorter road and pressing on offer haste. The reason for a ballot is true of that guest | That "How to play" gives those numbers, that the reason is the strongest one, and how it's worded |
-| …and from the promises made to them | A promise is recorded as it's made, and wins that guest's ballot. Otherwise the head's own vote sways nobody, and nor does a promise to someone else. Nobody votes against an errand that they've been promised. A promise lasts, and keeps its holder inside, until the dragon stops for their errand or rules it out. They walk out over it exactly when it's ruled out | That every promise is kept or broken before the window, and outlasts a reload |
+| The head breaks ties | The winner has over half of the ballots, or just half and is the head's choice. A vote can't be taken again, and one that comes in its turn with a plea that's on offer is never refused. With a guest inside, and unless "No speeches" stands, a wish can be mentioned exactly when one answer offers it and the other doesn't | That the page passes on the player's answer and plea, and drops a vote from a tab that's behind |
+| The whole dragon votes on turns, adventures and recruits | It takes the road that wins, and stops or presses on as voted. It takes in the recruit who wins, given that they weren't inside already, and nobody else. The minutes that pass are those of the road, the stop or the obstacle, and ten more for the last stretch | That the 19 questions, and any motions, come in the right order. That no bystander turns up twice, in each of the 9,999 towns |
+| Each person votes from their own wishes | A guest's ballot depends only on that guest, the question and the plea. With no promise at stake, they take the answer that's worth more to them: 3 for a love, 2 for a liking, −2 for a hate, 4 for their errand, 2 for their own kind, 6 for adopting their folk's by-law, and 3 for haste if they have nothing to do but reach Grandmother's. A wish that's mentioned counts triple, and moves only those who have it. Each answer offers the wishes of its place, recruit or by-law. Rejecting a motion offers calm, and the shorter road and pressing on offer haste, unless a by-law says otherwise. The reason for a ballot is true of that guest | That "How to play" gives those numbers, that the reason is the strongest one, and how it's worded |
+| …and from the promises made to them | The head's promise is recorded as it's made, and wins that guest's ballot. Otherwise the head's own vote sways nobody, and nor does a promise to someone else. Nobody votes against an errand that they've been promised. A promise, the head's or the lawyers', lasts, and keeps its holder inside, until the dragon stops for their errand or rules it out. They walk out over it exactly when it's ruled out | That every promise is kept or broken before the window, and outlasts a reload |
 | The dragon shows two legs for every member | The list of legs has a left and a right for each member, and no others. Drawing the dragon draws each of those legs, and no more | That it's the present dragon that's drawn, and that its legs can be seen, by counting from 2 to 16 of them in the canvas's pixels, and 16 on a phone |
-| The narrator borrows only from people still inside | Each borrowed word in a passage has a lender who is inside, and no other folk inside outnumbers the lender's. A gap keeps its plain word only if no folk outnumbers the head. The gaps say I when the head is alone, and we otherwise | That the gaps are found, that groups that tie take turns, and that the text outside the gaps has no folk's word and no I or we, for every place, person and obstacle. That a borrowed word is shown as its lender's folk would say it |
+| The narrator borrows only from people still inside | Each borrowed word in a passage has a lender who is inside, and no other folk inside outnumbers the lender's. A gap keeps its plain word only if no folk outnumbers the head. The gaps say I when the head is alone, and we otherwise | That the gaps are found, that groups that tie take turns, and that the text outside the gaps has no folk's word and no I or we, for every place, person, obstacle and by-law. That a borrowed word is shown as its lender's folk would say it |
 
-It's also proved that a guest leaves in just the three cases below, and that each leaving and each
-errand that's run goes on the record that the story and the lanterns are made from. The rule behind
-the roster's warning picks out exactly those whom one more lost vote would drive away as outvoted.
+It's also proved that a guest leaves in just the three cases below, and that each leaving, with the
+number of votes lost, and each errand that's run goes on the record that the story and the lanterns
+are made from. The rule behind the roster's warning picks out exactly those whom one more lost vote
+would drive away as outvoted. All of this holds under any mix of by-laws.
+
+**A by-law has effect exactly while it stands.** It's proved that one begins just when its motion
+wins, stands for just as long as two of its folk are inside, and never comes back. A motion is only
+put at a fork, by two of a folk that has yet to move, and the roads wait for it. It's proved that a
+vote's minutes, its haste, its pleas and its leavings are those of the by-laws that stood when it
+was called, and that the lawyers' promises are then made just if theirs still stands, for just the
+errands that are wanted on the way. A plain model checks the same in one afternoon of each town.
+It's only tested that the story tells each motion and lapse, that the cards, route, roster and list
+show what applies, and which recruits' cards name a by-law. That a by-law shows on the dragon, and
+hides no leg, face or paddle, is tested at a few pixels of two full dragons that are standing still.
 
 It's proved that the page starts an afternoon over only after a yes to a question, and that nothing
 else writes the save but voting and going on. It's only tested that those two just add to it, and
@@ -65,9 +77,9 @@ that a tab that's behind can't change it.
 
 **A lantern that's shown as lost is never lit at the window.** It's proved that the rules call a
 lantern lost in just the cases below, that no move wins it back, and that it's then unlit at the
-window. That takes a town to have six forks, which is checked whenever an afternoon starts or is
-loaded. It's only tested that the goals show what the rules say, and that a lantern that's earned is
-lit.
+window. That holds under any by-laws. It takes a town to have six forks, each with a road of ten
+minutes at most, which is checked whenever an afternoon starts or is loaded. It's only tested that
+the goals show what the rules say, and that a lantern that's earned is lit.
 
 **A saved afternoon reopens just as it was left, or the page says that it can't.** It's proved that
 reading a save never gives a move from another edition, and that one from this edition reads back as
@@ -80,11 +92,11 @@ killed.
 chapter of drawn afternoons against what happened: its numbers, people, places, sun and ending.
 
 The proofs are about calls that return, so it's only tested that nothing panics. They take the
-tables of people, places, obstacles and words as given, and say nothing of what a view shows or of
-which lines the story tells. The clock's face and its time to spare, the layout of towns, the pleas'
-place on a phone and the room around the dragon are only tested. A search shows that all three
-lanterns can be lit in every town. The tests run it for the first 20, and slow/every_town.sh for all
-9,999. No test listens to the drums.
+tables of people, places, obstacles, by-laws and words as given, and say nothing of what a view
+shows or of which lines the story tells. The clock's face and its time to spare, the layout of
+towns, the pleas' place on a phone and the room around the dragon are only tested. A search shows
+that all three lanterns can be lit in every town. The tests run it for the first 20, and
+slow/every_town.sh for all 9,999. No test listens to the drums.
 
 ## Where the brief was silent
 
@@ -101,6 +113,10 @@ lanterns can be lit in every town. The tests run it for the first 20, and slow/e
 - **Any by-law that takes a plea away is named beside the pleas.** That includes the sailors' at a
   fork and the cooks' at a stop, where haste can't be mentioned, and the lawyers', which leaves
   nothing to promise.
+- **A motion is voted on at the signpost,** so the dragon doesn't walk between it and the turn.
+  Whoever leaves over it stands beyond the signpost.
+- **The standing by-laws are listed** above the story on a wide screen, and below the vote on a
+  narrow one. While the cooks' stands, the actors' says that its rule on leaving waits.
 - **"The story so far"** keeps each chapter as it was told, with the words of people who have left
   since.
 - **Every block adds someone.** The vote is on which of two bystanders it is.
@@ -135,8 +151,10 @@ paints the canvas, ui/ has the views, and game.stet has the state. Only the move
 they're played again on loading. So after a change to the rules, or to how towns are dealt, raise
 `current_edition` in rules/diary.stet and add the new fingerprint to rules/editions.tests, which
 fails until you do. The claims about a whole move are on `Parade.play`. The `spec` functions that
-claims use state the rules a second time on purpose, so don't merge them with the code.
+claims use state the rules a second time on purpose, and so does rules/model.tests, so don't merge
+them with the code.
 
 The page uses Stet's look, icons, dialogs and tooltips. It leaves extra/data_table, since the roster
-is a list of at most eight people in the order that they walk, with nothing to sort or filter. It
-leaves widgets/shortcuts, since a vote is a plain form that already works from the keyboard.
+is a list of at most eight people in the order that they walk, with nothing to sort or filter, and
+the by-laws are a list of at most three. It leaves widgets/shortcuts, since a vote is a plain form
+that already works from the keyboard.
