@@ -20,7 +20,7 @@ pub table name_of(by_law: ByLaw) -> Str {
 pub fn draw_behind(brush: Brush, by_laws: [ByLaw], stage: Stage) {
   rump = -stage.length() - spacing / 2.0
   if by_laws.has(:sail) {
-    // The mast stands clear of the second guest's paddle, and there are always two guests.
+    // The mast stands between the first two guests, since it takes two to keep a by-law.
     brush.at(-102, spine(-102, stage), () => draw_sail(brush, stage.seconds))
   }
 

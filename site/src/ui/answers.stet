@@ -66,9 +66,7 @@ view Bystander(person: Person) {
     if gets_off_under(game.parade.by_laws, person) { ", and gets off there." } else { "." }
   </span>
   if game.parade.by_law_brought_by(person) is some(by_law) {
-    <span class="motion">
-      "Makes two {person.folk.plural}, enough to move " <b>"“{by_law.title}”"</b> "."
-    </span>
+    <span class="motion">"Could move " <b>"“{by_law.title}”"</b></span>
   }
 }
 

@@ -15,8 +15,7 @@ fn time(tab: BrowserTab) -> Text { tab.texts(css(".clock b")).join("") }
 
 test "a recruit's card names the by-law that they'd bring" {
   tab = open_after("AA")
-  expect tab.texts(css(".answer:nth-child(1) .motion"))
-    == ["Makes two sailors, enough to move “Hoist a sail”."]
+  expect tab.texts(css(".answer:nth-child(1) .motion")) == ["Could move “Hoist a sail”"]
   expect tab.count(css(".answer:nth-child(2) .motion")) == 0
 }
 
