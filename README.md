@@ -44,6 +44,23 @@ they are" offers calm. A motion takes no time, and is otherwise an ordinary vote
   outlast the by-law.
 - A guest who stayed past their errand doesn't get off when the actors' by-law lapses.
 
+## Who tells a stop
+
+**A question for the owner:** should a guest who gets off at their errand tell that stop? The brief
+says that the narrator borrows only from people still inside, and the ticket on errands doesn't lift
+that. So Captain Obi, Old Finn, Baker Ines, Little Bao, Zuzu, Clerk Hobbs, Understudy Kit and Diva
+Rosa tell theirs only when "The show must go on" keeps them inside.
+
+- When a stop runs a guest's errand, and they're still inside afterward, they tell its paragraph,
+  from the count of the vote to its last sentence. Every word that can be borrowed there is their
+  folk's, in their color and credited to them. The sentences stay the same, and so does "we".
+- Two tellers take turns word by word, beginning with the one who joined first. If one of the two
+  gets off, the other tells it all.
+- The largest group tells everything else: the paragraphs that follow, a stop that runs no errand or
+  whose guests all get off, and a visit to Grandmother.
+- The heading names the tellers in the order that they joined, as in "Told by Tariq, then in the
+  words of the sailors".
+
 ## The rules that it keeps
 
 | Rule | Proved | Only tested |
