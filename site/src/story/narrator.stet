@@ -92,12 +92,38 @@ pub fn tell(line: Str, dragon: Dragon) -> List<Phrase> {
   claim result.size == tokens(line).size
   claim every at, phrase in result { fills(phrase.wording, tokens(line)[at].0, dragon) }
 
-  speakers = in_turns(voices(dragon))
-  var phrases = List<Phrase>(), turn = 0
+  // The head may be the first voice, and this way a guest is heard before it.
+  fill_gaps(line, dragon, in_turns(voices(dragon)), first_turn: 1)
+}
+
+// The tellers lend every word, whoever has the majority.
+pub fn tell_by(tellers: [Person], line: Str, dragon: Dragon) -> List<Phrase> {
+  proved require not tellers.is_empty()
+  proved require every teller in tellers { dragon.has(:guest(teller)) }
+
+  // They take turns word by word, from the first of them, and the rest is told as it always is.
+  claim result.size == tokens(line).size
+  claim every at, phrase in result {
+    match tokens(line)[at].0 {
+      :term(term) =>
+        phrase.wording == :borrowed(term, tellers[terms_before(at, line) % tellers.size])
+      other => fills(phrase.wording, other, dragon)
+    }
+  }
+
+  fill_gaps(line, dragon, tellers.map(teller => Member.guest(teller)))
+}
+
+spec fn terms_before(at: Int, line: Str) -> Int {
+  tokens(line)[..at].count(token => token.0 is :term(_))
+}
+
+fn fill_gaps(line: Str, dragon: Dragon, speakers: [Member], first_turn: Int = 0) -> List<Phrase> {
+  var phrases = List<Phrase>(), turn = first_turn
   for (token, is_capital) in tokens(line) {
-    if token is :term(_) { turn += 1 }
     wording = word(token, speakers[turn % speakers.size], dragon)
     phrases.push(Phrase { wording, is_capital })
+    if token is :term(_) { turn += 1 }
   }
 
   phrases

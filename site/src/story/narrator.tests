@@ -51,6 +51,16 @@ test "someone who leaves takes their words with them" {
     == "We sailed on our sea legs. The masthead lamp shone."
 }
 
+test "tellers lend every word in turn, from the first of them, whoever has the majority" {
+  var dragon = Dragon()
+  for person in [Person.ada, :obi, :tariq, :odile] { dragon.admit(person) }
+  line = "[We] [went] on [our] [legs]. [Sun] shone."
+  expect tell_by([:tariq], line, dragon).map(phrase => phrase.text()).join("")
+    == "We zoomed on our stompers. Mister Sun shone."
+  expect tell_by([:odile, :tariq], line, dragon).map(phrase => phrase.text()).join("")
+    == "We sashayed on our stompers. The great spotlight shone."
+}
+
 test "no two folks share a word, so a word always shows who lent it" {
   for term in Term.all {
     expect Set.of(Folk.all.map(folk => term.as_said_by(folk)) + [term.plain]).size == 6
