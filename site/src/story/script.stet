@@ -10,7 +10,7 @@ import ../rules/questions { Pair, Road }
 import ../rules/voting { Tally }
 import ./cast
 import ./motions
-import ./narrator { Phrase, tell }
+import ./narrator { Phrase, tell, tell_by }
 import ./sights
 
 const opening = "[We] made the [dragon] out of a cardboard box and three bedsheets. [Grandmother] "
@@ -22,22 +22,54 @@ pub data Paragraph { phrases: List<Phrase> }
 // Tells the news in the voice of the dragon as it is now, so someone who has just left has no say
 // in how that's told.
 pub fn passage(parade: Parade) -> List<Paragraph> {
-  claim every paragraph in result {
+  // Every lender is inside. They're of a largest group, unless it's the stop for their own errand.
+  claim every at, paragraph in result {
     every phrase in paragraph.phrases {
       if phrase.wording is :borrowed(_, lender) {
-        parade.dragon.has(:guest(lender)) and every folk: Folk {
-          headcount(parade.dragon, lender.folk) >= headcount(parade.dragon, folk)
-        }
+        is_own_stop = at == 0 and parade.news().has(:ran_errand(lender))
+        parade.dragon.has(:guest(lender))
+          and (is_own_stop or every folk: Folk {
+            headcount(parade.dragon, lender.folk) >= headcount(parade.dragon, folk)
+          })
       }
     }
   }
 
   claim result.size == lines(parade).size
   claim every at, paragraph in result {
-    paragraph.phrases == tell(lines(parade)[at], parade.dragon)
+    paragraph.phrases
+      == if at == 0 and not tellers(parade).is_empty() {
+        tell_by(tellers(parade), lines(parade)[at], parade.dragon)
+      } else {
+        tell(lines(parade)[at], parade.dragon)
+      }
   }
 
-  lines(parade).map(line => Paragraph { phrases: tell(line, parade.dragon) })
+  guests = tellers(parade)
+  var paragraphs = List<Paragraph>()
+  for at, line in lines(parade) {
+    phrases = if at == 0 and not guests.is_empty() {
+      tell_by(guests, line, parade.dragon)
+    } else {
+      tell(line, parade.dragon)
+    }
+
+    paragraphs.push(Paragraph { phrases })
+  }
+
+  paragraphs
+}
+
+// Lists the guests who tell the first paragraph, because it's the stop that ran their errand. One
+// who got off there can't, since the narrator borrows only from people who are still inside.
+pub fn tellers(parade: Parade) -> List<Person> {
+  claim every person: Person {
+    result.has(person)
+      == (parade.news().has(:ran_errand(person)) and parade.dragon.has(:guest(person)))
+  }
+
+  inside = parade.dragon.guests.map(guest => guest.person)
+  inside.filter(person => parade.news().has(:ran_errand(person)))
 }
 
 // The first paragraph is what came of the last vote, and the rest is what the dragon faces now.

@@ -12,8 +12,8 @@ import ../rules/voting { Tally }
 import ../rules/walks { random_walk }
 import ./cast
 import ./motions
-import ./narrator { Phrase, tell }
-import ./script { list_in_words, passage }
+import ./narrator { Phrase, tell, voices }
+import ./script { list_in_words, passage, tellers }
 import ./sights
 
 // Gives the passage in the head's own plain words, whoever lent them.
@@ -139,6 +139,40 @@ test "the story tells of just those who joined, ran an errand, left or visited" 
       }
     }
   }
+}
+
+fn lenders(phrases: [Phrase]) -> List<Person> {
+  phrases.filter_map(phrase => if phrase.wording is :borrowed(_, lender) {
+    some(lender)
+  } else {
+    none
+  })
+}
+
+test "a stop is told in turn by those inside whose errand it is, and all else by a largest group" {
+  set_time_limit(120s)
+  var seen = Set<(Int, Int)>()
+  for chapter in List.filled_by(300, town => town).flat_map(town => chapters(town, town)) {
+    Chapter { before, after, .. } = chapter
+    owners = before.dragon.guests
+      .map(guest => guest.person)
+      .filter(person => person.errand is some(place) and chapter.stop() == place)
+    stayers = owners.filter(person => after.dragon.has(:guest(person)))
+    expect tellers(after) == stayers
+    for at, paragraph in passage(after) {
+      heard = lenders(paragraph.phrases)
+      if at == 0 and not stayers.is_empty() {
+        expect heard.size >= 3
+        expect heard == List.filled_by(heard.size, turn => stayers[turn % stayers.size])
+      } else {
+        expect heard.all(lender => voices(after.dragon).has(:guest(lender)))
+      }
+    }
+
+    seen.add((owners.size, stayers.size))
+  }
+
+  expect seen == Set.of([(0, 0), (1, 0), (1, 1), (2, 0), (2, 1), (2, 2)])
 }
 
 test "the story tells of just the roads, stops and obstacles that the dragon met" (

@@ -1,5 +1,5 @@
-import test_tabs { css }
-import ../player { call_vote, decide, open_after, open_page, story }
+import test_tabs { BrowserTab, becomes_true, css }
+import ../player { call_vote, decide, open_after, open_page, open_save, story, vote }
 import ../rules/people { Person }
 
 with test_tabs
@@ -40,4 +40,126 @@ test "a visitor who has just lost a vote still has their visit told" {
   expect tab.texts(css(".answer.lost .supporter b")).has("Notary Wen")
   tab.click("Go on")
   expect story(tab).contains("Notary Wen got page nine signed.")
+}
+
+// Gives the paragraphs with each borrowed word's lender after it.
+fn credited(tab: BrowserTab, part: Str = "#story") -> List<Text> {
+  if not tab.is_checked(css("{part} [type=checkbox]")) { tab.click(css("{part} [type=checkbox]")) }
+  tab.texts(css("{part} p"))
+}
+
+const bell_tower = "We did hands-up (Tariq), 2 to 2, and the head had the last word. We did a big "
+  + "skid (Tariq), wound up the stairs and pulled every rope at once. No WAY! (Tariq) Half the town "
+  + "sat down to dinner, and two people got married. Tariq got his kite back, and three other people's."
+
+const firework_shop =
+  "We sang out (Deckhand Lu), 2 to 1. We dropped anchor (Deckhand Lu), and took "
+    + "a Roman candle between the teeth. Great gales! (Deckhand Lu) The landlubbers (Deckhand Lu) "
+    + "screamed in the nicest way, and only one whisker was lost. Deckhand Lu bought six flares, and "
+    + "still had five on leaving."
+
+test "a child tells his own errand among sailors, who then take the story back" {
+  tab = open_after("AABABBA")
+  expect credited(tab)[0] == bell_tower
+  vote(tab, tab.texts(css(".answer strong"))[0])
+  expect story(tab).starts_with("We sang out")
+}
+
+test "a teller's words are in their color, and pointing at one names them" {
+  tab = open_after("AABABBA")
+  expect tab.count(css("#story p:first-of-type mark")) == 3
+  for nth in 1..=3 {
+    word = css("#story p:first-of-type mark:nth-of-type({nth})")
+    expect tab.attribute(word, "style") == "color: rgb(35, 122, 60);"
+    tab.hover(word)
+    expect becomes_true(2s, () => tab.is_visible("Borrowed from Tariq"))
+  }
+}
+
+test "a teller has all of the stop's words, and groups that tie still share the next paragraph" {
+  expect credited(open_after("AABA")) == [
+    firework_shop,
+    "The masthead lamp (Deckhand Lu) had begun to lean. At the corner we spotted (Tariq) a signpost, with the Bathhouse one way and the Bell Tower the other.",
+  ]
+}
+
+test "a teller doesn't share the credit with others of their folk" {
+  expect credited(open_after("AAAA"))[0] == firework_shop.replace("2 to 1", "and nobody disagreed")
+}
+
+test "two tellers take turns, beginning with the one who joined first" {
+  tab = open_after("AABABAA", town: 25)
+  expect tab.texts(css("#story p:first-of-type mark"))
+    == ["sang out", "struck a pose", "good ship", "sublime", "happy as gulls behind a trawler"]
+  tab.click("Name the lenders")
+  (his, hers) = ("(Stoker Yusuf)", "(Dame Odile)")
+  expect tab.texts(css("#story p:first-of-type small")) == [his, hers, his, hers, his]
+}
+
+test "a teller also tells of someone who leaves at the stop" {
+  tab = open_after("BABBAABBAA")
+  expect story(tab).starts_with("We resolved, 4 to 1. We adjourned")
+  expect credited(tab)[0].contains(
+    "Tariq, outvoted three times running, withdrew from the case (Bailiff Stig) with great dignity."
+  )
+}
+
+test "a guest tells the last stop, and the largest group tells the window and its visits" {
+  tab = open_after("AABABAABABABABBABAA")
+  expect story(tab)
+    .contains("We crept like cold molasses between the shelves on the tips of our drumsticks.")
+  paragraphs = credited(tab)
+  expect tab.texts(css("#story p:first-of-type small")) == List.filled(3, "(Noodle Jin)")
+  expect paragraphs[1..] == [
+    "We came to the window in the dark. But a lamp was lit, for the Grande Dame (Signor Fausto) had waited up. We hadn't the shapely calves (Understudy Kit) to reach so high, so she leaned out as far as she dared. Signor Fausto sang, and only a small flowerpot was thrown.",
+    "We handed up a singed whisker, a yard of bell rope, a cucumber sandwich, a toffee apple and a book due back on Tuesday, and she was drunk on bravos (Signor Fausto). “And which of you is the grandchild?” she asked. We put it to a vote.",
+  ]
+}
+
+test "the largest groups tell a stop that runs no errand" {
+  tab = open_after("BAAA")
+  expect credited(tab) == [
+    "We declaimed (Tenor Luca), 2 to 1. We dropped anchor (Old Finn), and took a Roman candle between the teeth. Well! The groundlings (Tenor Luca) screamed in the nicest way, and only one whisker was lost.",
+    "The great spotlight (Tenor Luca) had begun to lean. At the corner we sighted (Old Finn) a signpost, with the Bathhouse one way and the Bell Tower the other.",
+  ]
+}
+
+test "the largest groups tell of pressing on past an errand" {
+  tab = open_after("AABB")
+  expect credited(tab) == [
+    "We sang out (Deckhand Lu), 2 to 1. We ran super fast (Tariq), and the Firework Shop had to manage without the dragon.",
+    "The masthead lamp (Deckhand Lu) was still high. At the corner we spotted (Tariq) a signpost, with the Bathhouse one way and the Bell Tower the other.",
+  ]
+}
+
+test "a guest who gets off at their errand lends no word to the stop" {
+  tab = open_after("BBAA", town: 6)
+  expect story(tab).contains("With that, Little Bao thanked us")
+  expect tab.count(css("#story mark")) > 0
+  expect tab.count(css("#story mark[data-tip='Borrowed from Little Bao']")) == 0
+}
+
+test "if one of two guests gets off at their errand, the other tells it all" {
+  tab = open_after("BAAAAAA")
+  expect credited(tab)[0]
+    .contains("With that, Old Finn thanked us and exited stage left (Tenor Luca).")
+  expect Set.of(tab.texts(css("#story p:first-of-type small"))) == Set.of(["(Tenor Luca)"])
+}
+
+test "a guest whom the actors' by-law keeps from getting off tells their errand" {
+  tab = open_after("AAAAAAAA", town: 16)
+  expect credited(tab)[0].contains("had fallen ill, and was drunk on bravos (Understudy Kit).")
+  expect Set.of(tab.texts(css("#story p:first-of-type small"))) == Set.of(["(Understudy Kit)"])
+}
+
+// The page wrote this before guests told their own errands.
+const earlier_save = `{"town":1,"moves":[{"vote":["left","silence"]},"go_on",{"vote":["left","silence"]},"go_on",{"vote":["right","silence"]},"go_on",{"vote":["left","silence"]},"go_on",{"vote":["right","silence"]},"go_on",{"vote":["right","silence"]},"go_on",{"vote":["left","silence"]},"go_on"],"edition":2}`
+
+test "an earlier save opens, and the story so far keeps each stop as its guest told it" {
+  tab = open_save(earlier_save)
+  expect tab.texts(css(".clock b")) == ["4:40"] and tab.count(css(".changed, .damaged")) == 0
+  expect credited(tab)[0] == bell_tower
+  tab.click("The story so far")
+  chapters = credited(tab, part: "dialog")
+  expect chapters.has(firework_shop) and chapters.has(bell_tower)
 }
