@@ -63,7 +63,7 @@ pub view Help(on.close) {
       </dd>
       <dt>"The story"</dt>
       <dd>
-        "It's told in the words of the largest group inside, and groups that tie take turns. To see who lent a colored word, point at it, or check “Name the lenders”."
+        "It's told in the words of the largest group inside, and groups that tie take turns. But a guest tells the stop that runs their errand in their own words, unless they get off there. To see who lent a colored word, point at it, or check “Name the lenders”."
       </dd>
     </dl>
   </Reader>

@@ -33,3 +33,12 @@ test "the help gives the numbers that the rules use" with test_tabs {
     expect help.contains(sentence)
   }
 }
+
+test "the help says who tells a stop for an errand" with test_tabs {
+  tab = open_page()
+  tab.click("How to play")
+  expect tab.has_text(
+    css("dl"),
+    "a guest tells the stop that runs their errand in their own words, unless they get off there.",
+  )
+}

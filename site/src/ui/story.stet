@@ -2,15 +2,16 @@
 import ../art/figures { color_of }
 import ../game
 import ../rules/dragon { Dragon }
+import ../rules/parade { Parade }
 import ../rules/people { Folk }
 import ../story/narrator { voices }
-import ../story/script { Paragraph, list_in_words, passage }
+import ../story/script { Paragraph, list_in_words, passage, tellers }
 
 var is_naming_lenders = false
 
 pub view Story() {
   <section id="story" class="story" aria-label="The story" tabindex="-1">
-    <h2 class="eyebrow">{byline(game.parade.dragon)}</h2>
+    <h2 class="eyebrow">{byline(game.parade)}</h2>
     <Passage paragraphs={passage(game.parade)}/>
     if game.parade.dragon.size() > 1 { <LenderSwitch/> }
   </section>
@@ -38,7 +39,14 @@ pub view Passage(paragraphs: List<Paragraph>) {
   }
 }
 
-fn byline(dragon: Dragon) -> Text {
+fn byline(parade: Parade) -> Text {
+  usual = whose_words(parade.dragon)
+  names = tellers(parade).map(teller => teller.title)
+  if names.is_empty() { return usual }
+  "Told by {list_in_words(names)}, then {usual[..1].lower_ascii()}{usual[1..]}"
+}
+
+fn whose_words(dragon: Dragon) -> Text {
   if dragon.size() == 1 { return "In your own words" }
   speakers = voices(dragon)
   folks =

@@ -42,6 +42,8 @@ test "a visitor who has just lost a vote still has their visit told" {
   expect story(tab).contains("Notary Wen got page nine signed.")
 }
 
+fn heading(tab: BrowserTab) -> Text { tab.texts(css("#story h2")).join("") }
+
 // Gives the paragraphs with each borrowed word's lender after it.
 fn credited(tab: BrowserTab, part: Str = "#story") -> List<Text> {
   if not tab.is_checked(css("{part} [type=checkbox]")) { tab.click(css("{part} [type=checkbox]")) }
@@ -60,9 +62,11 @@ const firework_shop =
 
 test "a child tells his own errand among sailors, who then take the story back" {
   tab = open_after("AABABBA")
+  expect heading(tab) == "Told by Tariq, then in the words of the sailors"
   expect credited(tab)[0] == bell_tower
   vote(tab, tab.texts(css(".answer strong"))[0])
   expect story(tab).starts_with("We sang out")
+  expect heading(tab) == "In the words of the sailors"
 }
 
 test "a teller's words are in their color, and pointing at one names them" {
@@ -77,7 +81,9 @@ test "a teller's words are in their color, and pointing at one names them" {
 }
 
 test "a teller has all of the stop's words, and groups that tie still share the next paragraph" {
-  expect credited(open_after("AABA")) == [
+  tab = open_after("AABA")
+  expect heading(tab) == "Told by Deckhand Lu, then with words from the sailors and children"
+  expect credited(tab) == [
     firework_shop,
     "The masthead lamp (Deckhand Lu) had begun to lean. At the corner we spotted (Tariq) a signpost, with the Bathhouse one way and the Bell Tower the other.",
   ]
@@ -89,6 +95,7 @@ test "a teller doesn't share the credit with others of their folk" {
 
 test "two tellers take turns, beginning with the one who joined first" {
   tab = open_after("AABABAA", town: 25)
+  expect heading(tab) == "Told by Stoker Yusuf and Dame Odile, then in the words of the sailors"
   expect tab.texts(css("#story p:first-of-type mark"))
     == ["sang out", "struck a pose", "good ship", "sublime", "happy as gulls behind a trawler"]
   tab.click("Name the lenders")
@@ -96,8 +103,20 @@ test "two tellers take turns, beginning with the one who joined first" {
   expect tab.texts(css("#story p:first-of-type small")) == [his, hers, his, hers, his]
 }
 
+test "two tellers' heading and story fit a laptop and a phone" {
+  (width, height) = each((1366, 768), (390, 800))
+  tab = open_after("AABABAA", town: 25)
+  tab.resize(width, height)
+  for part in ["html", "#story", "#story h2"] { expect not tab.overflows_horizontally(css(part)) }
+  for box in tab.bounding_boxes(css("#story h2, #story p")) {
+    expect 0.0 <= box.x and box.x + box.width <= F64(width)
+    expect 0.0 <= box.y and box.y + box.height <= F64(height)
+  }
+}
+
 test "a teller also tells of someone who leaves at the stop" {
   tab = open_after("BABBAABBAA")
+  expect heading(tab) == "Told by Bailiff Stig, then in the words of the actors"
   expect story(tab).starts_with("We resolved, 4 to 1. We adjourned")
   expect credited(tab)[0].contains(
     "Tariq, outvoted three times running, withdrew from the case (Bailiff Stig) with great dignity."
@@ -106,6 +125,7 @@ test "a teller also tells of someone who leaves at the stop" {
 
 test "a guest tells the last stop, and the largest group tells the window and its visits" {
   tab = open_after("AABABAABABABABBABAA")
+  expect heading(tab) == "Told by Noodle Jin, then in the words of the actors"
   expect story(tab)
     .contains("We crept like cold molasses between the shelves on the tips of our drumsticks.")
   paragraphs = credited(tab)
@@ -118,6 +138,7 @@ test "a guest tells the last stop, and the largest group tells the window and it
 
 test "the largest groups tell a stop that runs no errand" {
   tab = open_after("BAAA")
+  expect heading(tab) == "With words from the sailors and actors"
   expect credited(tab) == [
     "We declaimed (Tenor Luca), 2 to 1. We dropped anchor (Old Finn), and took a Roman candle between the teeth. Well! The groundlings (Tenor Luca) screamed in the nicest way, and only one whisker was lost.",
     "The great spotlight (Tenor Luca) had begun to lean. At the corner we sighted (Old Finn) a signpost, with the Bathhouse one way and the Bell Tower the other.",
@@ -126,6 +147,7 @@ test "the largest groups tell a stop that runs no errand" {
 
 test "the largest groups tell of pressing on past an errand" {
   tab = open_after("AABB")
+  expect heading(tab) == "With words from the sailors and children"
   expect credited(tab) == [
     "We sang out (Deckhand Lu), 2 to 1. We ran super fast (Tariq), and the Firework Shop had to manage without the dragon.",
     "The masthead lamp (Deckhand Lu) was still high. At the corner we spotted (Tariq) a signpost, with the Bathhouse one way and the Bell Tower the other.",
@@ -134,6 +156,7 @@ test "the largest groups tell of pressing on past an errand" {
 
 test "a guest who gets off at their errand lends no word to the stop" {
   tab = open_after("BBAA", town: 6)
+  expect heading(tab) == "With words from the actors"
   expect story(tab).contains("With that, Little Bao thanked us")
   expect tab.count(css("#story mark")) > 0
   expect tab.count(css("#story mark[data-tip='Borrowed from Little Bao']")) == 0
@@ -141,6 +164,7 @@ test "a guest who gets off at their errand lends no word to the stop" {
 
 test "if one of two guests gets off at their errand, the other tells it all" {
   tab = open_after("BAAAAAA")
+  expect heading(tab) == "Told by Tenor Luca, then with words from the lawyers and actors"
   expect credited(tab)[0]
     .contains("With that, Old Finn thanked us and exited stage left (Tenor Luca).")
   expect Set.of(tab.texts(css("#story p:first-of-type small"))) == Set.of(["(Tenor Luca)"])
@@ -158,6 +182,7 @@ const earlier_save = `{"town":1,"moves":[{"vote":["left","silence"]},"go_on",{"v
 test "an earlier save opens, and the story so far keeps each stop as its guest told it" {
   tab = open_save(earlier_save)
   expect tab.texts(css(".clock b")) == ["4:40"] and tab.count(css(".changed, .damaged")) == 0
+  expect heading(tab) == "Told by Tariq, then in the words of the sailors"
   expect credited(tab)[0] == bell_tower
   tab.click("The story so far")
   chapters = credited(tab, part: "dialog")
