@@ -3,8 +3,8 @@
 A story game of about ten minutes. You set off alone under a homemade parade dragon, to reach your
 grandmother's window by dusk. A bystander crawls in at each of seven blocks, and from then on votes
 on every turn, adventure and recruit. The story goes from I to we, and takes on the words of the
-sailors, cooks, children, lawyers or actors who fill the dragon. Two of a folk can move a by-law,
-and change how the dragon is run.
+sailors, cooks, children, lawyers or actors who fill the dragon. A guest tells the stop for their
+own errand. Two of a folk can move a by-law, and change how the dragon is run.
 
 At each vote, choose A or B, make one plea if you like, and call the vote. A plea mentions a wish,
 which then counts triple for everyone, or promises one person their errand. Grandmother lights a
@@ -71,7 +71,8 @@ Rosa tell theirs only when "The show must go on" keeps them inside.
 | Each person votes from their own wishes | A guest's ballot depends only on that guest, the question and the plea. With no promise at stake, they take the answer that's worth more to them: 3 for a love, 2 for a liking, −2 for a hate, 4 for their errand, 2 for their own kind, 6 for adopting their folk's by-law, and 3 for haste if they have nothing to do but reach Grandmother's. A wish that's mentioned counts triple, and moves only those who have it. Each answer offers the wishes of its place, recruit or by-law. Rejecting a motion offers calm, and the shorter road and pressing on offer haste, unless a by-law says otherwise. The reason for a ballot is true of that guest | That "How to play" gives those numbers, that the reason is the strongest one, and how it's worded |
 | …and from the promises made to them | The head's promise is recorded as it's made, and wins that guest's ballot. Otherwise the head's own vote sways nobody, and nor does a promise to someone else. Nobody votes against an errand that they've been promised. A promise, the head's or the lawyers', lasts, and keeps its holder inside, until the dragon stops for their errand or rules it out. They walk out over it exactly when it's ruled out | That every promise is kept or broken before the window, and outlasts a reload |
 | The dragon shows two legs for every member | The list of legs has a left and a right for each member, and no others. Drawing the dragon draws each of those legs, and no more | That it's the present dragon that's drawn, and that its legs can be seen, by counting from 2 to 16 of them in the canvas's pixels, and 16 on a phone |
-| The narrator borrows only from people still inside | Each borrowed word in a passage has a lender who is inside, and no other folk inside outnumbers the lender's. A gap keeps its plain word only if no folk outnumbers the head. The gaps say I when the head is alone, and we otherwise | That the gaps are found, that groups that tie take turns, and that the text outside the gaps has no folk's word and no I or we, for every place, person, obstacle and by-law. That a borrowed word is shown as its lender's folk would say it |
+| The narrator borrows only from people still inside | Each borrowed word in a passage has a lender who is inside. No other folk inside outnumbers the lender's, unless it's the paragraph about the stop for the lender's own errand. A gap keeps its plain word only if no folk outnumbers the head. The gaps say I when the head is alone, and we otherwise | That the gaps are found, that groups that tie take turns, and that the text outside the gaps has no folk's word and no I or we, for every place, person, obstacle and by-law. That a borrowed word is shown as its lender's folk would say it |
+| A guest tells their own errand | The tellers are just those whose errand the last vote ran, and who are still inside. They lend every word that can be borrowed in the first paragraph, taking turns from the first of them. Its other words, and every other paragraph, are told as usual | That the first paragraph is the one about the stop, and that the tellers are in the order that they joined. That the page colors and credits their words, names them in the heading, and keeps the stop in "The story so far" |
 
 It's also proved that a guest leaves in just the three cases below, and that each leaving, with the
 number of votes lost, and each errand that's run goes on the record that the story and the lanterns
