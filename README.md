@@ -63,58 +63,117 @@ Rosa tell theirs only when "The show must go on" keeps them inside.
 
 ## The rules that it keeps
 
-| Rule | Proved | Only tested |
-|-|-|-|
-| Everyone inside has exactly one vote | Each count has one ballot from each member, and none from anyone else. No paddle in a count is drawn for a ballot that wasn't cast | That every ballot shows on a card, in dragons of two to eight, and that every paddle shows with its own color, in dragons of three and eight |
-| The head breaks ties | The winner has over half of the ballots, or just half and is the head's choice. A vote can't be taken again, and one that comes in its turn with a plea that's on offer is never refused. With a guest inside, and unless "No speeches" stands, a wish can be mentioned exactly when one answer offers it and the other doesn't | That the page passes on the player's answer and plea, and drops a vote from a tab that's behind |
-| The whole dragon votes on turns, adventures and recruits | It takes the road that wins, and stops or presses on as voted. It takes in the recruit who wins, given that they weren't inside already, and nobody else. The minutes that pass are those of the road, the stop or the obstacle, and ten more for the last stretch | That the 19 questions, and any motions, come in the right order. That no bystander turns up twice, in each of the 9,999 towns |
-| Each person votes from their own wishes | A guest's ballot depends only on that guest, the question and the plea. With no promise at stake, they take the answer that's worth more to them: 3 for a love, 2 for a liking, −2 for a hate, 4 for their errand, 2 for their own kind, 6 for adopting their folk's by-law, and 3 for haste if they have nothing to do but reach Grandmother's. A wish that's mentioned counts triple, and moves only those who have it. Each answer offers the wishes of its place, recruit or by-law. Rejecting a motion offers calm, and the shorter road and pressing on offer haste, unless a by-law says otherwise. The reason for a ballot is true of that guest | That "How to play" gives those numbers, that the reason is the strongest one, and how it's worded |
-| …and from the promises made to them | The head's promise is recorded as it's made, and wins that guest's ballot. Otherwise the head's own vote sways nobody, and nor does a promise to someone else. Nobody votes against an errand that they've been promised. A promise, the head's or the lawyers', lasts, and keeps its holder inside, until the dragon stops for their errand or rules it out. They walk out over it exactly when it's ruled out | That every promise is kept or broken before the window, and outlasts a reload |
-| The dragon shows two legs for every member | The list of legs has a left and a right for each member, and no others. Drawing the dragon draws each of those legs, and no more | That it's the present dragon that's drawn, and that its legs can be seen, by counting from 2 to 16 of them in the canvas's pixels, and 16 on a phone |
-| The narrator borrows only from people still inside | Each borrowed word in a passage has a lender who is inside. No other folk inside outnumbers the lender's, unless it's the paragraph about the stop for the lender's own errand. A gap keeps its plain word only if no folk outnumbers the head. The gaps say I when the head is alone, and we otherwise | That the gaps are found, that groups that tie take turns, and that the text outside the gaps has no folk's word and no I or we, for every place, person, obstacle and by-law. That a borrowed word is shown as its lender's folk would say it |
-| A guest tells their own errand | The tellers are just those whose errand the last vote ran, and who are still inside. They lend every word that can be borrowed in the first paragraph, taking turns from the first of them. Its other words, and every other paragraph, are told as usual | That the first paragraph is the one about the stop, and that the tellers are in the order that they joined. That the page colors and credits their words, names them in the heading, and keeps the stop in "The story so far" |
+The proofs hold under any mix of by-laws. They have three limits, which go for every rule here:
 
-It's also proved that a guest leaves in just the three cases below, and that each leaving, with the
-number of votes lost, and each errand that's run goes on the record that the story and the lanterns
-are made from. The rule behind the roster's warning picks out exactly those whom one more lost vote
-would drive away as outvoted. All of this holds under any mix of by-laws.
+- They say little about the page. It's only tested that it passes on the player's choices, that the
+  cards, roster, route, goals, help and picture show what the rules say, and that the story tells
+  what happened.
+- They take the tables of people, places, obstacles, by-laws and words as given.
+- They're about code that runs to its end. It's only tested that nothing panics.
 
-**A by-law has effect exactly while it stands.** It's proved that one begins just when its motion
-wins, stands for just as long as two of its folk are inside, and never comes back. A motion is only
-put at a fork, by two of a folk that has yet to move, and the roads wait for it. It's proved that a
-vote's minutes, its haste, its pleas and its leavings are those of the by-laws that stood when it
-was called, and that the lawyers' promises are then made just if theirs still stands, for just the
-errands that are wanted on the way. A plain model checks the same in one afternoon of each town.
-It's only tested that the story tells each motion and lapse, that the cards, route, roster and list
-show what applies, and which recruits' cards name a by-law. That a by-law shows on the dragon, and
-hides no leg, face or paddle, is tested at a few pixels of two full dragons that are standing still.
+**Everyone inside has exactly one vote, and the head breaks ties.**
+- Proved: each count has one ballot from each member, and none from anyone else. The winner has over
+  half of the ballots, or just half and is the head's choice. No paddle is drawn in a count for a
+  ballot that wasn't cast.
+- Proved: a vote can't be taken again. One that comes in its turn, with a plea that's on offer, is
+  never refused.
+- Only tested: that every ballot shows on a card, in dragons of two to eight, and on a paddle of its
+  own color, in dragons of three and eight.
 
-It's proved that the page starts an afternoon over only after a yes to a question, and that nothing
-else writes the save but voting and going on. It's only tested that those two just add to it, and
-that a tab that's behind can't change it.
+**The whole dragon votes on turns, adventures and recruits.**
+- Proved: it takes the road that wins, stops or presses on as voted, and takes in the recruit who
+  wins and nobody else. The minutes that pass are those of the road, the stop or the obstacle, and
+  ten more for the last stretch.
+- Only tested: that the 19 questions, and any motions, come in the right order. That no bystander
+  turns up twice, in each of the 9,999 towns, which the proof about recruits relies on.
 
-**A lantern that's shown as lost is never lit at the window.** It's proved that the rules call a
-lantern lost in just the cases below, that no move wins it back, and that it's then unlit at the
-window. That holds under any by-laws. It takes a town to have six forks, each with a road of ten
-minutes at most, which is checked whenever an afternoon starts or is loaded. It's only tested that
-the goals show what the rules say, and that a lantern that's earned is lit.
+**Each person votes from their own wishes.**
+- Proved: with no promise at stake, a guest takes the answer that's worth more to them. A love is
+  worth 3, a liking 2, a hate −2, their errand 4, a recruit of their own kind 2, and adopting their
+  folk's by-law 6. Haste is worth 3 more if they have nothing to do but reach Grandmother's. Neither
+  the head's vote nor anyone else's sways them.
+- Proved: each answer offers the wishes of its place, recruit or by-law. Rejecting a motion offers
+  calm. The shorter road and pressing on offer haste, unless a by-law says otherwise.
+- Proved: the head can mention just the wishes that one answer offers and the other doesn't, unless
+  it's alone or "No speeches" stands. That wish counts triple, and moves only those who have it.
+- Proved: the reason given for a ballot is true of that guest.
+- Only tested: that it's their strongest reason, and how it's worded.
 
-**A saved afternoon reopens just as it was left, or the page says that it can't.** It's proved that
-reading a save never gives a move from another edition, and that one from this edition reads back as
-it was written. It's only tested that the page reads its save that way, shows its notices, and
-leaves another edition's save alone, and that the rules haven't changed since their edition was
-marked. The page can't tell if whole votes have gone missing from a save, as when a browser is
-killed.
+**…and from the promises made to them.**
+- Proved: the head's promise is recorded as it's made, wins that guest's ballot, and sways nobody
+  else. Nobody votes against an errand that they've been promised.
+- Proved: a promise, the head's or the lawyers', keeps its holder inside until the dragon stops for
+  their errand or rules it out. They walk out over it exactly when it's ruled out.
+- Only tested: that every promise is kept or broken before the window, and outlasts a reload.
 
-**The story never contradicts the clock or the lanterns.** That's only tested, by checking each
-chapter of drawn afternoons against what happened: its numbers, people, places, sun and ending.
+**A guest leaves only at their errand, over a broken promise, or for being outvoted.**
+- Proved: that rule, and that each leaving and each errand that's run goes on the record that the
+  story and the lanterns are made from. The rule behind the roster's warning picks out exactly those
+  whom one more lost vote would drive away as outvoted.
 
-The proofs are about calls that return, so it's only tested that nothing panics. They take the
-tables of people, places, obstacles, by-laws and words as given, and say nothing of what a view
-shows or of which lines the story tells. The clock's face and its time to spare, the layout of
-towns, the pleas' place on a phone and the room around the dragon are only tested. A search shows
-that all three lanterns can be lit in every town. The tests run it for the first 20, and
-slow/every_town.sh for all 9,999. No test listens to the drums.
+**The dragon shows two legs for every member.**
+- Proved: it has a left and a right leg for each member, and no others. Drawing it draws each of
+  those legs, and no more.
+- Only tested: that the legs can be seen, by counting from 2 to 16 of them in the canvas's pixels,
+  and 16 on a phone.
+
+**The narrator borrows only from people still inside.** The story's sentences have gaps, which the
+narrator fills with a borrowed word, a plain one, or I or we.
+- Proved: each borrowed word has a lender who is inside as it's told. No folk inside outnumbers the
+  lender's, unless it's the stop for the lender's own errand. A gap keeps its plain word only if no
+  folk has two inside. The gaps say I when the head is alone, and we otherwise.
+- Only tested: that a borrowed word is shown as its lender's folk would say it, and that groups that
+  tie take turns. That every gap is found, and that the text outside them has no folk's word and no
+  I or we.
+
+**A guest tells their own errand.**
+- Proved: the tellers are just those whose errand the last vote ran, and who are still inside. They
+  take turns to lend every word that can be borrowed in the first paragraph. All else is told as
+  usual.
+- Only tested: that the first paragraph is the one about the stop, and that the teller who joined
+  first begins. That the page colors and credits their words, names them in the heading, and keeps
+  the stop in "The story so far".
+
+**A by-law has effect exactly while it stands.**
+- Proved: a motion is put just before a fork, when two of a folk that has yet to move are inside.
+  The by-law begins just when its motion wins, stands for just as long as two of its folk are inside,
+  and never comes back.
+- Proved: a vote's minutes, haste, pleas and leavings follow the by-laws that stood when it was
+  called. If the lawyers' stands after that, every errand still wanted on the way is promised, and
+  otherwise none is.
+- Only tested: that the story tells each motion and lapse, and which recruits' cards name a by-law.
+  That a by-law shows on the dragon and hides no leg, face or paddle, at a few pixels of two full
+  dragons that are standing still.
+
+**A lantern that's shown as lost is never lit at the window.**
+- Proved: the rules call a lantern lost just when the quickest way would be late, when twelve legs
+  can no longer be reached, or when a promise is broken. No move wins it back, and it's then unlit at
+  the window. This needs a town to have six forks, each with a road of ten minutes at most, which is
+  checked whenever an afternoon starts or is loaded.
+- Only tested: that a lantern that's earned is lit, and that the third takes three errands.
+
+**A saved afternoon reopens just as it was left, or the page says that it can't.** This has
+exceptions: the page misses damage that leaves a playable save, such as whole votes lost when a
+browser is killed, a changed town number, or a missing field. REVIEWS.md has the cases.
+- Proved: an undamaged save from this edition of the rules reads back as it was written. The page
+  only saves a fresh start after a yes to a question, and nothing else writes the save but voting and
+  going on.
+- Only tested: that the page reopens its save, and shows its notices. That a save from another
+  edition isn't replayed or touched, and that the rules haven't changed since their edition was
+  marked. That voting and going on only add to a save that can be read, and that a tab that's behind
+  can't change it.
+
+**The story never contradicts the clock or the lanterns.**
+- Only tested, by checking each chapter of random afternoons against what happened: its numbers,
+  people, places, sun and ending.
+
+**All three lanterns can be lit in every town.**
+- Only tested, by a search. The tests run it for the first 20 towns, and slow/every_town.sh for all
+  9,999.
+
+The clock's face and its time to spare, the layout of towns, the pleas' place on a phone and the room
+around the dragon are only tested too. The tests also compare the rules with a plain model, in one
+afternoon of each town. No test listens to the drums.
 
 ## Where the brief was silent
 
@@ -159,8 +218,9 @@ slow/every_town.sh for all 9,999. No test listens to the drums.
   first. One from another edition is never replayed. The page says that the game has changed, and
   offers to set out again in the same town. That asks first, like any fresh start, and the save is
   untouched until the yes.
-- **A damaged save** starts the afternoon again if it can't be read, and otherwise loses the moves
-  that the rules refuse. Either way, the page says that it couldn't be opened as it was left.
+- **A damaged save** that can't be read starts again in town 1, without asking. One that can be read
+  loses any moves that the rules refuse. In both cases, the page says that it couldn't be opened as
+  it was left.
 
 ## The code
 
