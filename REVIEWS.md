@@ -46,3 +46,62 @@ could only bring it about by editing the save by hand.
 4. **Should the third lantern go dark when three errands can no longer be run?** In town 1 after 18
    B's it still glows, with "0 so far" and one stop left, where nobody inside has an errand. That
    follows your rule, but a player could take it as still to be won.
+
+## 2027-01-09, a second look, at 3a73ca3
+
+This looked where the review above didn't. It found three bugs, none of them in the rules or the
+save. Every case is in town 1, and letters are as above.
+
+### What was tried
+
+- On the released page in Chromium: high-contrast themes, windows as small as 400% zoom leaves them,
+  480 random screens in three sizes of text, and the names that a screen reader is given.
+- Blocked storage, the drums' notes against a count, a frozen tab, 60 quick resizes, and five minutes
+  left running. Nothing went wrong. The drums were read off the audio calls, and not heard.
+- The story of 40,000 random afternoons, from a scratch build of the rules and the narrator. Nothing
+  panicked. I read the rarest chapters, such as four guests leaving at once, two by-laws lapsing
+  together, and the head left alone, and watched some of them on the page.
+
+### Bugs
+
+**1. In a dark high-contrast theme, no borrowed word can be read.**
+
+- **Input:** start Chromium with `--force-high-contrast --force-dark-mode`, or emulate
+  `forced-colors: active` and `prefers-color-scheme: dark` in its tools. Play AABABBA. I had no
+  Windows machine on which to try its own themes.
+- **Right answer:** "We did hands-up, 2 to 2, and the head had the last word. We did a big skid, wound
+  up the stairs". The borrowed words are what SPEC.md's story is about, and the theme is for people
+  who find text hard to see.
+- **What it did:** each borrowed word is black on black, or very nearly, so the story reads
+  "We ______, 2 to 2, and the head had the last word. We ______, wound up the stairs". "The story so
+  far" is the same, and "Name the lenders" only puts a name after each gap.
+- In a light high-contrast theme the words can be read. In both, the chosen card and plea look like
+  the others, though "You" on the card and the line below the pleas still tell which they are.
+
+**2. An early arrival is told as if the sun were setting.** This is small, but comes in ordinary play.
+
+- **Input:** play ABBBBABABBBAABABBBBAB, which reaches the window at 4:40.
+- **Right answer:** an ending in daylight. README.md says that the story never contradicts the clock,
+  and less than half of the afternoon has gone.
+- **What it did:** "And there was the window, gold in the last of the light", beside "Dusk at 6:00 ·
+  80 min to spare" and a picture of the sun high in a blue sky. Every arrival by 6:00 has that line,
+  and story/truth.tests expects it of them all.
+
+**3. At 400% zoom on a small laptop, the pleas hide both cards.** This is minor, since it takes a very
+small window.
+
+- **Input:** a window of 341 by 164, which is 1366 by 657 at 400%. Play A, choose A at the fork, and
+  then try to click B. At 320 by 256, it happens once you've chosen the first mention too.
+- **Right answer:** the cards can be scrolled into view, to read the leanings or to change sides.
+- **What it did:** the pleas and the button cover every part of both cards, wherever the page is
+  scrolled to. The arrow keys still change sides, unseen. At 300% the cards can be reached.
+
+### For the owner to decide
+
+1. **Should the roster's warning change once the votes are counted?** Play BBBBB, and stop before the
+   last "Go on". Tenor Luca has just been outvoted for the third time and is about to leave, but the
+   roster still says "Will leave if outvoted once more". At the last count of BABB he has just won,
+   and it says the same. Both come right on going on.
+2. **Should the page fit a browser's larger text?** At 20 pixels, "Dumpling Market" can push its
+   minutes into the map's next block. At 24 that's common, and a phone 360 wide can scroll sideways.
+   At the usual 16, nothing overflowed.
