@@ -1,5 +1,6 @@
 #!/usr/bin/env node
 // Looks at the built page in Chromium's two high-contrast themes, which replace the page's colors.
+import { readdirSync, readFileSync } from "node:fs";
 import { withPage } from "./support/page.mjs";
 import { contrast, luminance } from "./support/picture.mjs";
 
@@ -8,6 +9,7 @@ const forWords = 4.5;
 const forMarks = 3;
 
 const earlyArrival = "ABBBBABABBBAABABBBBAB";
+const runningLate = "A".repeat(15);
 
 const faults = new Set();
 
@@ -71,14 +73,18 @@ async function checkChoices(page, theme) {
   await expectMarked(page, theme, ".plea", calm, 0.3);
 }
 
+// Both at the window and among the goals, just one of the three lanterns is alight.
 async function checkLanterns(page, theme) {
-  await page.openAfter(earlyArrival);
-  const picture = await page.look();
-  const [lit, ...dark] = (await page.find(".results .lantern")).map(({ boxes }) => picture.middleOf(boxes[0]));
-  expect(
-    dark.length === 2 && dark.every((color) => luminance(lit) > luminance(color) && contrast(lit, color) >= forMarks),
-    `${theme}: the lit lantern is no brighter than the dark ones`,
-  );
+  for (const [letters, list, alight] of [[earlyArrival, ".results", 0], [runningLate, ".goals", 2]]) {
+    await page.openAfter(letters);
+    const picture = await page.look();
+    const colors = (await page.find(`${list} .lantern`)).map(({ boxes }) => picture.middleOf(boxes[0]));
+    const [lit] = colors.splice(alight, 1);
+    expect(
+      colors.length === 2 && colors.every((dark) => luminance(lit) > luminance(dark) && contrast(lit, dark) >= forMarks),
+      `${theme}: in ${list}, the lit lantern is no brighter than the dark ones`,
+    );
+  }
 }
 
 async function checkOrdinaryColors(page) {
@@ -98,6 +104,112 @@ async function checkOrdinaryColors(page) {
   await expectColor("li:not(.lit) .lantern", "backgroundColor", "rgb(185, 173, 176)");
 }
 
+// Between them, these have every part of the page, and every state that one can be in.
+const screens = {
+  "the doorstep": (page) => page.openAfter(""),
+  "a promise": async (page) => {
+    await page.openAfter("BAA");
+    await page.click(".answer:last-child input");
+    await page.click(".plea:last-of-type input");
+  },
+  "its count": (page) => page.click(".vote button"),
+  "three by-laws": async (page) => {
+    await page.openAfter("ABAABABBBBABABABBAAA", 6);
+    await page.click(".answer input");
+    await page.click("#story input");
+  },
+  "the story so far": (page) => page.click("[aria-label='The story so far']"),
+  "a warning": (page) => page.openAfter("BBBB"),
+  "running late": (page) => page.openAfter(runningLate),
+  "the help": (page) => page.click("[aria-label='How to play']"),
+  "the window": (page) => page.openAfter(earlyArrival),
+  "a question": (page) => page.click("[aria-label='Start again']"),
+  "a damaged save": (page) => page.openSave("nonsense"),
+  "other rules": (page) => page.openSave(`{"edition":0}`),
+};
+
+// Runs in the page, and lists the words that are on show.
+function findWords() {
+  const top = document.querySelector("dialog[open]") ?? document.body;
+  const walker = document.createTreeWalker(top, NodeFilter.SHOW_TEXT);
+  const words = [];
+  while (walker.nextNode()) {
+    const node = walker.currentNode;
+    for (const { 0: text, index } of node.data.matchAll(/[\p{L}\d]+/gu)) {
+      const range = new Range();
+      range.setStart(node, index);
+      range.setEnd(node, index + text.length);
+      const box = range.getBoundingClientRect();
+      const isOnShow = box.width > 0 && box.bottom < top.getBoundingClientRect().bottom;
+      if (isOnShow) words.push({ text, box: box.toJSON(), tag: node.parentElement.localName });
+    }
+  }
+  return words;
+}
+
+async function checkEveryWord(page, where) {
+  const picture = await page.look();
+  const words = await page.run(findWords);
+  expect(words.length > 10, `${where}: there are hardly any words`);
+  for (const { text, box, tag } of words) {
+    // A narrow letter's strokes are too thin to fill a pixel, so its color can't be measured.
+    if (box.width < 12) continue;
+    expect(picture.contrastIn(box) >= forWords, `${where}: "${text}" can't be read, in a <${tag}>`);
+  }
+}
+
+// A state is a class that some view turns on and off, so one that's added later is checked too.
+const states = readdirSync("site/src", { recursive: true })
+  .filter((file) => file.endsWith(".stet"))
+  .flatMap((file) => [...readFileSync(`site/src/${file}`, "utf8").matchAll(/\sclass(\.[\w-]+)=/g)])
+  .map((match) => match[1])
+  .concat("[aria-current]", ":checked");
+
+// Runs in the page. It takes one element out of its state, or puts it back, and gives its surroundings.
+function setState(state, index, isOn) {
+  if (!isOn) window.inState = document.querySelectorAll(state)[index];
+  const element = window.inState;
+  if (state === ":checked") element.checked = isOn;
+  else if (state === "[aria-current]") element.ariaCurrent = isOn ? "step" : null;
+  else element.classList.toggle(state.slice(1), isOn);
+  const { top, bottom, left, right } = element.getBoundingClientRect();
+  return { top: top - 3, bottom: bottom + 3, left: Math.max(left - 3, 0), right: Math.min(right + 3, innerWidth) };
+}
+
+// Whatever is in a state has to look clearly different without it. Each state is tried once on each
+// kind of element, and `seen` has those that have been.
+async function checkEveryState(page, where, seen) {
+  if ((await page.find("dialog[open]")).length > 0) return;
+  const marked = await page.look();
+  for (const state of states) {
+    const kinds = await page.run((target) => [...document.querySelectorAll(target)].map((element) => (
+      element.disabled ? null : `${target} in ${element.parentElement.classList[0] ?? element.parentElement.localName}`
+    )), state);
+    for (const [index, kind] of kinds.entries()) {
+      if (kind === null || seen.has(kind)) continue;
+      seen.add(kind).add(state);
+      const box = await page.run(setState, state, index, false);
+      await page.settle();
+      const plain = (await page.look()).colorsIn(box);
+      await page.run(setState, state, index, true);
+      const changes = marked.colorsIn(box).filter((color, at) => contrast(color, plain[at]) >= forMarks);
+
+      // The slightest mark is a line through a short name on the map, which changes about 20 pixels.
+      expect(changes.length >= 10, `${where}: ${kind} doesn't show`);
+    }
+  }
+}
+
+async function checkEveryScreen(page, theme) {
+  const seen = new Set();
+  for (const [name, show] of Object.entries(screens)) {
+    await show(page);
+    await checkEveryWord(page, `${theme}, ${name}`);
+    await checkEveryState(page, `${theme}, ${name}`, seen);
+  }
+  for (const state of states) expect(seen.has(state), `no screen here has ${state}, so add one`);
+}
+
 await withPage(async (page) => {
   await page.resize(1366, 768);
   await page.setTheme("ordinary");
@@ -107,6 +219,13 @@ await withPage(async (page) => {
     await checkBorrowedWords(page, theme);
     await checkChoices(page, theme);
     await checkLanterns(page, theme);
+  }
+
+  // This is tall enough for the whole page.
+  await page.resize(1366, 1300);
+  for (const theme of ["dark", "light"]) {
+    await page.setTheme(theme);
+    await checkEveryScreen(page, theme);
   }
 });
 

@@ -85,12 +85,13 @@ class Page {
     await this.settle();
   }
 
-  // Lets the page draw, and skips to the end of any transition.
+  // Lets the page finish what it's doing and draw, and skips any animation that has an end.
   async settle() {
     await this.run(async () => {
       for (let frame = 0; frame < 2; frame++) await new Promise(requestAnimationFrame);
+      while (document.querySelector(".vote[aria-busy=true]")) await new Promise(requestAnimationFrame);
       for (const animation of document.getAnimations()) {
-        if (animation instanceof CSSTransition) animation.finish();
+        if (animation.effect.getTiming().iterations < Infinity) animation.finish();
       }
     });
   }
