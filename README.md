@@ -14,7 +14,7 @@ browser, and each town deals the places and the people differently.
 
     stet run --watch    # serves it at http://127.0.0.1:8080
     stet prove          # proves the claims
-    stet test           # runs the tests, of which the page's need Chromium
+    stet test --scripts # runs the tests, of which the page's need Chromium
     slow/every_town.sh  # checks that every town can be won, which takes minutes
     stet release        # writes the site to site/dist
 
@@ -170,6 +170,13 @@ browser is killed, a changed town number, or a missing field. REVIEWS.md has the
 **All three lanterns can be lit in every town.**
 - Only tested, by a search. The tests run it for the first 20 towns, and slow/every_town.sh for all
   9,999.
+
+**In a high-contrast theme, dark or light, every word can be read and every mark can be seen.**
+Borrowed words are highlighted. The chosen card, the card that won and the dragon's block get a thick
+border, the chosen plea is filled, and a lantern is gold or dark. The folks' colors only show in the
+picture.
+- Only tested, by test/high_contrast.mjs, in the pixels of twelve screens. That uses Chromium's two
+  emulated themes, and Windows's own haven't been tried.
 
 The clock's face and its time to spare, the layout of towns, the pleas' place on a phone and the room
 around the dragon are only tested too. The tests also compare the rules with a plain model, in one

@@ -94,3 +94,9 @@ aside { display: grid; gap: 0.9rem }
 @media (min-width: 1700px) and (min-height: 950px) {
   :root { font-size: 120% }
 }
+
+/* A high-contrast theme replaces every color, and drops shadows. So each sheet gives whatever it marks
+   by those another mark there. Nothing is faded either, since the theme has its own gray. */
+@media (forced-colors: active) {
+  button:disabled { opacity: 1 }
+}

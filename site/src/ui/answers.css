@@ -65,3 +65,11 @@ em {
   font-size: 0.72rem;
   font-style: normal;
 }
+
+/* The border grows inward, so that nothing moves. */
+@media (forced-colors: active) {
+  .answer:has(:enabled:checked), .answer.won {
+    padding: calc(0.6rem - 4px) calc(0.75rem - 4px);
+    border: 6px solid Highlight;
+  }
+}

@@ -40,3 +40,8 @@ li { margin: 0 }
 .results .lit .lantern { border-color: var(--red) }
 .results b { font: 700 1.25rem/1.2 var(--serif) }
 .results small { color: inherit; line-height: 1.3 }
+
+/* A lantern is a picture, so it keeps its colors. One that's unlit is darker than usual. */
+@media (forced-colors: active) {
+  .lantern { forced-color-adjust: none; border: solid CanvasText; border-width: 0.12em 1px; background: var(--ink) }
+}

@@ -25,3 +25,8 @@ small { margin-inline-start: auto; font-size: inherit; font-weight: 400; color: 
 
 .pin { flex: none; width: 0.65rem; height: 0.65rem; border: 1px solid white; border-radius: 50% }
 .promised { outline: 2px solid var(--gold) }
+
+@media (forced-colors: active) {
+  li[aria-current] { outline: 4px solid Highlight; outline-offset: -4px }
+  small, .missed { opacity: 1 }
+}

@@ -12,3 +12,8 @@ mark {
 }
 
 label, small { font-size: 0.8rem; font-weight: 400; color: var(--soft-ink) }
+
+/* The theme gives a mark dark text, which needs the background that goes with it. */
+@media (forced-colors: active) {
+  mark { background: Mark }
+}

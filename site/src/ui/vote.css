@@ -45,3 +45,13 @@ footer button { flex: none; min-width: 8.5rem }
 @media (pointer: coarse) {
   .plea { padding: 0.5rem 0.75rem }
 }
+
+@media (forced-colors: active) {
+  .plea:has(:checked) {
+    forced-color-adjust: none;
+    border-color: Highlight;
+    outline-color: CanvasText;
+    background: Highlight;
+    color: HighlightText;
+  }
+}
