@@ -1,5 +1,5 @@
 import test_tabs { BrowserTab, css, open_blank_tab, role, wait }
-import ../player { filling_votes, full_town, open_after, save_after }
+import ../player { filling_votes, full_town, open_after, save_after, status }
 
 with test_tabs
 
@@ -65,4 +65,69 @@ test "on any phone, either card can be tapped and seen, and every plea stays wit
     expect tab.is_checked(css(".plea:last-of-type input"))
     expect_pleas_in_view(tab, width, height)
   }
+}
+
+fn expect_whole_vote_in_view(tab: BrowserTab, width: Int, height: Int) {
+  actions = tab.bounding_box(css(".actions"))
+  for box in tab.bounding_boxes(css(".answer .title, .supporter")) {
+    expect top_of_view(tab) <= box.y and box.y + box.height <= actions.y
+  }
+
+  for box in tab.bounding_boxes(css(".plea, .vote button")) {
+    expect box.y + box.height <= F64(height) and box.x + box.width <= F64(width)
+  }
+}
+
+fn expect_count_in_view(tab: BrowserTab, height: Int) {
+  picture = tab.bounding_box(css("canvas"))
+  button = tab.bounding_box("Go on")
+  expect 0.0 <= picture.y and picture.y + picture.height <= button.y
+  expect button.y + button.height <= F64(height)
+}
+
+test "on a laptop, every name and plea is in view once I've chosen, and the dragon for the count" {
+  set_time_limit(120s)
+  (town, letters, on_a, on_b) = each(
+    (1, "AABABBA", "You, Deckhand Lu, Tariq, Captain Obi", ""),
+    (
+      6,
+      "ABAABABBBBABABABBAAA",
+      "You, Noodle Jin, Chef Bruno, Understudy Kit, Moss",
+      "Diva Rosa, Tariq",
+    ),
+    (
+      full_town,
+      filling_votes,
+      "You, Little Bao, Dame Odile, Chef Bruno, Understudy Kit, Signor Fausto",
+      "Tenor Luca, Bosun Ada",
+    ),
+  )
+  height = each(657, 768)
+  tab = open_after(letters, town: town)
+  tab.resize(1366, height)
+  tab.click(css(".answer:first-child input"))
+  expect tab.texts(css(".answer:first-child .supporter b")).join(", ") == on_a
+  expect tab.texts(css(".answer:last-child .supporter b")).join(", ") == on_b
+  expect_whole_vote_in_view(tab, 1366, height)
+  for plea in 1..=tab.count(css(".plea")) {
+    tab.click(css(".plea:nth-of-type({plea}) input"))
+    expect_whole_vote_in_view(tab, 1366, height)
+  }
+
+  tab.click("Call the vote")
+  wait(1s)
+  expect_count_in_view(tab, height)
+}
+
+test "at 400% zoom, I can still plead, change sides and call the vote" {
+  set_time_limit(120s)
+  (width, height) = each((341, 164), (320, 256))
+  tab = open_after("A")
+  tab.resize(width, height)
+  tab.click(css(".answer:first-child input"))
+  tab.click(role(:radio, "Mention food"))
+  tab.click(css(".answer:last-child input"))
+  expect tab.is_checked(css(".answer:last-child input"))
+  tab.click("Call the vote")
+  expect status(tab) == "It's 1 to 1, and you break the tie for B."
 }
