@@ -1,5 +1,6 @@
 import test_tabs { BrowserTab, css, open_blank_tab, role, wait }
 import ../player { filling_votes, full_town, open_after, save_after, status }
+import ../rules/walks { random_walk }
 
 with test_tabs
 
@@ -130,4 +131,99 @@ test "at 400% zoom, I can still plead, change sides and call the vote" {
   expect tab.is_checked(css(".answer:last-child input"))
   tab.click("Call the vote")
   expect status(tab) == "It's 1 to 1, and you break the tie for B."
+}
+
+test "at every vote of an afternoon, a laptop or a larger screen has the whole vote in view" {
+  set_time_limit(120s)
+  (town, width, height) = each((2, 1366, 657), (3, 1700, 950), (4, 2560, 657))
+  tab = open_after("", town: town)
+  tab.resize(width, height)
+  for parade in random_walk(town, town) {
+    tally = parade.tally else continue
+    for side in [tally.head.other(), tally.head] {
+      tab.click(css(".answer:has(#title-{side.name}) input"))
+      expect_whole_vote_in_view(tab, width, height)
+    }
+
+    if parade.dragon.size() == 1 {
+      tab.click("Decide")
+      continue
+    }
+
+    tab.click(role(:radio, match tally.plea {
+      :silence => "Say nothing"
+      :appeal(wish) => "Mention {wish.name}"
+      :promise(person) => "Promise {person.title}"
+    }))
+
+    expect_whole_vote_in_view(tab, width, height)
+    tab.click("Call the vote")
+    wait(500ms)
+    expect_count_in_view(tab, height)
+    tab.click("Go on")
+  }
+}
+
+// A search of 30,000 afternoons found these to have the tallest cards and pleas, and the most
+// pleas.
+const tallest_vote = (2372, "BBBBAAAAAABBBBBBBBA")
+const most_pleas = (5624, "BAABAAAAABBAAABBBA")
+
+test "a laptop has room for the largest votes, with either answer and any plea" {
+  set_time_limit(120s)
+  (town, letters) = each(tallest_vote, most_pleas)
+  tab = open_after(letters, town: town)
+  tab.resize(1366, 657)
+  for card in [1, 2] {
+    tab.click(css(".answer:nth-child({card}) input"))
+    for plea in reverse 1..=tab.count(css(".plea")) {
+      expect_whole_vote_in_view(tab, 1366, 657)
+      tab.click(css(".plea:nth-of-type({plea}) input"))
+    }
+  }
+}
+
+// Scrolls down the page, and expects each card to be uncovered from its top to its bottom, a band
+// at a time.
+fn expect_cards_in_reach(tab: BrowserTab, height: Int) {
+  tab.scroll_by(css("body"), 0.0, -10_000.0)
+  var reached = [0.0, 0.0]
+  for _ in 0..100 {
+    (top, bottom) = (top_of_view(tab), min(tab.bounding_box(css(".actions")).y, F64(height)))
+    cards = tab.bounding_boxes(css(".answer"))
+    for at, card in cards {
+      if top <= card.y + reached[at] { reached[at] = max(reached[at], bottom - card.y) }
+    }
+
+    if reached[0] >= cards[0].height and reached[1] >= cards[1].height { return }
+    tab.scroll_by(css("body"), 0.0, max(bottom - top - 4.0, 40.0))
+  }
+
+  panic("part of a card is always covered")
+}
+
+test "in any window down to 320 by 160, every part of each card can be scrolled clear" {
+  set_time_limit(120s)
+  (width, height) = each(
+    (320, 160),
+    (320, 304),
+    (320, 448),
+    (320, 600),
+    (560, 160),
+    (560, 304),
+    (640, 600),
+    (1366, 160),
+  )
+
+  // A touch screen has larger pleas, and a mention has the most said about it.
+  (town, letters) = most_pleas
+  tab = open_blank_tab()
+  tab.add_touch_screen()
+  tab.resize(width, height)
+  tab.store(:local, "afternoon", save_after(letters, town: town))
+  tab.visit("/")
+  tab.set_frame_rate(4)
+  tab.click(css(".answer:first-child input"))
+  tab.click(css(".plea:nth-of-type(2) input"))
+  expect_cards_in_reach(tab, height)
 }
