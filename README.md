@@ -171,6 +171,12 @@ browser is killed, a changed town number, or a missing field. REVIEWS.md has the
 - Only tested, by a search. The tests run it for the first 20 towns, and slow/every_town.sh for all
   9,999.
 
+**The pleas never keep you from the cards.** From 1366 by 657 up, choosing an answer or a plea scrolls
+both cards, the pleas and "Call the vote" into view together, and calling the vote scrolls back to
+the dragon. In any window down to 320 by 160, every part of each card can be scrolled clear.
+- Only tested: the first in three whole afternoons and at the largest votes that a search found, and
+  the second in eight windows, at the vote with the most pleas.
+
 **In a high-contrast theme, dark or light, every word can be read and every mark can be seen.**
 Borrowed words are highlighted. The chosen card, the card that won and the dragon's block get a thick
 border, the chosen plea is filled, and a lantern is gold or dark. The folks' colors only show in the
@@ -217,7 +223,8 @@ afternoon of each town. No test listens to the drums.
 - **Where the dragon stands still,** no outsider, obstacle, signpost or place's sign overlaps it or
   its paddles. It only passes in front of them as it walks.
 - **On a phone,** choosing an answer scrolls its card into view, and the pleas stay at the foot of
-  the window with "Call the vote" while the cards scroll behind them.
+  the window with "Call the vote" while the cards scroll behind them. In a window under 304 pixels
+  high, or under 448 high and 560 wide, they follow the cards instead.
 - **One afternoon is saved at a time,** so every way of starting another asks first. A press in a
   tab that's behind is dropped, and that tab catches up. A browser that's killed can lose the last
   minute of moves.

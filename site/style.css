@@ -86,8 +86,10 @@ aside { display: grid; gap: 0.9rem }
   .masthead .clock { order: 1; width: 100%; padding: 0 }
 }
 
-/* On a phone the dragon stays in sight, so that the paddles can be seen going up. */
+/* On a phone the dragon stays in sight, so that the paddles can be seen going up. Its height is the one
+   that picture.stet gives. */
 @media (max-width: 640px) and (min-height: 600px) {
+  :root { --stuck-picture: min(43vh, 50vw) }
   canvas { position: sticky; top: 0; z-index: 1 }
 }
 

@@ -33,9 +33,9 @@ input:enabled { cursor: pointer }
 /* A chosen card is scrolled to by its title, with room below for the rest of it and the pleas. */
 .title { scroll-margin-block: 1rem min(21rem, 60vh) }
 
-/* It also has to clear the picture where that stays in sight, at the height that picture.stet gives. */
+/* It also has to clear the picture where that stays in sight. */
 @media (max-width: 640px) and (min-height: 600px) {
-  .title { scroll-margin-block: calc(min(43vh, 50vw) + 1rem) min(21rem, 48vh) }
+  .title { scroll-margin-block: calc(var(--stuck-picture) + 1rem) min(21rem, 48vh) }
 }
 
 .paddle {

@@ -25,8 +25,13 @@ h2 { margin: 0; font-size: 1.3rem; line-height: 1.1 }
 
 .barred { flex-basis: 100%; margin: 0; font-size: 0.78rem; line-height: 1.3; color: var(--soft-ink) }
 
-/* The pleas and the button stay in view together when the cards are taller than the window. */
-.actions { position: sticky; bottom: 0; display: grid; gap: 0.5rem; padding-top: 0.3rem; background: var(--paper) }
+.actions { display: grid; gap: 0.5rem; padding-top: 0.3rem; background: var(--paper) }
+
+/* The pleas and the button stay in view together when the cards are taller than the window, unless
+   it's too short to share. However tall they get, `top` leaves a band for the cards to scroll through. */
+@media (min-height: 28rem), (min-width: 35rem) and (min-height: 19rem) {
+  .actions { position: sticky; top: calc(var(--stuck-picture, 0px) + 4rem); bottom: 0 }
+}
 
 footer {
   display: flex;

@@ -16,7 +16,7 @@ const one_column = "(max-width: 1050px)"
 pub view Vote(question: Question) {
   live is_alone = game.parade.dragon.size() == 1
 
-  <form class="vote" aria-labelledby="question" on.submit={await submit()}>
+  <form id="vote" class="vote" aria-labelledby="question" on.submit={await submit()}>
     <h2 id="question">{words.heading(question)}</h2>
     <div class="answers" role="radiogroup" aria-labelledby="question">
       for side in Side.all { <Answer question={question} side={side}/> }
@@ -25,7 +25,7 @@ pub view Vote(question: Question) {
       if not @is_alone and game.parade.tally is none and game.side is some(side) {
         <Pleas side={side}/>
       }
-      <footer>
+      <footer id="vote-footer">
         <p role="status" class.verdict={game.parade.tally is not none}>{advice(question)}</p>
         <button class="primary" disabled={game.side is none}>
           if game.parade.tally is not none {
@@ -46,11 +46,19 @@ fn submit() {
   if game.parade.tally is none { game.call_vote() } else { game.go_on() }
   if game.parade.tally is some(tally) {
     drums.count(tally)
+    show_count()
     await sleep(400ms)
   } else {
     drums.march()
     Window.focus("story")
   }
+}
+
+// A wide page may have scrolled away from the dragon to show the vote, so it goes back for the
+// paddles, as far as "Go on" allows.
+fn show_count() {
+  if not Window.matches_media(one_column) { Window.scroll("html", 0, 0) }
+  Window.scroll_into_view("vote-footer")
 }
 
 view Pleas(side: Side) {
@@ -61,6 +69,15 @@ view Pleas(side: Side) {
 
     await next_draw()
     if Window.matches_media(one_column) { Window.scroll_into_view("title-{side.name}") }
+  }
+
+  // Beside the story there's room for the whole form, and then the pleas cover nothing. Each answer
+  // and plea can change its height.
+  task show_whole_vote {
+    restart on side, game.plea
+
+    await next_draw()
+    if not Window.matches_media(one_column) { Window.scroll_into_view("vote") }
   }
 
   <div class="pleas" role="radiogroup" aria-label="Your plea">

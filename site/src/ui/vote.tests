@@ -183,9 +183,9 @@ test "a laptop has room for the largest votes, with either answer and any plea" 
   }
 }
 
-// Scrolls down the page, and expects each card to be uncovered from its top to its bottom, a band
-// at a time.
-fn expect_cards_in_reach(tab: BrowserTab, height: Int) {
+// Scrolls down the page, and says whether that uncovers each card from its top to its bottom, a
+// band at a time.
+fn are_cards_in_reach(tab: BrowserTab, height: Int) -> Bool {
   tab.scroll_by(css("body"), 0.0, -10_000.0)
   var reached = [0.0, 0.0]
   for _ in 0..100 {
@@ -195,11 +195,11 @@ fn expect_cards_in_reach(tab: BrowserTab, height: Int) {
       if top <= card.y + reached[at] { reached[at] = max(reached[at], bottom - card.y) }
     }
 
-    if reached[0] >= cards[0].height and reached[1] >= cards[1].height { return }
+    if reached[0] >= cards[0].height and reached[1] >= cards[1].height { return true }
     tab.scroll_by(css("body"), 0.0, max(bottom - top - 4.0, 40.0))
   }
 
-  panic("part of a card is always covered")
+  false
 }
 
 test "in any window down to 320 by 160, every part of each card can be scrolled clear" {
@@ -225,5 +225,5 @@ test "in any window down to 320 by 160, every part of each card can be scrolled 
   tab.set_frame_rate(4)
   tab.click(css(".answer:first-child input"))
   tab.click(css(".plea:nth-of-type(2) input"))
-  expect_cards_in_reach(tab, height)
+  expect are_cards_in_reach(tab, height)
 }
