@@ -203,3 +203,19 @@ test "the story, the results and the picture all agree on how the afternoon ende
     expect is_lit == (tab.color_at(css("canvas"), head_x + 178.0 + 34.0 * F64(at), 151.0).r > 200)
   }
 }
+
+test "the window is in daylight before 5:20, gold from then until dusk, and dark after that" {
+  set_time_limit(120s)
+  daylight = "And there was the window, with daylight to spare, and there in it was Granny."
+  (town, letters, time, sight) = each(
+    (1, "ABBBBABABBBAABABBBBAB", "4:40", daylight),
+    (74, "ABAABABBAABAABBBAABAA", "5:15", daylight),
+    (4, "BAABABBBABABBBAABABB", "5:20", "the window, gold in the last of the light, and"),
+    (2, "BABABBBBBBBBBABAAABB", "6:00", "the window, gold in the last of the light, and"),
+    (1, "BBBAABBBABBBBABBABBB", "6:05", "We came to the window in the dark."),
+  )
+
+  tab = open_after(letters, town: town)
+  expect tab.texts(css(".clock b")) == [time]
+  expect story(tab).contains(sight)
+}
