@@ -34,7 +34,8 @@ test "the ending agrees with the clock, the legs and the lanterns, right up to t
     story = plain_story(end)
     (is_light, is_tall) = (end.minutes <= 150, end.dragon.size() >= 6)
     expect is_lit(:by_dusk, end) == is_light and is_lit(:tall_enough, end) == is_tall
-    expect story.contains("gold in the last of the light") == is_light
+    expect story.contains("with daylight to spare") == (end.minutes < 110)
+    expect story.contains("gold in the last of the light") == (is_light and end.minutes >= 110)
     expect story.contains("in the dark") == not is_light
     expect story.contains("hoisted the head") == is_tall
     expect story.contains("she leaned out") == not is_tall
@@ -42,6 +43,7 @@ test "the ending agrees with the clock, the legs and the lanterns, right up to t
   }
 
   expect [145, 150, 155].all(minutes => [10, 12, 14].all(legs => seen.has((minutes, legs))))
+  expect [105, 110].all(minutes => [10, 12, 14].any(legs => seen.has((minutes, legs))))
 }
 
 // One vote, and what came of it.
@@ -258,6 +260,26 @@ test "the story's sun keeps time with the clock" (town: Int, seed: Int) {
     chapter.expect_told("[Sun] was sinking", is_at_fork and 110 <= now <= 150)
     chapter.expect_told("The stars were coming out", is_at_fork and now > 150)
     chapter.expect_told("[Sun] went down", chapter.before.minutes <= 150 < now)
+  }
+}
+
+// This goes by words and not by lines, so it also covers a line that's written later.
+test "no chapter speaks of sunset before 5:20, of night by 6:00, or of day after that" {
+  set_time_limit(120s)
+  sunset = ["sinking", "last of the light", "sunset", "twilight", "evening"]
+  night = ["went down", "the dark", "the stars", "the lamps", "moon", "night"]
+  day = ["daylight", "still high", "begun to lean", "over the chimneys", "sunshine"]
+  for chapter in List.filled_by(1000, town => town).flat_map(town => chapters(town, town)) {
+    (now, story) = (chapter.after.minutes, chapter.story.lower_ascii())
+    for (words, is_true) in [
+      (day.list(), now < 110),
+      (sunset.list(), 110 <= now <= 150),
+      (night.list(), now > 150),
+    ] {
+      if not is_true {
+        expect (now, words.filter(word => story.contains(word))) == (now, [])
+      }
+    }
   }
 }
 
