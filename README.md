@@ -163,7 +163,8 @@ browser is killed, a changed town number, or a missing field. REVIEWS.md has the
   marked. That voting and going on only add to a save that can be read, and that a tab that's behind
   can't change it.
 
-**The story never contradicts the clock or the lanterns.**
+**The story never contradicts the clock or the lanterns.** The window is reached "with daylight to
+spare" before 5:20, "gold in the last of the light" from then until 6:00, and after that in the dark.
 - Only tested, by checking each chapter of random afternoons against what happened: its numbers,
   people, places, sun and ending.
 

@@ -180,9 +180,14 @@ table write_sun(minutes: Int) -> Str {
   else      => "The stars were coming out."
 }
 
+// That's 5:20, when `write_sun` has the sun begin to sink.
+const minutes_until_last_light = 110
+
 fn write_arrival(parade: Parade) -> Text {
   sight = if is_lit(:by_dusk, parade) {
-    "And there was the window, gold in the last of the light, and there in it was [grandmother]."
+    is_early = parade.minutes < minutes_until_last_light
+    light = if is_early { "with daylight to spare" } else { "gold in the last of the light" }
+    "And there was the window, {light}, and there in it was [grandmother]."
   } else {
     "[We] came to the window in the dark. But a lamp was lit, for [grandmother] had waited up."
   }

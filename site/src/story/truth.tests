@@ -270,7 +270,7 @@ test "no chapter speaks of sunset before 5:20, of night by 6:00, or of day after
   night = ["went down", "the dark", "the stars", "the lamps", "moon", "night"]
   day = ["daylight", "still high", "begun to lean", "over the chimneys", "sunshine"]
   for chapter in List.filled_by(1000, town => town).flat_map(town => chapters(town, town)) {
-    (now, story) = (chapter.after.minutes, chapter.story.lower_ascii())
+    (now, story) = (chapter.after.minutes, chapter.story.lower_ascii().replace("moon cake", "cake"))
     for (words, is_true) in [
       (day.list(), now < 110),
       (sunset.list(), 110 <= now <= 150),
