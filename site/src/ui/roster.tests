@@ -1,4 +1,4 @@
-import test_tabs { css }
+import test_tabs { BrowserTab, css, wait }
 import ../player { decide, fill_dragon, open_after, open_page, reach_baths, story, vote }
 
 with test_tabs
@@ -89,4 +89,55 @@ test "the warning and the help allow for a guest who is outvoted into their own 
   expect warnings == ["Will leave if outvoted into pressing on"]
   tab.click("How to play")
   expect tab.has_text(css("dd"), "unless a promise holds them or that vote runs their errand.")
+}
+
+fn warnings_in(tab: BrowserTab) -> List<Text> {
+  names = tab.texts(css(".roster li:has(.restless) .name b"))
+  texts = tab.texts(css(".restless"))
+  List.filled_by(names.size, at => "{names[at]}: {texts[at]}")
+}
+
+fn count_votes(tab: BrowserTab, card: Int) {
+  tab.click(css(".answer:nth-child({card}) input"))
+  tab.click("Call the vote")
+  wait(400ms)
+}
+
+test "a guest who is outvoted once too often is shown as leaving, until they've gone" {
+  tab = open_after("BBBB")
+  expect warnings_in(tab) == ["Tenor Luca: Will leave if outvoted once more"]
+  count_votes(tab, 2)
+  expect warnings_in(tab) == ["Tenor Luca: Outvoted, and leaving"]
+  tab.reload()
+  tab.set_frame_rate(4)
+  expect warnings_in(tab) == ["Tenor Luca: Outvoted, and leaving"]
+  tab.click("Go on")
+  expect not tab.has_text(css(".roster"), "Tenor Luca")
+}
+
+test "a guest who has just won has no warning" {
+  tab = open_after("BAB")
+  expect warnings_in(tab) == ["Tenor Luca: Will leave if outvoted once more"]
+  count_votes(tab, 2)
+  expect warnings_in(tab) == []
+}
+
+test "a guest who is outvoted into getting off at their errand has no warning" {
+  tab = open_after("BABBABABBBAA", town: 14)
+  expect warnings_in(tab) == [
+    "Bosun Ada: Will leave if outvoted once more",
+    "Clerk Hobbs: Will leave if outvoted into pressing on",
+  ]
+  count_votes(tab, 1)
+  expect tab.is_visible("A wins, 3 to 2.")
+  expect tab.texts(css(".answer.lost .supporter b")) == ["Bosun Ada", "Clerk Hobbs"]
+  expect warnings_in(tab) == ["Bosun Ada: Outvoted, and leaving"]
+}
+
+test "under the actors' by-law, a guest who has lost only once has no warning at the count" {
+  tab = open_after("ABABBBB", town: 16)
+  expect tab.texts(css(".by-laws b")) == ["The show must go on"]
+  count_votes(tab, 2)
+  expect tab.texts(css(".answer.lost .supporter b")).has("Diva Rosa")
+  expect warnings_in(tab) == ["Understudy Kit: Outvoted, and leaving"]
 }
