@@ -1,8 +1,9 @@
 // Who is inside, what they want, and how near each is to leaving.
 import ../art/figures { color_of }
 import ../game
-import ../rules/aftermath { gets_off_under, would_give_up }
+import ../rules/aftermath { gets_off_under }
 import ../rules/dragon { Guest }
+import ../rules/warnings { Warning, warning }
 import ./wishes { Tastes }
 
 pub view Roster() {
@@ -29,22 +30,16 @@ view Row(guest: Guest) {
       <small class="errand errand-{guest.errand.name}">{describe_errand(guest)}</small>
     </span>
     <Tastes person={guest.person}/>
-    if warning(guest) is some(text) { <span class="restless">{text}</span> }
+    if warning(game.parade, guest) is some(kind) {
+      <span class="restless">{describe_warning(kind)}</span>
+    }
   </li>
 }
 
-// Only stopping for their errand can spare a guest, and stopping is the left answer.
-fn warning(guest: Guest) -> Text? {
-  question = try game.parade.question()
-  if would_give_up(guest, question, :left, game.parade.by_laws) {
-    return "Will leave if outvoted once more"
-  }
-
-  if would_give_up(guest, question, :right, game.parade.by_laws) {
-    "Will leave if outvoted into pressing on"
-  } else {
-    none
-  }
+table describe_warning(kind: Warning) -> Str {
+  :if_outvoted                  => "Will leave if outvoted once more"
+  :if_outvoted_into_pressing_on => "Will leave if outvoted into pressing on"
+  :leaving                      => "Outvoted, and leaving"
 }
 
 fn describe_errand(guest: Guest) -> Text {
