@@ -110,6 +110,9 @@ The proofs hold under any mix of by-laws. They have three limits, which go for e
 - Proved: that rule, and that each leaving and each errand that's run goes on the record that the
   story and the lanterns are made from. The rule behind the roster's warning picks out exactly those
   whom one more lost vote would drive away as outvoted.
+- Proved: while a count is on show, the warning is "Outvoted, and leaving" for just those whom going
+  on takes out as outvoted, and nobody else has one. Nobody has that warning before the count.
+- Only tested: which of the other two warnings a guest has before the count.
 
 **The dragon shows two legs for every member.**
 - Proved: it has a left and a right leg for each member, and no others. Drawing it draws each of
