@@ -1,5 +1,6 @@
-import test_tabs { css, role }
+import test_tabs { BrowserTab, css, role }
 import ./player { decide, open_page, open_save, save_after, story }
+import ./rules/diary { current_edition }
 
 with test_tabs
 
@@ -94,4 +95,59 @@ test "a save that has lost or gained a piece reopens as it was left, or the page
     tab.store(:local, "afternoon", damaged)
     expect (damaged, story(tab) == as_left) == (damaged, tab.count(role(:alert)) == 0)
   }
+}
+
+const notice = "Your saved afternoon was damaged, and couldn't be opened as you left it."
+const in_town_25 = save_after("AABABAA", town: 25)
+
+fn choices(tab: BrowserTab) -> Text { tab.texts(css(".answer strong")).join(" or ") }
+
+fn expect_doorstep(tab: BrowserTab, first_choice: Str) {
+  expect tab.texts(role(:alert)) == [notice]
+  expect tab.texts(css(".clock b")) == ["3:30"] and choices(tab) == first_choice
+}
+
+test "a save whose moves are damaged starts again in its own town, and goes on from there" {
+  set_time_limit(120s)
+  tab = open_save(
+    each(
+      in_town_25.replace("moves", "movez"),
+      "\{\"town\":25,\"edition\":{current_edition}}",
+      in_town_25.replace(`[{"vote":["left"`, `[{"vote":["up"`),
+    )
+  )
+
+  expect_doorstep(tab, "Stoker Yusuf or Noodle Jin")
+  decide(tab, "Stoker Yusuf")
+  expect tab.count(role(:alert)) == 0
+  tab.reload()
+  expect tab.count(role(:alert)) == 0 and story(tab).starts_with("Stoker Yusuf crawled")
+  expect tab.stored(:local, "afternoon") == save_after("A", town: 25)
+}
+
+test "a save whose town is damaged, or that's cut short, starts again in town 1" {
+  set_time_limit(120s)
+  tab = open_save(
+    each(
+      in_town_25.replace("town", "tovn"),
+      in_town_25.replace(`"town":25,`, ""),
+      in_town_25.replace("25", "0"),
+      Text(in_town_25[..40]),
+    )
+  )
+
+  expect_doorstep(tab, "Deckhand Lu or Tenor Luca")
+}
+
+test "a first visit, a sound save and one with no edition aren't taken for damage" {
+  tab = open_page()
+  expect tab.count(role(:alert)) == 0
+  tab.store(:local, "afternoon", in_town_25)
+  tab.reload()
+  expect tab.count(role(:alert)) == 0 and tab.texts(css(".clock b")) == ["4:30"]
+  expect tab.texts(css(".roster .name b")) == ["You", "Stoker Yusuf", "Dame Odile", "Old Finn"]
+  tab.store(:local, "afternoon", in_town_25.replace(",\"edition\":{current_edition}", ""))
+  tab.reload()
+  expect tab.is_visible("The game has changed") and tab.is_visible("Set out again in town 25")
+  expect not tab.is_visible(notice)
 }
