@@ -151,3 +151,27 @@ test "a first visit, a sound save and one with no edition aren't taken for damag
   expect tab.is_visible("The game has changed") and tab.is_visible("Set out again in town 25")
   expect not tab.is_visible(notice)
 }
+
+// Lists a field as it should be, and then missing, misspelled, and with each value that's wrong.
+fn spellings(name: Str, value: Str, wrong_values: [Str]) -> List<Text> {
+  fields: List<Text> = ["\"{name}\":{value},", "", "\"{name}x\":{value},"]
+  fields + wrong_values.map(wrong => "\"{name}\":{wrong},")
+}
+
+test "any mix of damaged fields has the notice, and keeps the town if only the moves are at fault" {
+  set_time_limit(120s)
+  tab = open_page()
+  played = `[{"vote":["left","silence"]},"go_on"]`
+  bad_moves = ["null", "7", `"A"`, `{}`, `["sing"]`, played[1..], played.replace(`left"`, "left")]
+  for town_at, town in spellings("town", "25", ["null", "0", "10000", "2.5", `"x"`, "2,5"]) {
+    for moves_at, moves in spellings("moves", played, bad_moves) {
+      save = "\{{town}{moves}\"edition\":{current_edition}}"
+      tab.store(:local, "afternoon", save)
+      expect (save, tab.texts(role(:alert)), choices(tab)) == match (town_at, moves_at) {
+        (0, 0) => (save, [], "To the Bakery or To the Library")
+        (0, _) => (save, [notice], "Stoker Yusuf or Noodle Jin")
+        else => (save, [notice], "Deckhand Lu or Tenor Luca")
+      }
+    }
+  }
+}
