@@ -155,16 +155,17 @@ narrator fills with a borrowed word, a plain one, or I or we.
   checked whenever an afternoon starts or is loaded.
 - Only tested: that a lantern that's earned is lit, and that the third takes three errands.
 
-**A saved afternoon reopens just as it was left, or the page says that it can't.** This has
-exceptions: the page misses damage that leaves a playable save, such as whole votes lost when a
-browser is killed, a changed town number, or a missing field. REVIEWS.md has the cases.
+**A saved afternoon reopens just as it was left, or the page says that it can't.** The limit is that
+damage that leaves a complete, playable save goes unnoticed, such as whole votes lost when a browser
+is killed, or a changed town number.
 - Proved: an undamaged save from this edition of the rules reads back as it was written. The page
   only saves a fresh start after a yes to a question, and nothing else writes the save but voting and
   going on.
-- Only tested: that the page reopens its save, and shows its notices. That a save from another
-  edition isn't replayed or touched, and that the rules haven't changed since their edition was
-  marked. That voting and going on only add to a save that can be read, and that a tab that's behind
-  can't change it.
+- Only tested: that the page reopens its save, and shows its notices. That a save without its town
+  or its moves is noticed, and which town it starts again in. That a save from another edition isn't
+  replayed or touched, and that the rules haven't changed since their edition was marked. That
+  voting and going on only add to a save that can be read, and that a tab that's behind can't change
+  it.
 
 **The story never contradicts the clock or the lanterns.** The window is reached "with daylight to
 spare" before 5:20, "gold in the last of the light" from then until 6:00, and after that in the dark.
@@ -236,9 +237,10 @@ afternoon of each town. No test listens to the drums.
   first. One from another edition is never replayed. The page says that the game has changed, and
   offers to set out again in the same town. That asks first, like any fresh start, and the save is
   untouched until the yes.
-- **A damaged save** that can't be read starts again in town 1, without asking. One that can be read
-  loses any moves that the rules refuse. In both cases, the page says that it couldn't be opened as
-  it was left.
+- **A damaged save** that can't be read starts again without asking: in its own town if only its
+  moves are at fault, and otherwise in town 1, as when it's cut short. One from today's rules can't
+  be read if it lacks its town or its moves. One that can be read loses any moves that the rules
+  refuse. In both cases, the page says that it couldn't be opened as it was left.
 
 ## The code
 

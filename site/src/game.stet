@@ -1,13 +1,20 @@
 // The afternoon that's being played, and the vote that the player is getting ready.
 import storage
 import widgets/dialog
-import ./rules/diary { Diary, TownNumber, read_save }
+import ./rules/diary { Diary, TownNumber, read_save, read_town }
 import ./rules/parade { Move }
 import ./rules/questions { Side }
 import ./rules/voting { Plea, pleas }
 
-live saved =
-  storage.slot("afternoon", Diary(1), from_text: read_save, on.outside_change: clear_draft())
+// This only reads the save, for the town to start again in if the rest of it can't be read.
+live saved_town = storage.slot("afternoon", TownNumber(1), from_text: read_town)
+
+live saved = storage.slot(
+  "afternoon",
+  Diary(@saved_town.value),
+  from_text: read_save,
+  on.outside_change: clear_draft(),
+)
 
 pub live diary = @saved.value
 pub live parade = @diary.parade()

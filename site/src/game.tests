@@ -167,6 +167,7 @@ test "any mix of damaged fields has the notice, and keeps the town if only the m
     for moves_at, moves in spellings("moves", played, bad_moves) {
       save = "\{{town}{moves}\"edition\":{current_edition}}"
       tab.store(:local, "afternoon", save)
+      tab.reload()
       expect (save, tab.texts(role(:alert)), choices(tab)) == match (town_at, moves_at) {
         (0, 0) => (save, [], "To the Bakery or To the Library")
         (0, _) => (save, [notice], "Stoker Yusuf or Noodle Jin")

@@ -44,3 +44,19 @@ test read_save {
   `{"town":8,"edition":"new"}`                 => none
   "nonsense"                                   => none
 }
+
+test read_town {
+  `{"town":8,"moves":["fly"],"edition":2}`     => 8
+  `{"town":8,"moves":["go_on],"edition":2}`    => 8
+  `{"town":8,"moves":["fly"],"edition":"new"}` => none
+  `{"town":8,"moves":["go_on],"edition":2`     => none
+}
+
+test "a save that's cut short anywhere can't be read, and gives no town" {
+  save =
+    json.encode(Diary { ..Diary(25), moves: played([(:left, :silence), (:left, :promise(:lu))]) })
+  expect read_town(save) == 25
+  for size in 0..save.size {
+    expect read_save(save[..size]) is none and read_town(save[..size]) is none
+  }
+}
