@@ -12,13 +12,14 @@ lantern if you come by dusk, one if you come on twelve legs, and one if you ran 
 way and broke no promise. The question mark on the page has the details. The game is saved in the
 browser, and each town deals the places and the people differently.
 
-    stet run --watch    # serves it at http://127.0.0.1:8080
-    stet prove          # proves the claims
-    stet test --scripts # runs the tests, of which the page's need Chromium
-    slow/every_town.sh  # checks that every town can be won, which takes minutes
-    stet release        # writes the site to site/dist
+    stet run --watch     # serves it at http://127.0.0.1:8080
+    stet prove           # proves the claims
+    stet test --scripts  # runs the tests, of which the page's need Chromium
+    slow/every_town.sh   # checks that every town can be won, which takes minutes
+    stet release         # writes the site to site/dist
 
-It's written in Stet, whose pages are experimental. It has only been tried in Chromium.
+It's written in Stet, whose pages are experimental. It has only been tried in Chromium. With a
+browser's text set larger than usual, some of it may spill.
 
 ## By-laws
 
@@ -46,14 +47,12 @@ they are" offers calm. A motion takes no time, and is otherwise an ordinary vote
 
 ## Who tells a stop
 
-**A question for the owner:** should a guest who gets off at their errand tell that stop? The brief
-says that the narrator borrows only from people still inside, and the ticket on errands doesn't lift
-that. So Captain Obi, Old Finn, Baker Ines, Little Bao, Zuzu, Clerk Hobbs, Understudy Kit and Diva
-Rosa tell theirs only when "The show must go on" keeps them inside.
-
 - When a stop runs a guest's errand, and they're still inside afterward, they tell its paragraph,
   from the count of the vote to its last sentence. Every word that can be borrowed there is their
   folk's, in their color and credited to them. The sentences stay the same, and so does "we".
+- A guest who gets off at their errand doesn't tell that stop. So Captain Obi, Old Finn, Baker Ines,
+  Little Bao, Zuzu, Clerk Hobbs, Understudy Kit and Diva Rosa tell theirs only when "The show must go
+  on" keeps them inside.
 - Two tellers take turns word by word, beginning with the one who joined first. If one of the two
   gets off, the other tells it all.
 - The largest group tells everything else: the paragraphs that follow, a stop that runs no errand or
@@ -250,7 +249,8 @@ they're played again on loading. So after a change to the rules, or to how towns
 `current_edition` in rules/diary.stet and add the new fingerprint to rules/editions.tests, which
 fails until you do. The claims about a whole move are on `Parade.play`. The `spec` functions that
 claims use state the rules a second time on purpose, and so does rules/model.tests, so don't merge
-them with the code.
+them with the code. A page test can't force a theme's colors, so test/ has a script that drives
+Chromium itself.
 
 The page uses Stet's look, icons, dialogs and tooltips. It leaves extra/data_table, since the roster
 is a list of at most eight people in the order that they walk, with nothing to sort or filter, and

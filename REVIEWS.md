@@ -1,5 +1,8 @@
 # Reviews
 
+The bugs in both of these reviews have been fixed, and the owner has settled their questions.
+README.md has the rules as they are now.
+
 ## 2027-01-09, at 0b961b0
 
 No bug was found in ordinary play. There's one small one, which takes a damaged save. Letters are
