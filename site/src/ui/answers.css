@@ -70,6 +70,6 @@ em {
 @media (forced-colors: active) {
   .answer:has(:enabled:checked), .answer.won {
     padding: calc(0.6rem - 4px) calc(0.75rem - 4px);
-    border: 6px solid Highlight;
+    border: 6px solid CanvasText;
   }
 }

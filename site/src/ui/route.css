@@ -27,6 +27,6 @@ small { margin-inline-start: auto; font-size: inherit; font-weight: 400; color: 
 .promised { outline: 2px solid var(--gold) }
 
 @media (forced-colors: active) {
-  li[aria-current] { outline: 4px solid Highlight; outline-offset: -4px }
+  li[aria-current] { outline: 4px solid CanvasText; outline-offset: -4px }
   small, .missed { opacity: 1 }
 }

@@ -54,9 +54,9 @@ footer button { flex: none; min-width: 8.5rem }
 @media (forced-colors: active) {
   .plea:has(:checked) {
     forced-color-adjust: none;
-    border-color: Highlight;
+    border-color: CanvasText;
     outline-color: CanvasText;
-    background: Highlight;
-    color: HighlightText;
+    background: CanvasText;
+    color: Canvas;
   }
 }
