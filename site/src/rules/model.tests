@@ -10,7 +10,7 @@ import ./places { Place }
 import ./questions { Pair, Question, Road, Side, Stop }
 import ./town { Town }
 import ./voting { Tally }
-import ./walks { random_walk }
+import ./walks { Round, random_walk, rounds }
 
 type Agenda = recruit | stop | fork | nothing
 
@@ -114,11 +114,9 @@ fn Model.after_vote(self, guest: Guest, tally: Tally, visited: Place?, missed: P
 
 fn expect_agreement(states: [Parade]) {
   var model = Model { town: states[0].town }
-  for two in states[1..].chunks(2) {
-    (counted, after) = (two[0], two[1])
-    question = model.question() else panic("the model has arrived too soon")
-    tally = counted.tally else panic("every other state has a count")
-    expect counted.question() == question
+  for round in rounds(states) {
+    Round { question, tally, after, .. } = round
+    expect model.question() == question
     expect not (model.in_force.has(:child) and tally.plea is :appeal(_))
     model.act_on(question, tally)
     expect after.dragon.guests == model.guests and after.minutes == model.minutes

@@ -2,13 +2,8 @@ import ./dragon { Errand }
 import ./events { Parting }
 import ./outcome { is_lost }
 import ./parade { Parade }
-import ./questions { Question, Side }
-import ./voting { Plea }
-import ./walks { after_votes, random_walk }
-
-fn vote(edit parade: Parade, side: Side, plea: Plea) {
-  expect parade.play(:vote(side, plea)) and parade.play(:go_on)
-}
+import ./questions { Question }
+import ./walks { after_votes, random_walk, vote_and_go_on }
 
 fn promised(parade: Parade) -> List<Person> {
   parade.dragon.guests.filter(guest => guest.errand == :promised).map(guest => guest.person)
@@ -17,19 +12,19 @@ fn promised(parade: Parade) -> List<Person> {
 test "two sailors move their by-law before the fork, and can carry it against the head" {
   var parade = after_votes(1, "AAAA")
   expect parade.question() == Question.motion(:sail) and parade.minutes == 40
-  vote(edit parade, :right, :silence)
+  vote_and_go_on(edit parade, :right, :silence)
   expect parade.by_laws == [:sail] and parade.minutes == 40
   expect parade.question() is some(:turn(roads)) and roads.left.minutes == 10
 }
 
 test "a motion that's rejected is never moved again" {
   var parade = after_votes(1, "AAAA")
-  vote(edit parade, :right, :appeal(:calm))
+  vote_and_go_on(edit parade, :right, :appeal(:calm))
   expect parade.by_laws == [] and parade.minutes == 40
   expect parade.question() is some(:turn(roads)) and roads.left.minutes == 20
   while parade.step != :arrived {
     expect parade.question() != Question.motion(:sail)
-    vote(edit parade, :left, :silence)
+    vote_and_go_on(edit parade, :left, :silence)
   }
 }
 

@@ -1,10 +1,10 @@
-import ./walks { random_walk }
+import ./walks { end_of_walk }
 
 test "the lanterns are lit by the clock, the head count, and the errands and promises" (
   town: Int,
   seed: Int,
 ) {
-  parade = random_walk(town, seed).last() else panic("a walk has a start")
+  parade = end_of_walk(town, seed)
   var inside = 1, errands = 0, has_kept_word = true
   for event in parade.events {
     match event {

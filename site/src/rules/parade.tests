@@ -1,9 +1,9 @@
 import ./dragon { headcount }
 import ./outcome { votes_taken }
-import ./walks { can_light_all, random_walk }
+import ./walks { can_light_all, end_of_walk, random_walk, rounds }
 
 test "every afternoon ends at the window, with a recruit from each block" (town: Int, seed: Int) {
-  parade = random_walk(town, seed).last() else panic("a walk has a start")
+  parade = end_of_walk(town, seed)
   partings = parade.events.count(event => event is :parted(_, _))
   expect parade.step == :arrived and votes_taken(parade) == 19 + parade.moved.size
   expect parade.dragon.legs().size == 2 + 2 * 7 - 2 * partings
@@ -13,9 +13,8 @@ test "each block votes on its own bystanders, its own adventure, any motion, and
   town: Int,
   seed: Int,
 ) {
-  states = random_walk(town, seed)
-  end = states.last() else panic("a walk has a start")
-  counts = states.filter(parade => parade.tally is not none)
+  end = end_of_walk(town, seed)
+  counts = random_walk(town, seed).filter(parade => parade.tally is not none)
   var expected = List<Question>()
   for block, bystanders in end.town.bystanders {
     expected.push(:recruit(bystanders))
@@ -90,7 +89,7 @@ test "the earliest arrival slips only by a long road, a stop or someone's leavin
 }
 
 test "every promise is either kept or paid for with a pair of legs" (town: Int, seed: Int) {
-  parade = random_walk(town, seed).last() else panic("a walk has a start")
+  parade = end_of_walk(town, seed)
   for event in parade.events {
     promised: List<Person> = match event {
       :voted(tally) => if tally.plea is :promise(person) { [person] } else { [] }
@@ -106,12 +105,9 @@ test "every promise is either kept or paid for with a pair of legs" (town: Int, 
 }
 
 test "the dragon does what wins each vote" (town: Int, seed: Int) {
-  states = random_walk(town, seed)
-  for at, before in states {
-    tally = before.tally else continue
-    is_left = tally.winner() == :left
-    after = states[at + 1]
-    match before.question() else panic("a count has a question") {
+  for round in rounds(random_walk(town, seed)) {
+    (is_left, after) = (round.tally.winner() == :left, round.after)
+    match round.question {
       :recruit(two) => expect after.dragon.has(:guest(if is_left { two.left } else { two.right }))
       :turn(two) => expect after.route.last() == if is_left { two.left.to } else { two.right.to }
       :adventure(stop) => expect after.news().has(:stopped_at(stop.place)) == is_left

@@ -1,10 +1,5 @@
 import ./questions { Pair, Road }
-
-fn dragon_of(people: [Person]) -> Dragon {
-  var dragon = Dragon()
-  for person in people { dragon.admit(person) }
-  dragon
-}
+import ./walks { dragon_of }
 
 fn sides(tally: Tally) -> List<Side> { tally.ballots.map(ballot => ballot.side) }
 

@@ -1,10 +1,27 @@
-// Plays whole afternoons, for the tests of other files.
+// Builds dragons and plays whole afternoons, for the tests of other files.
 import random
+import ./dragon { Dragon }
 import ./outcome { Lantern, is_lit, promises_broken }
 import ./parade { Move, Parade, minutes_until_dusk }
-import ./questions { Side }
+import ./people { Person }
+import ./questions { Question, Side }
 import ./town { Town }
-import ./voting { pleas, take_vote }
+import ./voting { Plea, Tally, pleas, take_vote }
+
+pub fn dragon_of(people: [Person]) -> Dragon {
+  var dragon = Dragon()
+  for person in people { dragon.admit(person) }
+  dragon
+}
+
+pub fn side_of(letter: u8) -> Side {
+  if letter == 'A' { :left } else { :right }
+}
+
+pub fn vote_and_go_on(edit parade: Parade, side: Side, plea: Plea) {
+  expect parade.play(:vote(side, plea))
+  expect parade.play(:go_on)
+}
 
 // Lists the parade at the start and after each move, for a head who votes and pleads at random.
 pub fn random_walk(town: Int, seed: Int) -> List<Parade> {
@@ -23,14 +40,34 @@ pub fn random_walk(town: Int, seed: Int) -> List<Parade> {
   states
 }
 
+pub fn end_of_walk(town: Int, seed: Int) -> Parade {
+  var states = random_walk(town, seed)
+  states.pop() else panic("a walk has a start")
+}
+
+// One vote of a walk, with the parade before it, while its count is on show, and after going on.
+pub data Round {
+  question: Question,
+  tally: Tally,
+  asked: read Parade,
+  counted: read Parade,
+  after: read Parade,
+}
+
+pub fn rounds(walk: [Parade]) -> List<Round> {
+  List.filled_by(walk.size / 2, nth => Round {
+    question: walk[2 * nth + 1].question() else panic("a count has a question"),
+    tally: walk[2 * nth + 1].tally else panic("every other state has a count"),
+    asked: walk[2 * nth],
+    counted: walk[2 * nth + 1],
+    after: walk[2 * nth + 2],
+  })
+}
+
 // Gives the parade once the head has voted for these letters in turn, without a word.
 pub fn after_votes(town: Int, letters: Str) -> Parade {
   var parade = Parade(Town(town))
-  for letter in letters.bytes {
-    expect parade.play(:vote(if letter == 'A' { :left } else { :right }, :silence))
-    expect parade.play(:go_on)
-  }
-
+  for letter in letters.bytes { vote_and_go_on(edit parade, side_of(letter), :silence) }
   parade
 }
 

@@ -1,13 +1,11 @@
-import ./walks { random_walk }
+import ./walks { Round, random_walk, rounds }
 
 test "each warning says what then becomes of its guest, before the count and during it" {
   set_time_limit(120s)
   var seen = Set<Warning>()
   for town in 1..=500 {
-    states = random_walk(town, town)
-    for at in 1..states.size by 2 {
-      (asked, counted, after) = (states[at - 1], states[at], states[at + 1])
-      tally = counted.tally else panic("every other state has a count")
+    for round in rounds(random_walk(town, town)) {
+      Round { tally, asked, counted, after, .. } = round
       for guest in counted.dragon.guests {
         is_outvoted =
           after.news().any(event => event is :parted(who, :outvoted(_)) and who == guest.person)

@@ -1,6 +1,7 @@
+import ../rules/walks { dragon_of }
+
 fn told_by(people: [Person], without: Person? = none) -> Text {
-  var dragon = Dragon()
-  for person in people { dragon.admit(person) }
+  var dragon = dragon_of(people)
   if without is some(person) { dragon.let_out(person) }
   tell("[We] [went] on [our] [legs]. [Sun] shone.", dragon).map(phrase => phrase.text()).join("")
 }
@@ -31,8 +32,7 @@ test "they take turns even when each group came in together" {
 test "in any dragon, each round of words has one from each of the largest groups" (
   people: List<Person>,
 ) {
-  var dragon = Dragon()
-  for person in people { dragon.admit(person) }
+  dragon = dragon_of(people)
 
   // The head's group is none.
   inside = dragon.guests.map(guest => some(guest.person.folk)) + [none]
@@ -52,8 +52,7 @@ test "someone who leaves takes their words with them" {
 }
 
 test "tellers lend every word in turn, from the first of them, whoever has the majority" {
-  var dragon = Dragon()
-  for person in [Person.ada, :obi, :tariq, :odile] { dragon.admit(person) }
+  dragon = dragon_of([:ada, :obi, :tariq, :odile])
   line = "[We] [went] on [our] [legs]. [Sun] shone."
   expect tell_by([:tariq], line, dragon).map(phrase => phrase.text()).join("")
     == "We zoomed on our stompers. Mister Sun shone."

@@ -2,7 +2,7 @@ import ../rules/places { Place }
 import ../rules/questions { Side }
 import ../rules/town { Town }
 import ../rules/voting { Ballot, Plea }
-import ../rules/walks { random_walk }
+import ../rules/walks { end_of_walk, random_walk, vote_and_go_on }
 import ./narrator { tokens }
 import ./vocabulary { Term }
 
@@ -20,7 +20,7 @@ fn spaced(text: Str) -> Text {
 test "the story starts with I, and turns to we with the first recruit" {
   var parade = Parade(Town(1))
   expect text_of(parade).starts_with("I made the dragon")
-  expect parade.play(:vote(:left, :silence)) and parade.play(:go_on)
+  vote_and_go_on(edit parade, :left, :silence)
   expect text_of(parade).contains("there was a we.")
 }
 
@@ -36,10 +36,7 @@ test "the vote that leaves the head alone isn't told as the head's own" {
     (:left, :appeal(:mischief)),
   ]
 
-  for (side, plea) in votes {
-    expect parade.play(:vote(side, plea)) and parade.play(:go_on)
-  }
-
+  for (side, plea) in votes { vote_and_go_on(edit parade, side, plea) }
   expect text_of(parade)
     .starts_with("Everyone voted, 1 to 1, and the head had the last word. I walked")
 }
@@ -122,8 +119,7 @@ test "outside its gaps, no line of the script has a pronoun for the dragon, or a
   written.extend([vote_with([:left]), vote_with([:right]), vote_with([:right, :right])])
 
   // The first of these is alone and on time, and most of the rest are tall and late.
-  ends = [parade].list()
-    + List.filled_by(10, seed => random_walk(1, seed).last() else panic("a walk has a start"))
+  ends = [parade].list() + List.filled_by(10, seed => end_of_walk(1, seed))
   for end in ends { written.extend([write_arrival(end), farewell(end)]) }
   var banned: List<Text> = [" i ", " me ", " my ", " we ", " us ", " our "]
   for term in Term.all {

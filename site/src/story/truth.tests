@@ -9,7 +9,7 @@ import ../rules/people { Person }
 import ../rules/places { Place }
 import ../rules/questions { Question, Side }
 import ../rules/voting { Tally }
-import ../rules/walks { random_walk }
+import ../rules/walks { end_of_walk, random_walk, rounds }
 import ./cast
 import ./motions
 import ./narrator { Phrase, tell, voices }
@@ -30,7 +30,7 @@ test "the ending agrees with the clock, the legs and the lanterns, right up to t
   set_time_limit(120s)
   var seen = Set<(Int, Int)>()
   for town in 1..=2000 {
-    end = random_walk(town, town).last() else panic("a walk has a start")
+    end = end_of_walk(town, town)
     story = plain_story(end)
     (is_light, is_tall) = (end.minutes <= 150, end.dragon.size() >= 6)
     expect is_lit(:by_dusk, end) == is_light and is_lit(:tall_enough, end) == is_tall
@@ -50,13 +50,12 @@ test "the ending agrees with the clock, the legs and the lanterns, right up to t
 data Chapter { before: Parade, question: Question, tally: Tally, after: Parade, story: Text }
 
 fn chapters(town: Int, seed: Int) -> List<Chapter> {
-  states = random_walk(town, seed)
-  states[1..].chunks(2).map(two => Chapter {
-    before: two[0],
-    question: two[0].question() else panic("a count has a question"),
-    tally: two[0].tally else panic("every other state has a count"),
-    after: two[1],
-    story: plain_story(two[1]),
+  rounds(random_walk(town, seed)).map(round => Chapter {
+    before: round.counted,
+    question: round.question,
+    tally: round.tally,
+    after: round.after,
+    story: plain_story(round.after),
   })
 }
 

@@ -5,6 +5,7 @@ import ../player {
 import ../rules/parade { Parade }
 import ../rules/town { Town }
 import ../rules/voting { pleas }
+import ../rules/walks { side_of }
 
 with test_tabs
 
@@ -90,7 +91,7 @@ test "at each vote as the dragon fills, the page has every plea and every ballot
   tab = open_after("", town: full_town)
   var parade = Parade(Town(full_town))
   for letter in filling_votes.bytes {
-    side: Side = if letter == 'A' { :left } else { :right }
+    side = side_of(letter)
     question = parade.question() else panic("the dragon fills before it arrives")
     expect parade.play(:vote(side, :silence))
     if parade.dragon.size() == 1 {
