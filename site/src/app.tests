@@ -1,7 +1,7 @@
 import test_tabs { css, role, wait }
 import ./player {
-  always_a, call_vote, decide, fill_dragon, open_after, open_page, reach_baths, reach_fireworks,
-  save_after, status, story, supporters, vote,
+  always_a, call_vote, card, decide, fill_dragon, open_after, open_page, reach_baths,
+  reach_fireworks, reload, save_after, status, store_save, stored_save, story, supporters, vote,
 }
 import ./rules/diary { current_edition }
 
@@ -90,7 +90,7 @@ test "a double click doesn't skip the count, and a reload doesn't undo it" {
   tab.click(role(:radio, "Press on"))
   tab.double_click("Call the vote")
   expect status(tab) == "B wins, 2 to 1."
-  tab.reload()
+  reload(tab)
   expect status(tab) == "B wins, 2 to 1." and tab.is_disabled(role(:radio, "Try breathing fire"))
 }
 
@@ -117,28 +117,28 @@ test "a vote from a tab that's behind isn't counted for a question that it never
 
   // Another tab takes in Luca at the same moment, before this one has heard of it.
   other_tabs = save_after("B")
-  tab.store(:local, "afternoon", other_tabs, is_heard: false)
+  store_save(tab, other_tabs, is_heard: false)
   tab.click("Decide")
-  tab.reload()
+  reload(tab)
   expect story(tab).starts_with("Tenor Luca crawled") and tab.is_visible("Which way?")
 }
 
 test "a tab that was left at the window doesn't erase the game that another has begun since" {
   tab = open_after(always_a)
   other_tabs = save_after("B", town: 2)
-  tab.store(:local, "afternoon", other_tabs, is_heard: false)
+  store_save(tab, other_tabs, is_heard: false)
   tab.click("On to the next town")
   tab.click("Set out")
-  expect tab.stored(:local, "afternoon") == other_tabs and tab.is_visible("Which way?")
+  expect stored_save(tab) == other_tabs and tab.is_visible("Which way?")
 }
 
 test "a yes to starting again is only for the story that it was asked about" {
   tab = open_after("AA")
   tab.click("Start again")
   other_tabs = save_after("B", town: 2)
-  tab.store(:local, "afternoon", other_tabs)
+  store_save(tab, other_tabs)
   tab.click("Go back")
-  expect tab.stored(:local, "afternoon") == other_tabs
+  expect stored_save(tab) == other_tabs
 }
 
 test "no button on any screen lets a tab that's behind change the saved game" {
@@ -151,28 +151,27 @@ test "no button on any screen lets a tab that's behind change the saved game" {
   })
 
   if screen == "counted" { call_vote(tab, "Old Finn") }
-  own = tab.stored(:local, "afternoon")
+  own = stored_save(tab)
   other_tabs = save_after("B", town: 2)
   tools =
     List.filled_by(tab.count(css(".tools button")), i => css(".tools button:nth-child({i + 1})"))
   for button in tools + tab.texts(css(".desk button")) {
-    tab.store(:local, "afternoon", own)
-    if screen is "alone" | "voting" { tab.click(css(".answer:first-child input")) }
-    tab.store(:local, "afternoon", other_tabs, is_heard: false)
+    store_save(tab, own)
+    if screen is "alone" | "voting" { tab.click(card(1)) }
+    store_save(tab, other_tabs, is_heard: false)
     tab.click(button)
 
     // That's "Close" in something to read, and yes to a question.
     if tab.count(css("dialog")) > 0 { tab.click(css("dialog button:last-child")) }
     wait(1s)
-    expect (button, tab.stored(:local, "afternoon")) == (button, some(other_tabs))
+    expect (button, stored_save(tab)) == (button, some(other_tabs))
   }
 }
 
 test "a promise outlasts a reload, and shows in its holder's ballot" {
   set_time_limit(120s)
   tab = reach_baths()
-  tab.reload()
-  tab.set_frame_rate(4)
+  reload(tab)
   call_vote(tab, "Press on", plea: "Mention haste")
   expect supporters(tab, 1).has("Tenor Luca holds you to your word")
 }
@@ -189,8 +188,8 @@ test "a damaged save starts the afternoon again" {
   set_time_limit(120s)
   tab = reach_fireworks()
   save = each("nonsense", `{"town":0}`, `{"moves":["go_on"]}`)
-  tab.store(:local, "afternoon", save.replace("}", ",\"edition\":{current_edition}}"))
-  tab.reload()
+  store_save(tab, save.replace("}", ",\"edition\":{current_edition}}"))
+  reload(tab)
   expect story(tab).starts_with("I made the dragon")
   decide(tab, "Tenor Luca")
   expect story(tab).starts_with("Tenor Luca crawled")

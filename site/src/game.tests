@@ -1,5 +1,8 @@
 import test_tabs { BrowserTab, css, role }
-import ./player { decide, open_page, open_save, save_after, story }
+import ./player {
+  answers, decide, inside, open_page, open_save, reload, save_after, store_save, stored_save, story,
+  time,
+}
 import ./rules/diary { current_edition }
 
 with test_tabs
@@ -7,24 +10,23 @@ with test_tabs
 test "a save from other rules isn't opened, and stays as it is until the player sets out again" {
   save = save_after("AAAAA", town: 8, edition: 0)
   tab = open_page()
-  tab.store(:local, "afternoon", save)
+  store_save(tab, save)
   for _ in 0..2 {
-    tab.reload()
-    tab.set_frame_rate(4)
+    reload(tab)
     expect tab.is_visible("The game has changed")
     expect not ["4:10", "Okafor", "Finn", "Bathhouse"].any(word => tab.screen().contains(word))
     expect tab.attribute(css("canvas"), "aria-label") == "A parade dragon on 2 legs"
     tab.click("Set out again in town 8")
     tab.click("Cancel")
-    expect tab.stored(:local, "afternoon") == save
+    expect stored_save(tab) == save
   }
 
   tab.click("Set out again in town 8")
   tab.click("Set out")
   expect tab.is_focused(css("#story"))
-  tab.reload()
+  reload(tab)
   expect story(tab).starts_with("I made the dragon") and not tab.is_visible("The game has changed")
-  expect tab.is_visible("Inside: 1 vote, 2 legs") and tab.texts(css(".clock b")) == ["3:30"]
+  expect tab.is_visible("Inside: 1 vote, 2 legs") and time(tab) == "3:30"
   expect tab.is_visible("Judge Okafor") and tab.has_text(css(".route li:nth-child(3)"), "Bathhouse")
 }
 
@@ -39,7 +41,7 @@ test "whatever a save from other rules holds, no button touches it before a yes"
 
   // This tab hasn't heard of that save when it votes.
   tab = open_page()
-  tab.store(:local, "afternoon", save, is_heard: false)
+  store_save(tab, save, is_heard: false)
   decide(tab, "Tenor Luca")
   expect tab.is_visible("Set out again in town 8") and tab.count(css("#story, .vote")) == 0
   for button in 1..=tab.count(css(".tools button")) {
@@ -47,15 +49,15 @@ test "whatever a save from other rules holds, no button touches it before a yes"
     tab.press("escape")
   }
 
-  tab.reload()
-  expect tab.is_visible("The game has changed") and tab.stored(:local, "afternoon") == save
+  reload(tab)
+  expect tab.is_visible("The game has changed") and stored_save(tab) == save
 }
 
 test "a save from before the by-laws isn't opened, whether or not it says which rules it's from" {
   says_so = each(true, false)
   first = save_after("AAAAA", town: 8, edition: 1)
   tab = open_save(if says_so { first } else { first.replace(`,"edition":1`, "") })
-  expect tab.stored(:local, "afternoon")?.contains("edition") == says_so
+  expect stored_save(tab)?.contains("edition") == says_so
   expect tab.is_visible("The game has changed") and tab.is_visible("Set out again in town 8")
   expect tab.count(css("#story, .vote")) == 0
 }
@@ -63,10 +65,10 @@ test "a save from before the by-laws isn't opened, whether or not it says which 
 test "a save says which rules it was played under, from its first vote or a fresh start" {
   tab = open_page()
   decide(tab, "Tenor Luca")
-  expect tab.stored(:local, "afternoon") == save_after("B")
+  expect stored_save(tab) == save_after("B")
   tab.click("Start again")
   tab.click("Go back")
-  expect tab.stored(:local, "afternoon") == save_after("")
+  expect stored_save(tab) == save_after("")
 }
 
 test "the page says so when a save can't be read" {
@@ -92,7 +94,7 @@ test "a save that has lost or gained a piece reopens as it was left, or the page
     save[1..],
     save.replace(":8", `:8,"weather":"rain"`),
   ] {
-    tab.store(:local, "afternoon", damaged)
+    store_save(tab, damaged)
     expect (damaged, story(tab) == as_left) == (damaged, tab.count(role(:alert)) == 0)
   }
 }
@@ -100,11 +102,9 @@ test "a save that has lost or gained a piece reopens as it was left, or the page
 const notice = "Your saved afternoon was damaged, and couldn't be opened as you left it."
 const in_town_25 = save_after("AABABAA", town: 25)
 
-fn choices(tab: BrowserTab) -> Text { tab.texts(css(".answer strong")).join(" or ") }
-
 fn expect_doorstep(tab: BrowserTab, first_choice: Str) {
   expect tab.texts(role(:alert)) == [notice]
-  expect tab.texts(css(".clock b")) == ["3:30"] and choices(tab) == first_choice
+  expect time(tab) == "3:30" and answers(tab).join(" or ") == first_choice
 }
 
 test "a save whose moves are damaged starts again in its own town, and goes on from there" {
@@ -120,9 +120,9 @@ test "a save whose moves are damaged starts again in its own town, and goes on f
   expect_doorstep(tab, "Stoker Yusuf or Noodle Jin")
   decide(tab, "Stoker Yusuf")
   expect tab.count(role(:alert)) == 0
-  tab.reload()
+  reload(tab)
   expect tab.count(role(:alert)) == 0 and story(tab).starts_with("Stoker Yusuf crawled")
-  expect tab.stored(:local, "afternoon") == save_after("A", town: 25)
+  expect stored_save(tab) == save_after("A", town: 25)
 }
 
 test "a save whose town is damaged, or that's cut short, starts again in town 1" {
@@ -142,12 +142,12 @@ test "a save whose town is damaged, or that's cut short, starts again in town 1"
 test "a first visit, a sound save and one with no edition aren't taken for damage" {
   tab = open_page()
   expect tab.count(role(:alert)) == 0
-  tab.store(:local, "afternoon", in_town_25)
-  tab.reload()
-  expect tab.count(role(:alert)) == 0 and tab.texts(css(".clock b")) == ["4:30"]
-  expect tab.texts(css(".roster .name b")) == ["You", "Stoker Yusuf", "Dame Odile", "Old Finn"]
-  tab.store(:local, "afternoon", in_town_25.replace(",\"edition\":{current_edition}", ""))
-  tab.reload()
+  store_save(tab, in_town_25)
+  reload(tab)
+  expect tab.count(role(:alert)) == 0 and time(tab) == "4:30"
+  expect inside(tab) == ["You", "Stoker Yusuf", "Dame Odile", "Old Finn"]
+  store_save(tab, in_town_25.replace(",\"edition\":{current_edition}", ""))
+  reload(tab)
   expect tab.is_visible("The game has changed") and tab.is_visible("Set out again in town 25")
   expect not tab.is_visible(notice)
 }
@@ -166,13 +166,14 @@ test "any mix of damaged fields has the notice, and keeps the town if only the m
   for town_at, town in spellings("town", "25", ["null", "0", "10000", "2.5", `"x"`, "2,5"]) {
     for moves_at, moves in spellings("moves", played, bad_moves) {
       save = "\{{town}{moves}\"edition\":{current_edition}}"
-      tab.store(:local, "afternoon", save)
-      tab.reload()
-      expect (save, tab.texts(role(:alert)), choices(tab)) == match (town_at, moves_at) {
-        (0, 0) => (save, [], "To the Bakery or To the Library")
-        (0, _) => (save, [notice], "Stoker Yusuf or Noodle Jin")
-        else => (save, [notice], "Deckhand Lu or Tenor Luca")
-      }
+      store_save(tab, save)
+      reload(tab)
+      expect (save, tab.texts(role(:alert)), answers(tab).join(" or "))
+        == match (town_at, moves_at) {
+          (0, 0) => (save, [], "To the Bakery or To the Library")
+          (0, _) => (save, [notice], "Stoker Yusuf or Noodle Jin")
+          else => (save, [notice], "Deckhand Lu or Tenor Luca")
+        }
     }
   }
 }

@@ -4,14 +4,62 @@
 //     Block 2  Old Finn or Tariq              then the Bathhouse (20) or the Bell Tower (10)
 //     Block 3  Bailiff Stig or Captain Obi    then the Harbor (10) or the Dumpling Market (20)
 //     Block 4  Dame Odile or Zuzu             then the Bandstand (10) or the Portrait Studio (15)
-import test_tabs { BrowserTab, css, open_tab, role, wait }
+import test_tabs { BrowserTab, css, open_blank_tab, open_tab, role, wait }
 import ./rules/diary { current_edition }
+
+// Writes the save of an afternoon in which the head has voted for these letters in turn, without a
+// word.
+pub fn save_after(letters: Str, town: Int = 1, edition: Int = current_edition) -> Text {
+  moves = letters
+    .replace("A", `,{"vote":["left","silence"]},"go_on"`)
+    .replace("B", `,{"vote":["right","silence"]},"go_on"`)
+  "\{\"town\":{town},\"moves\":[{moves.strip_prefix(",") else ""}],\"edition\":{edition}}"
+}
+
+pub fn stored_save(tab: BrowserTab) -> Text? { tab.stored(:local, "afternoon") }
+
+// The page takes this for another tab's save.
+pub fn store_save(tab: BrowserTab, save: Str?, is_heard: Bool = true) {
+  tab.store(:local, "afternoon", save, is_heard: is_heard)
+}
+
+// Every frame of a wait has to be painted, so the tests ask for few.
+const frames_a_second = 4
 
 pub fn open_page() -> BrowserTab {
   tab = open_tab("/")
-  tab.set_frame_rate(4)
+  tab.set_frame_rate(frames_a_second)
   tab
 }
+
+pub fn reload(tab: BrowserTab) {
+  tab.reload()
+  tab.set_frame_rate(frames_a_second)
+}
+
+pub fn open_save(save: Str) -> BrowserTab {
+  tab = open_page()
+  store_save(tab, save)
+  reload(tab)
+  tab
+}
+
+pub fn open_after(letters: Str, town: Int = 1) -> BrowserTab {
+  open_save(save_after(letters, town: town))
+}
+
+pub fn open_on_touch_screen(letters: Str, town: Int, width: Int, height: Int) -> BrowserTab {
+  tab = open_blank_tab()
+  tab.add_touch_screen()
+  tab.resize(width, height)
+  store_save(tab, save_after(letters, town: town))
+  tab.visit("/")
+  tab.set_frame_rate(frames_a_second)
+  tab
+}
+
+// Gives the radio button of the first or the second answer, which covers its card.
+pub fn card(answer: Int) -> Text { css(".answer:nth-child({answer}) input") }
 
 pub fn decide(tab: BrowserTab, answer: Str) {
   tab.click(role(:radio, answer))
@@ -30,6 +78,37 @@ pub fn vote(tab: BrowserTab, answer: Str, plea: Str = "Say nothing") {
   tab.click("Go on")
 }
 
+pub fn time(tab: BrowserTab) -> Text { tab.texts(css(".clock b")).join("") }
+
+// Gives the time, and what there is to spare.
+pub fn clock(tab: BrowserTab) -> Text { tab.texts(css(".clock")).join("") }
+
+pub fn heading(tab: BrowserTab) -> Text { tab.texts(css("#story h2")).join("") }
+
+pub fn story(tab: BrowserTab) -> Text { tab.texts(css("#story p")).join(" ") }
+
+pub fn answers(tab: BrowserTab) -> List<Text> { tab.texts(css(".answer strong")) }
+
+// Lists who is for the first or the second answer.
+pub fn supporters(tab: BrowserTab, answer: Int) -> List<Text> {
+  tab.texts(css(".answer:nth-child({answer}) .supporter"))
+}
+
+pub fn status(tab: BrowserTab) -> Text { tab.texts(css(".vote [role=status]")).join("") }
+
+// Lists the roster's names, from "You" to the tail.
+pub fn inside(tab: BrowserTab) -> List<Text> { tab.texts(css(".roster .name b")) }
+
+// Lists the roster's warnings, each after its guest's name.
+pub fn warnings_in(tab: BrowserTab) -> List<Text> {
+  names = tab.texts(css(".roster li:has(.restless) .name b"))
+  texts = tab.texts(css(".restless"))
+  List.filled_by(texts.size, at => "{names[at]}: {texts[at]}")
+}
+
+// Lists the by-laws that stand.
+pub fn standing(tab: BrowserTab) -> List<Text> { tab.texts(css(".by-laws b")) }
+
 // Leaves Luca and Finn inside, outside the Firework Shop, 20 minutes in.
 pub fn reach_fireworks() -> BrowserTab {
   tab = open_page()
@@ -47,15 +126,6 @@ pub fn reach_baths() -> BrowserTab {
   vote(tab, "To the Bathhouse")
   vote(tab, "Bailiff Stig")
   tab
-}
-
-pub fn story(tab: BrowserTab) -> Text { tab.texts(css("#story p")).join(" ") }
-
-pub fn status(tab: BrowserTab) -> Text { tab.texts(css(".vote [role=status]")).join("") }
-
-// Lists who is for the first or the second answer.
-pub fn supporters(tab: BrowserTab, answer: Int) -> List<Text> {
-  tab.texts(css(".answer:nth-child({answer}) .supporter"))
 }
 
 // Runs the errands of Lu, Finn and Winnie, loses only Finn, and has every motion rejected. The
@@ -84,29 +154,8 @@ pub fn light_every_lantern() -> BrowserTab {
   tab
 }
 
-// Writes the save of an afternoon in which the head has voted for these letters in turn, without a
-// word.
-pub fn save_after(letters: Str, town: Int = 1, edition: Int = current_edition) -> Text {
-  moves = letters
-    .replace("A", `,{"vote":["left","silence"]},"go_on"`)
-    .replace("B", `,{"vote":["right","silence"]},"go_on"`)
-  "\{\"town\":{town},\"moves\":[{moves.strip_prefix(",") else ""}],\"edition\":{edition}}"
-}
-
 // In town 1, it takes twenty votes to reach the window by always voting for A.
 pub const always_a = "A".repeat(20)
-
-pub fn open_after(letters: Str, town: Int = 1) -> BrowserTab {
-  open_save(save_after(letters, town: town))
-}
-
-pub fn open_save(save: Str) -> BrowserTab {
-  tab = open_page()
-  tab.store(:local, "afternoon", save)
-  tab.reload()
-  tab.set_frame_rate(4)
-  tab
-}
 
 // In this town, nobody leaves a head who votes for these letters. That fills the dragon with Luca,
 // Bao, Ada, Odile, Bruno, Kit and Fausto, and leaves one vote to go, outside the Opera House.

@@ -1,6 +1,6 @@
 import test_tabs { BrowserTab, css, role }
 import ../player {
-  call_vote, decide, fill_dragon, filling_votes, full_town, open_after, status, supporters,
+  call_vote, decide, fill_dragon, filling_votes, full_town, open_after, status, supporters, vote,
 }
 import ../rules/parade { Parade }
 import ../rules/town { Town }

@@ -1,17 +1,12 @@
 import test_tabs { BrowserTab, css, role, wait }
 import ../player {
-  call_vote, filling_votes, full_town, open_after, status, story, supporters, vote,
+  answers, call_vote, filling_votes, full_town, inside, open_after, reload, standing, status, story,
+  supporters, time, vote, warnings_in,
 }
 
 with test_tabs
 
-fn standing(tab: BrowserTab) -> List<Text> { tab.texts(css(".by-laws b")) }
-
 fn minutes(tab: BrowserTab) -> List<Text> { tab.texts(css(".answer .title small")) }
-
-fn warned(tab: BrowserTab) -> List<Text> { tab.texts(css("li:has(.restless) .name b")) }
-
-fn time(tab: BrowserTab) -> Text { tab.texts(css(".clock b")).join("") }
 
 test "a recruit's card names the by-law that they'd bring" {
   tab = open_after("AA")
@@ -61,7 +56,7 @@ test "under sail, the cards and the route give the new minutes, and haste can't 
   expect tab.is_visible(role(:radio, "Mention haste")) and tab.count(css(".barred")) == 0
   vote(tab, "Give the dragon a bath")
   expect time(tab) == "4:45" and standing(tab) == ["Hoist a sail"]
-  expect tab.texts(css(".roster .name b")) == ["You", "Deckhand Lu", "Captain Obi"]
+  expect inside(tab) == ["You", "Deckhand Lu", "Captain Obi"]
 }
 
 test "a promise in writing shows like any other, and breaking it loses the third lantern" {
@@ -84,20 +79,20 @@ test "while the show goes on, nobody is said to get off, and one lost vote bring
   expect tab.texts(css(".roster .name")).has("Understudy Kit actor Opera House")
   vote(tab, "Go on in Act Two")
   expect tab.texts(css(".roster .name")).has("Understudy Kit actor errand run")
-  expect warned(tab) == ["Winnie"]
-  vote(tab, tab.texts(css(".answer strong"))[1])
+  expect warnings_in(tab) == ["Winnie: Will leave if outvoted once more"]
+  vote(tab, answers(tab)[1])
   expect time(tab) == "4:40" and story(tab).contains("Winnie, outvoted twice running")
 }
 
 test "second helpings hold back the warning, which comes when they lapse" {
   tab = open_after("ABABBBABABABA", town: 173)
-  expect standing(tab) == ["Second helpings"] and warned(tab) == []
+  expect standing(tab) == ["Second helpings"] and warnings_in(tab) == []
   expect tab.texts(css(".answer:nth-child(2) .wishes")) == ["Offers nothing"]
   tab.click(role(:radio, "Press on"))
   expect tab.texts(css(".barred")) == ["Second helpings: there's no haste to mention."]
   vote(tab, "Wait for the moon cakes")
-  expect standing(tab) == [] and warned(tab) == ["Pip"]
-  vote(tab, tab.texts(css(".answer strong"))[0])
+  expect standing(tab) == [] and warnings_in(tab) == ["Pip: Will leave if outvoted once more"]
+  vote(tab, answers(tab)[0])
   expect story(tab).contains("Pip, outvoted four times running")
 }
 
@@ -123,8 +118,7 @@ test "three by-laws are in view above a full roster, outlast a reload, and last 
   tab.resize(1366, 768)
   call_vote(tab, "Press on")
   seen = tab.screen()
-  tab.reload()
-  tab.set_frame_rate(4)
+  reload(tab)
   wait(1s)
   expect tab.screen() == seen
   expect standing(tab) == ["Second helpings", "The show must go on", "No speeches"]

@@ -4,8 +4,8 @@ import test_tabs { BrowserTab, css, role, wait }
 import ../art/camera { Camera }
 import ../art/stage { spacing }
 import ../player {
-  always_a, full_town, light_every_lantern, open_after, open_page, reach_baths, save_after, story,
-  vote,
+  always_a, clock, full_town, inside, light_every_lantern, open_after, open_page, reach_baths,
+  reload, save_after, store_save, story, time, vote,
 }
 import ../rules/diary { Diary, TownNumber }
 import ../rules/people { Person }
@@ -35,7 +35,7 @@ test "a dragon that stops for everything is late and short of legs" {
   tab = open_after(always_a)
   expect tab.is_visible("Grandmother lights one lantern")
   expect tab.texts(css(".results li:not(.lit) b")) == ["7:55", "8 legs"]
-  expect tab.texts(css(".clock")) == ["7:55 Dusk at 6:00 · 115 min late"]
+  expect clock(tab) == "7:55 Dusk at 6:00 · 115 min late"
   expect tab.is_visible("In town 1, you were outvoted in 1 of 20 votes.")
   expect story(tab).contains("in the dark") and story(tab).contains("she leaned out")
   tab.click("Try this town again")
@@ -93,7 +93,7 @@ test "the help opens and closes, and leaves a half-made vote alone" {
 test "one stray click at the window doesn't throw the story away" {
   tab = open_after(always_a)
   tab.click("Try this town again")
-  tab.reload()
+  reload(tab)
   expect story(tab).contains("she leaned out")
 }
 
@@ -120,7 +120,7 @@ test "every errand that the story tells is either counted by the lantern or mark
   }
 
   tab = open_after(letters, town: town)
-  visitors = tab.texts(css(".roster .name b")).filter(name => {
+  visitors = inside(tab).filter(name => {
     tab.has_text(css(".roster li", showing: name), "visited Grandmother")
   })
 
@@ -140,18 +140,18 @@ test "a goal's lantern goes dark when it's lost, and not before" {
   set_time_limit(120s)
   (late, short) = ("Reach the window by 6:00 lost", "Arrive on 12 legs or more lost")
   tab = open_after("A".repeat(10))
-  expect tab.texts(css(".clock")) == ["4:55 Dusk at 6:00 · 25 min to spare"]
+  expect clock(tab) == "4:55 Dusk at 6:00 · 25 min to spare"
   expect lost_goals(tab) == [] and tab.count(css(".goals li")) == 3
-  tab.store(:local, "afternoon", save_after("A".repeat(11)))
-  expect tab.texts(css(".clock")) == ["5:25 Dusk at 6:00 · running 25 min late"]
+  store_save(tab, save_after("A".repeat(11)))
+  expect clock(tab) == "5:25 Dusk at 6:00 · running 25 min late"
   expect lost_goals(tab) == [late]
 
   // There are two recruits to come, after 14 votes and after 15.
-  tab.store(:local, "afternoon", save_after("A".repeat(14)))
+  store_save(tab, save_after("A".repeat(14)))
   expect tab.is_visible("Inside: 4 votes, 8 legs") and lost_goals(tab) == [late]
-  tab.store(:local, "afternoon", save_after("A".repeat(15)))
+  store_save(tab, save_after("A".repeat(15)))
   expect tab.is_visible("Inside: 3 votes, 6 legs") and lost_goals(tab) == [late, short]
-  tab.store(:local, "afternoon", save_after("A".repeat(19)))
+  store_save(tab, save_after("A".repeat(19)))
   expect lost_goals(tab) == [late, short]
 }
 
@@ -164,12 +164,12 @@ test "all afternoon, the dark lanterns are just those that are lost, and each ha
     for parade in random_walk(town, town)[1..] {
       diary.moves.push(last_move(parade))
       if parade.tally is none { continue }
-      tab.store(:local, "afternoon", json.encode(diary))
+      store_save(tab, json.encode(diary))
       lost = Lantern.all.filter(lantern => outcome.is_lost(lantern, parade))
       expect lost_goals(tab)
         == lost.map(it => "{goal(it)} {if it == :good_neighbor { "broken" } else { "lost" }}")
       expect tab.count(css(".goals li", showing: "lost")) == lost.count(it => it != :good_neighbor)
-      expect lost.has(:by_dusk) == tab.has_text(css(".clock"), "running")
+      expect lost.has(:by_dusk) == clock(tab).contains("running")
       for lantern in Lantern.all { seen.add((lantern, lost.has(lantern))) }
     }
   }
@@ -207,7 +207,7 @@ test "the story, the results and the picture all agree on how the afternoon ende
 test "the window is in daylight before 5:20, gold from then until dusk, and dark after that" {
   set_time_limit(120s)
   daylight = "And there was the window, with daylight to spare, and there in it was Granny."
-  (town, letters, time, sight) = each(
+  (town, letters, arrival, sight) = each(
     (1, "ABBBBABABBBAABABBBBAB", "4:40", daylight),
     (74, "ABAABABBAABAABBBAABAA", "5:15", daylight),
     (4, "BAABABBBABABBBAABABB", "5:20", "the window, gold in the last of the light, and"),
@@ -216,6 +216,6 @@ test "the window is in daylight before 5:20, gold from then until dusk, and dark
   )
 
   tab = open_after(letters, town: town)
-  expect tab.texts(css(".clock b")) == [time]
+  expect time(tab) == arrival
   expect story(tab).contains(sight)
 }

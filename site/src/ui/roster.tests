@@ -1,18 +1,21 @@
-import test_tabs { BrowserTab, css, wait }
-import ../player { decide, fill_dragon, open_after, open_page, reach_baths, story, vote }
+import test_tabs { css }
+import ../player {
+  answers, call_vote, clock, decide, fill_dragon, inside, open_after, open_page, reach_baths,
+  reload, standing, story, vote, warnings_in,
+}
 
 with test_tabs
 
 test "alone, the roster has only the head" {
   tab = open_page()
   expect tab.is_visible("Inside: 1 vote, 2 legs") and tab.count(css(".roster li")) == 1
-  expect tab.texts(css(".clock")) == ["3:30 Dusk at 6:00 · 80 min to spare"]
+  expect clock(tab) == "3:30 Dusk at 6:00 · 80 min to spare"
 }
 
 test "the roster lists a full dragon from the head to the tail" {
   tab = fill_dragon()
   expect tab.is_visible("Inside: 8 votes, 16 legs")
-  expect tab.texts(css(".roster .name b")) == [
+  expect inside(tab) == [
     "You", "Tenor Luca", "Little Bao", "Bosun Ada", "Dame Odile", "Chef Bruno", "Understudy Kit",
     "Signor Fausto",
   ]
@@ -43,7 +46,7 @@ test "the map shows the way that the dragon came, and the clock what that cost" 
   expect tab.texts(css("[aria-current] .block")) == ["Block 3 8 legs"]
 
   // Two long roads have taken 40 minutes, and four short ones and the last stretch would take 50.
-  expect tab.texts(css(".clock")) == ["4:10 Dusk at 6:00 · 60 min to spare"]
+  expect clock(tab) == "4:10 Dusk at 6:00 · 60 min to spare"
 }
 
 test "the clock has no time to spare for a dragon that's too short to get there by dusk" {
@@ -52,7 +55,7 @@ test "the clock has no time to spare for a dragon that's too short to get there 
 
   // It has 75 minutes, and the walk takes 50. But even with every recruit, it will be a pair of
   // legs short at the piano, the Inspector and the gate.
-  expect tab.texts(css(".clock")) == ["4:45 Dusk at 6:00 · running 5 min late"]
+  expect clock(tab) == "4:45 Dusk at 6:00 · running 5 min late"
 }
 
 test "breaking a promise loses the guest, and their words go with them" {
@@ -69,9 +72,9 @@ test "a guest who keeps losing gives fair warning, and then leaves" {
   tab = open_page()
   decide(tab, "Tenor Luca")
   vote(tab, "To the Firework Shop")
-  expect tab.count(css(".restless")) == 0
+  expect warnings_in(tab) == []
   vote(tab, "Tariq")
-  expect tab.texts(css("li:has(.restless) .name b")) == ["Tenor Luca"]
+  expect warnings_in(tab) == ["Tenor Luca: Will leave if outvoted once more"]
   vote(tab, "Try breathing fire", plea: "Mention mischief")
   expect story(tab).contains("Tenor Luca, outvoted three times running")
   expect tab.is_visible("Inside: 2 votes, 4 legs")
@@ -81,35 +84,22 @@ test "the warning and the help allow for a guest who is outvoted into their own 
   tab = open_after("A", town: 47)
   vote(tab, "To the Harbor", plea: "Mention haste")
   vote(tab, "Old Finn")
-  warnings = tab.texts(css(".restless"))
+  warnings = warnings_in(tab)
 
   // Pho has lost twice. Haste is now worth 6 to her, against 4 for her errand, and she loses again.
   vote(tab, "Race the dragon boats", plea: "Mention haste")
   expect story(tab).contains("2 to 1") and tab.is_visible("Inside: 3 votes, 6 legs")
-  expect warnings == ["Will leave if outvoted into pressing on"]
+  expect warnings == ["Auntie Pho: Will leave if outvoted into pressing on"]
   tab.click("How to play")
   expect tab.has_text(css("dd"), "unless a promise holds them or that vote runs their errand.")
-}
-
-fn warnings_in(tab: BrowserTab) -> List<Text> {
-  names = tab.texts(css(".roster li:has(.restless) .name b"))
-  texts = tab.texts(css(".restless"))
-  List.filled_by(names.size, at => "{names[at]}: {texts[at]}")
-}
-
-fn count_votes(tab: BrowserTab, card: Int) {
-  tab.click(css(".answer:nth-child({card}) input"))
-  tab.click("Call the vote")
-  wait(400ms)
 }
 
 test "a guest who is outvoted once too often is shown as leaving, until they've gone" {
   tab = open_after("BBBB")
   expect warnings_in(tab) == ["Tenor Luca: Will leave if outvoted once more"]
-  count_votes(tab, 2)
+  call_vote(tab, answers(tab)[1])
   expect warnings_in(tab) == ["Tenor Luca: Outvoted, and leaving"]
-  tab.reload()
-  tab.set_frame_rate(4)
+  reload(tab)
   expect warnings_in(tab) == ["Tenor Luca: Outvoted, and leaving"]
   tab.click("Go on")
   expect not tab.has_text(css(".roster"), "Tenor Luca")
@@ -118,7 +108,7 @@ test "a guest who is outvoted once too often is shown as leaving, until they've 
 test "a guest who has just won has no warning" {
   tab = open_after("BAB")
   expect warnings_in(tab) == ["Tenor Luca: Will leave if outvoted once more"]
-  count_votes(tab, 2)
+  call_vote(tab, answers(tab)[1])
   expect warnings_in(tab) == []
 }
 
@@ -128,7 +118,7 @@ test "a guest who is outvoted into getting off at their errand has no warning" {
     "Bosun Ada: Will leave if outvoted once more",
     "Clerk Hobbs: Will leave if outvoted into pressing on",
   ]
-  count_votes(tab, 1)
+  call_vote(tab, answers(tab)[0])
   expect tab.is_visible("A wins, 3 to 2.")
   expect tab.texts(css(".answer.lost .supporter b")) == ["Bosun Ada", "Clerk Hobbs"]
   expect warnings_in(tab) == ["Bosun Ada: Outvoted, and leaving"]
@@ -136,8 +126,8 @@ test "a guest who is outvoted into getting off at their errand has no warning" {
 
 test "under the actors' by-law, a guest who has lost only once has no warning at the count" {
   tab = open_after("ABABBBB", town: 16)
-  expect tab.texts(css(".by-laws b")) == ["The show must go on"]
-  count_votes(tab, 2)
+  expect standing(tab) == ["The show must go on"]
+  call_vote(tab, answers(tab)[1])
   expect tab.texts(css(".answer.lost .supporter b")).has("Diva Rosa")
   expect warnings_in(tab) == ["Understudy Kit: Outvoted, and leaving"]
 }

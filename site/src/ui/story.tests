@@ -1,5 +1,7 @@
 import test_tabs { BrowserTab, becomes_true, css }
-import ../player { call_vote, decide, open_after, open_page, open_save, story, vote }
+import ../player {
+  answers, call_vote, decide, heading, open_after, open_page, open_save, story, time, vote,
+}
 import ../rules/people { Person }
 
 with test_tabs
@@ -36,13 +38,11 @@ test "the story gives the whole of a delay" {
 
 test "a visitor who has just lost a vote still has their visit told" {
   tab = open_after("ABABABABABAABABABAB", town: 2)
-  call_vote(tab, tab.texts(css(".answer strong"))[0])
+  call_vote(tab, answers(tab)[0])
   expect tab.texts(css(".answer.lost .supporter b")).has("Notary Wen")
   tab.click("Go on")
   expect story(tab).contains("Notary Wen got page nine signed.")
 }
-
-fn heading(tab: BrowserTab) -> Text { tab.texts(css("#story h2")).join("") }
 
 // Gives the paragraphs with each borrowed word's lender after it.
 fn credited(tab: BrowserTab, part: Str = "#story") -> List<Text> {
@@ -64,7 +64,7 @@ test "a child tells his own errand among sailors, who then take the story back" 
   tab = open_after("AABABBA")
   expect heading(tab) == "Told by Tariq, then in the words of the sailors"
   expect credited(tab)[0] == bell_tower
-  vote(tab, tab.texts(css(".answer strong"))[0])
+  vote(tab, answers(tab)[0])
   expect story(tab).starts_with("We sang out")
   expect heading(tab) == "In the words of the sailors"
 }
@@ -181,7 +181,7 @@ const earlier_save = `{"town":1,"moves":[{"vote":["left","silence"]},"go_on",{"v
 
 test "an earlier save opens, and the story so far keeps each stop as its guest told it" {
   tab = open_save(earlier_save)
-  expect tab.texts(css(".clock b")) == ["4:40"] and tab.count(css(".changed, .damaged")) == 0
+  expect time(tab) == "4:40" and tab.count(css(".changed, .damaged")) == 0
   expect heading(tab) == "Told by Tariq, then in the words of the sailors"
   expect credited(tab)[0] == bell_tower
   tab.click("The story so far")

@@ -1,5 +1,5 @@
-import test_tabs { BrowserTab, css, open_blank_tab, role, wait }
-import ../player { filling_votes, full_town, open_after, save_after, status }
+import test_tabs { BrowserTab, css, role, wait }
+import ../player { card, filling_votes, full_town, open_after, open_on_touch_screen, status }
 import ../rules/walks { random_walk }
 
 with test_tabs
@@ -45,18 +45,13 @@ test "on any phone, either card can be tapped and seen, and every plea stays wit
     (1, "AAAAA"),
   )
   (width, height) = each((320, 568), (360, 640), (844, 390))
-  tab = open_blank_tab()
-  tab.add_touch_screen()
-  tab.resize(width, height)
-  tab.store(:local, "afternoon", save_after(letters, town: town))
-  tab.visit("/")
-  tab.set_frame_rate(4)
-  for card in [1, 2, 1] {
-    tab.tap(css(".answer:nth-child({card}) input"))
+  tab = open_on_touch_screen(letters, town, width, height)
+  for nth in [1, 2, 1] {
+    tab.tap(card(nth))
     wait(1s)
-    expect tab.is_checked(css(".answer:nth-child({card}) input"))
+    expect tab.is_checked(card(nth))
     expect_pleas_in_view(tab, width, height)
-    title = tab.bounding_box(css(".answer:nth-child({card}) .title"))
+    title = tab.bounding_box(css(".answer:nth-child({nth}) .title"))
     expect top_of_view(tab) <= title.y
       and title.y + title.height <= tab.bounding_box(css(".pleas")).y
 
@@ -106,7 +101,7 @@ test "on a laptop, every name and plea is in view once I've chosen, and the drag
   height = each(657, 768)
   tab = open_after(letters, town: town)
   tab.resize(1366, height)
-  tab.click(css(".answer:first-child input"))
+  tab.click(card(1))
   expect tab.texts(css(".answer:first-child .supporter b")).join(", ") == on_a
   expect tab.texts(css(".answer:last-child .supporter b")).join(", ") == on_b
   expect_whole_vote_in_view(tab, 1366, height)
@@ -125,10 +120,10 @@ test "at 400% zoom, I can still plead, change sides and call the vote" {
   (width, height) = each((341, 164), (320, 256))
   tab = open_after("A")
   tab.resize(width, height)
-  tab.click(css(".answer:first-child input"))
+  tab.click(card(1))
   tab.click(role(:radio, "Mention food"))
-  tab.click(css(".answer:last-child input"))
-  expect tab.is_checked(css(".answer:last-child input"))
+  tab.click(card(2))
+  expect tab.is_checked(card(2))
   tab.click("Call the vote")
   expect status(tab) == "It's 1 to 1, and you break the tie for B."
 }
@@ -141,7 +136,7 @@ test "at every vote of an afternoon, a laptop or a larger screen has the whole v
   for parade in random_walk(town, town) {
     tally = parade.tally else continue
     for side in [tally.head.other(), tally.head] {
-      tab.click(css(".answer:has(#title-{side.name}) input"))
+      tab.click(card(Int(side) + 1))
       expect_whole_vote_in_view(tab, width, height)
     }
 
@@ -174,8 +169,8 @@ test "a laptop has room for the largest votes, with either answer and any plea" 
   (town, letters) = each(tallest_vote, most_pleas)
   tab = open_after(letters, town: town)
   tab.resize(1366, 657)
-  for card in [1, 2] {
-    tab.click(css(".answer:nth-child({card}) input"))
+  for nth in [1, 2] {
+    tab.click(card(nth))
     for plea in reverse 1..=tab.count(css(".plea")) {
       expect_whole_vote_in_view(tab, 1366, 657)
       tab.click(css(".plea:nth-of-type({plea}) input"))
@@ -217,13 +212,8 @@ test "in any window down to 320 by 160, every part of each card can be scrolled 
 
   // A touch screen has larger pleas, and a mention has the most said about it.
   (town, letters) = most_pleas
-  tab = open_blank_tab()
-  tab.add_touch_screen()
-  tab.resize(width, height)
-  tab.store(:local, "afternoon", save_after(letters, town: town))
-  tab.visit("/")
-  tab.set_frame_rate(4)
-  tab.click(css(".answer:first-child input"))
+  tab = open_on_touch_screen(letters, town, width, height)
+  tab.click(card(1))
   tab.click(css(".plea:nth-of-type(2) input"))
   expect are_cards_in_reach(tab, height)
 }
