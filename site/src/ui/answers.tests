@@ -1,6 +1,7 @@
 import test_tabs { BrowserTab, css, role }
 import ../player {
-  call_vote, decide, fill_dragon, filling_votes, full_town, open_after, status, supporters, vote,
+  call_vote, decide, fill_dragon, filling_votes, full_town, open_after, open_page, status,
+  supporters, vote,
 }
 import ../rules/parade { Parade }
 import ../rules/town { Town }
@@ -115,4 +116,15 @@ test "at each vote as the dragon fills, the page has every plea and every ballot
 
 fn name_on(ballot: Ballot) -> Text {
   if ballot.voter is :guest(person) { person.title } else { "You" }
+}
+
+test "the cards say what each answer offers and costs" {
+  tab = open_page()
+  expect tab.texts(css(".answer .errand")) == [
+    "Wants to restock the distress flares, at the Firework Shop in block 2.",
+    "Wants to steam his high C, at the Bathhouse in block 3.",
+  ]
+  decide(tab, "Tenor Luca")
+  expect tab.texts(css(".answer small")) == ["20 min", "10 min"]
+  expect tab.texts(css(".answer .wish")) == ["mischief", "applause", "food", "calm", "haste"]
 }

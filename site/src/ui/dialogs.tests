@@ -1,12 +1,14 @@
-import test_tabs { css }
-import ../player { open_page }
+import test_tabs { css, role }
+import ../player { open_page, reach_baths, story }
 import ../rules/aftermath { patience_in_a_show }
 import ../rules/by_laws { minutes_of_speeches, minutes_to_furl_sail, minutes_under_sail }
 import ../rules/motions { quorum }
 import ../rules/obstacles { Obstacle }
 import ../rules/opinion { Motive, appeal_strength }
 
-test "the help gives the numbers that the rules use" with test_tabs {
+with test_tabs
+
+test "the help gives the numbers that the rules use" {
   tab = open_page()
   tab.click("How to play")
   help = tab.texts(css("dd")).join(" ")
@@ -34,11 +36,34 @@ test "the help gives the numbers that the rules use" with test_tabs {
   }
 }
 
-test "the help says who tells a stop for an errand" with test_tabs {
+test "the help says who tells a stop for an errand" {
   tab = open_page()
   tab.click("How to play")
   expect tab.has_text(
     css("dl"),
     "a guest tells the stop that runs their errand in their own words, unless they get off there.",
   )
+}
+
+test "the help opens and closes, and leaves a half-made vote alone" {
+  tab = open_page()
+  tab.click(role(:radio, "Tenor Luca"))
+  tab.click("How to play")
+  expect tab.texts(css("dt")) == [
+    "Votes", "Wishes", "Your plea", "Legs", "Motions", "By-laws", "How by-laws meet", "Lanterns",
+    "The story",
+  ]
+  tab.click("Close")
+  expect tab.is_checked(role(:radio, "Tenor Luca"))
+}
+
+test "the story so far keeps each chapter in the voice that it was told in" {
+  tab = reach_baths()
+  tab.click("The story so far")
+  paragraphs = tab.texts(css("dialog p"))
+  expect paragraphs.size == 2 * 7
+  expect paragraphs[0].starts_with("I made the dragon") and paragraphs[2].contains("co-star")
+  expect paragraphs[12..].join(" ") == story(tab)
+  tab.press("escape")
+  expect tab.count(css("dialog")) == 0
 }

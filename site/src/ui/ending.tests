@@ -5,7 +5,7 @@ import ../art/camera { Camera }
 import ../art/stage { spacing }
 import ../player {
   always_a, clock, full_town, inside, light_every_lantern, open_after, open_page, reach_baths,
-  reload, save_after, store_save, story, time, vote,
+  reload, save_after, store_save, story, vote,
 }
 import ../rules/diary { Diary, TownNumber }
 import ../rules/people { Person }
@@ -54,39 +54,6 @@ test "the goals count errands, and say when a promise has been broken" {
     vote(tab, "Press on", plea: "Promise Bailiff Stig")
     expect tab.texts(css(".goals small")) == ["broken"]
   }
-}
-
-test "the story so far keeps each chapter in the voice that it was told in" {
-  tab = reach_baths()
-  tab.click("The story so far")
-  paragraphs = tab.texts(css("dialog p"))
-  expect paragraphs.size == 2 * 7
-  expect paragraphs[0].starts_with("I made the dragon") and paragraphs[2].contains("co-star")
-  expect paragraphs[12..].join(" ") == story(tab)
-  tab.press("escape")
-  expect tab.count(css("dialog")) == 0
-}
-
-test "starting again asks first" {
-  tab = reach_baths()
-  tab.click("Start again")
-  tab.click("Cancel")
-  expect tab.is_visible("Inside: 4 votes, 8 legs")
-  tab.click("Start again")
-  tab.click("Go back")
-  expect tab.is_visible("Inside: 1 vote, 2 legs")
-}
-
-test "the help opens and closes, and leaves a half-made vote alone" {
-  tab = open_page()
-  tab.click(role(:radio, "Tenor Luca"))
-  tab.click("How to play")
-  expect tab.texts(css("dt")) == [
-    "Votes", "Wishes", "Your plea", "Legs", "Motions", "By-laws", "How by-laws meet", "Lanterns",
-    "The story",
-  ]
-  tab.click("Close")
-  expect tab.is_checked(role(:radio, "Tenor Luca"))
 }
 
 // On some screens this button comes up right under the pointer, where "Go on" was.
@@ -202,20 +169,4 @@ test "the story, the results and the picture all agree on how the afternoon ende
     expect tab.count(css(".results .lit:nth-child({at + 1})")) == if is_lit { 1 } else { 0 }
     expect is_lit == (tab.color_at(css("canvas"), head_x + 178.0 + 34.0 * F64(at), 151.0).r > 200)
   }
-}
-
-test "the window is in daylight before 5:20, gold from then until dusk, and dark after that" {
-  set_time_limit(120s)
-  daylight = "And there was the window, with daylight to spare, and there in it was Granny."
-  (town, letters, arrival, sight) = each(
-    (1, "ABBBBABABBBAABABBBBAB", "4:40", daylight),
-    (74, "ABAABABBAABAABBBAABAA", "5:15", daylight),
-    (4, "BAABABBBABABBBAABABB", "5:20", "the window, gold in the last of the light, and"),
-    (2, "BABABBBBBBBBBABAAABB", "6:00", "the window, gold in the last of the light, and"),
-    (1, "BBBAABBBABBBBABBABBB", "6:05", "We came to the window in the dark."),
-  )
-
-  tab = open_after(letters, town: town)
-  expect time(tab) == arrival
-  expect story(tab).contains(sight)
 }

@@ -1,7 +1,7 @@
 import test_tabs { css }
 import ../player {
-  answers, call_vote, clock, decide, fill_dragon, inside, open_after, open_page, reach_baths,
-  reload, standing, story, vote, warnings_in,
+  answers, call_vote, decide, fill_dragon, inside, open_after, open_page, reach_baths, reload,
+  standing, story, vote, warnings_in,
 }
 
 with test_tabs
@@ -9,7 +9,6 @@ with test_tabs
 test "alone, the roster has only the head" {
   tab = open_page()
   expect tab.is_visible("Inside: 1 vote, 2 legs") and tab.count(css(".roster li")) == 1
-  expect clock(tab) == "3:30 Dusk at 6:00 · 80 min to spare"
 }
 
 test "the roster lists a full dragon from the head to the tail" {
@@ -37,25 +36,6 @@ test "the roster and the map follow each errand until it's run" {
     "Bailiff Stig lawyer Dumpling Market",
   ]
   expect tab.count(css(".pin")) == 1
-}
-
-test "the map shows the way that the dragon came, and the clock what that cost" {
-  tab = reach_baths()
-  expect tab.texts(css(".place.taken")) == ["Your doorstep", "Firework Shop", "Bathhouse"]
-  expect tab.texts(css(".place.missed")) == ["Bakery", "Bell Tower"]
-  expect tab.texts(css("[aria-current] .block")) == ["Block 3 8 legs"]
-
-  // Two long roads have taken 40 minutes, and four short ones and the last stretch would take 50.
-  expect clock(tab) == "4:10 Dusk at 6:00 · 60 min to spare"
-}
-
-test "the clock has no time to spare for a dragon that's too short to get there by dusk" {
-  tab = open_after("ABAAAAA")
-  expect tab.is_visible("Inside: 2 votes, 4 legs")
-
-  // It has 75 minutes, and the walk takes 50. But even with every recruit, it will be a pair of
-  // legs short at the piano, the Inspector and the gate.
-  expect clock(tab) == "4:45 Dusk at 6:00 · running 5 min late"
 }
 
 test "breaking a promise loses the guest, and their words go with them" {

@@ -1,5 +1,5 @@
 import test_tabs { BrowserTab, css, wait }
-import ../player { fill_dragon, open_after }
+import ../player { fill_dragon, open_after, reach_baths }
 
 with test_tabs
 
@@ -23,4 +23,11 @@ test "the dragon's block is in view at any point of the walk, however the phone 
     wait(250ms)
     expect is_block_in_view(tab, width)
   }
+}
+
+test "the map shows the way that the dragon came" {
+  tab = reach_baths()
+  expect tab.texts(css(".place.taken")) == ["Your doorstep", "Firework Shop", "Bathhouse"]
+  expect tab.texts(css(".place.missed")) == ["Bakery", "Bell Tower"]
+  expect tab.texts(css("[aria-current] .block")) == ["Block 3 8 legs"]
 }

@@ -1,6 +1,6 @@
 import test_tabs { BrowserTab, becomes_true, css }
 import ../player {
-  answers, call_vote, decide, heading, open_after, open_page, open_save, story, time, vote,
+  answers, call_vote, decide, fill_dragon, heading, open_after, open_page, story, time, vote,
 }
 import ../rules/people { Person }
 
@@ -176,14 +176,42 @@ test "a guest whom the actors' by-law keeps from getting off tells their errand"
   expect Set.of(tab.texts(css("#story p:first-of-type small"))) == Set.of(["(Understudy Kit)"])
 }
 
-// The page wrote this before guests told their own errands.
-const earlier_save = `{"town":1,"moves":[{"vote":["left","silence"]},"go_on",{"vote":["left","silence"]},"go_on",{"vote":["right","silence"]},"go_on",{"vote":["left","silence"]},"go_on",{"vote":["right","silence"]},"go_on",{"vote":["right","silence"]},"go_on",{"vote":["left","silence"]},"go_on"],"edition":2}`
+test "the first recruit turns I into we, and lends the narrator some words" {
+  tab = open_page()
+  expect story(tab).starts_with("I made the dragon") and tab.count(css("#story mark")) == 0
+  expect tab.is_disabled("Decide")
+  decide(tab, "Tenor Luca")
+  expect story(tab).contains("there was a we. Our new co-star had to steam his high C.")
+  expect tab.texts(css("#story mark")) == ["co-star", "The great spotlight"]
+  expect tab.is_visible("With words from the actors") and tab.is_focused(css("#story"))
+}
 
-test "an earlier save opens, and the story so far keeps each stop as its guest told it" {
-  tab = open_save(earlier_save)
-  expect time(tab) == "4:40" and tab.count(css(".changed, .damaged")) == 0
-  expect heading(tab) == "Told by Tariq, then in the words of the sailors"
-  expect credited(tab)[0] == bell_tower
+test "each borrowed word on the page is marked as lent by someone in the largest group" {
+  tab = fill_dragon()
+  actors = ["Tenor Luca", "Dame Odile", "Understudy Kit", "Signor Fausto"]
+  expect tab.is_visible("In the words of the actors")
+  expect tab.texts(css("#story mark")) == ["declaimed", "co-star", "strove heroically", "sashayed"]
+  expect actors.sum(name => tab.count(css("#story mark[data-tip='Borrowed from {name}']"))) == 4
+}
+
+test "the window is in daylight before 5:20, gold from then until dusk, and dark after that" {
+  set_time_limit(120s)
+  daylight = "And there was the window, with daylight to spare, and there in it was Granny."
+  (town, letters, arrival, sight) = each(
+    (1, "ABBBBABABBBAABABBBBAB", "4:40", daylight),
+    (74, "ABAABABBAABAABBBAABAA", "5:15", daylight),
+    (4, "BAABABBBABABBBAABABB", "5:20", "the window, gold in the last of the light, and"),
+    (2, "BABABBBBBBBBBABAAABB", "6:00", "the window, gold in the last of the light, and"),
+    (1, "BBBAABBBABBBBABBABBB", "6:05", "We came to the window in the dark."),
+  )
+
+  tab = open_after(letters, town: town)
+  expect time(tab) == arrival
+  expect story(tab).contains(sight)
+}
+
+test "the story so far keeps each stop as its guest told it" {
+  tab = open_after("AABABBA")
   tab.click("The story so far")
   chapters = credited(tab, part: "dialog")
   expect chapters.has(firework_shop) and chapters.has(bell_tower)

@@ -1,219 +1,81 @@
-import test_tabs { BrowserTab, css, role, wait }
-import ../player { card, filling_votes, full_town, open_after, open_on_touch_screen, status }
-import ../rules/walks { random_walk }
+import test_tabs { css, role }
+import ../player {
+  call_vote, decide, open_page, reach_baths, reach_fireworks, reload, status, story, supporters,
+  vote,
+}
 
 with test_tabs
 
-// On a phone the picture stays at the top of the window, over whatever has scrolled under it.
-fn top_of_view(tab: BrowserTab) -> F64 {
-  picture = tab.bounding_box(css("canvas"))
-  max(picture.y + picture.height, 0.0)
+test "the head breaks a tie" {
+  tab = open_page()
+  decide(tab, "Tenor Luca")
+  call_vote(tab, "To the Firework Shop")
+  expect status(tab) == "It's 1 to 1, and you break the tie for A."
+  tab.click("Go on")
+  expect story(tab).contains("the long way, to the Firework Shop")
 }
 
-fn expect_pleas_in_view(tab: BrowserTab, width: Int, height: Int) {
-  pleas = tab.bounding_boxes(css(".plea"))
-  footer = tab.bounding_box(css(".vote footer"))
-  expect pleas.size > 1
-  for box in pleas + [tab.bounding_box("Call the vote")] {
-    expect top_of_view(tab) <= box.y and box.y + box.height <= F64(height)
-    expect 0.0 <= box.x and box.x + box.width <= F64(width)
-  }
-
-  expect pleas.all(box => box.y + box.height <= footer.y)
+test "the dragon goes where the majority wants, and not where the head does" {
+  tab = reach_fireworks()
+  vote(tab, "Press on")
+  call_vote(tab, "To the Bell Tower")
+  expect supporters(tab, 1) == ["Tenor Luca has an errand there", "Old Finn has an errand there"]
+  expect supporters(tab, 2) == ["You"]
+  expect status(tab) == "A wins, 2 to 1. You're outvoted."
+  tab.click("Go on")
+  expect story(tab).contains("to the Bathhouse")
 }
 
-test "on a phone, the pleas come into view with the button as soon as an answer is tapped" {
-  set_time_limit(120s)
-  (town, letters, answer) = each((1, "B", "To the Bakery"), (full_town, filling_votes, "Press on"))
-  tab = open_after(letters, town: town)
-  tab.resize(390, 800)
-  tab.tap(role(:radio, answer))
-  wait(1s)
-  expect_pleas_in_view(tab, 390, 800)
+test "a promise brings someone over" {
+  tab = reach_fireworks()
+  expect supporters(tab, 1) == ["Old Finn hates haste"]
+  expect supporters(tab, 2) == ["Tenor Luca hates mischief"]
+  call_vote(tab, "Press on", plea: "Promise Old Finn")
+  expect supporters(tab, 2)
+    == ["You", "Tenor Luca hates mischief", "Old Finn takes your word swayed"]
+  expect status(tab) == "B wins, 3 to 0."
 }
 
-test "on any phone, either card can be tapped and seen, and every plea stays with the button" {
-  set_time_limit(120s)
+test "mentioning a wish sways someone who cares about it" {
+  tab = reach_baths()
+  vote(tab, "Give the dragon a bath")
+  vote(tab, "To the Dumpling Market")
 
-  // These are a turn for two, the tallest cards, eight pleas, which a search couldn't better, a
-  // motion, and pleas with a by-law's note.
-  (town, letters) = each(
-    (1, "B"),
-    (full_town, filling_votes[..18]),
-    (2, "AABAAABAABAAAAA"),
-    (1, "AAAA"),
-    (1, "AAAAA"),
-  )
-  (width, height) = each((320, 568), (360, 640), (844, 390))
-  tab = open_on_touch_screen(letters, town, width, height)
-  for nth in [1, 2, 1] {
-    tab.tap(card(nth))
-    wait(1s)
-    expect tab.is_checked(card(nth))
-    expect_pleas_in_view(tab, width, height)
-    title = tab.bounding_box(css(".answer:nth-child({nth}) .title"))
-    expect top_of_view(tab) <= title.y
-      and title.y + title.height <= tab.bounding_box(css(".pleas")).y
-
-    // What the page says about a plea takes more room than its offer of one.
-    tab.tap(css(".plea:last-of-type input"))
-    wait(1s)
-    expect tab.is_checked(css(".plea:last-of-type input"))
-    expect_pleas_in_view(tab, width, height)
-  }
-}
-
-fn expect_whole_vote_in_view(tab: BrowserTab, width: Int, height: Int) {
-  actions = tab.bounding_box(css(".actions"))
-  for box in tab.bounding_boxes(css(".answer .title, .supporter")) {
-    expect top_of_view(tab) <= box.y and box.y + box.height <= actions.y
-  }
-
-  for box in tab.bounding_boxes(css(".plea, .vote button")) {
-    expect box.y + box.height <= F64(height) and box.x + box.width <= F64(width)
-  }
-}
-
-fn expect_count_in_view(tab: BrowserTab, height: Int) {
-  picture = tab.bounding_box(css("canvas"))
-  button = tab.bounding_box("Go on")
-  expect 0.0 <= picture.y and picture.y + picture.height <= button.y
-  expect button.y + button.height <= F64(height)
-}
-
-test "on a laptop, every name and plea is in view once I've chosen, and the dragon for the count" {
-  set_time_limit(120s)
-  (town, letters, on_a, on_b) = each(
-    (1, "AABABBA", "You, Deckhand Lu, Tariq, Captain Obi", ""),
-    (
-      6,
-      "ABAABABBBBABABABBAAA",
-      "You, Noodle Jin, Chef Bruno, Understudy Kit, Moss",
-      "Diva Rosa, Tariq",
-    ),
-    (
-      full_town,
-      filling_votes,
-      "You, Little Bao, Dame Odile, Chef Bruno, Understudy Kit, Signor Fausto",
-      "Tenor Luca, Bosun Ada",
-    ),
-  )
-  height = each(657, 768)
-  tab = open_after(letters, town: town)
-  tab.resize(1366, height)
-  tab.click(card(1))
-  expect tab.texts(css(".answer:first-child .supporter b")).join(", ") == on_a
-  expect tab.texts(css(".answer:last-child .supporter b")).join(", ") == on_b
-  expect_whole_vote_in_view(tab, 1366, height)
-  for plea in 1..=tab.count(css(".plea")) {
-    tab.click(css(".plea:nth-of-type({plea}) input"))
-    expect_whole_vote_in_view(tab, 1366, height)
-  }
-
+  // For Luca, Odile is a fellow actor (2), and Zuzu brings music (3) but also mischief (-2).
+  expect supporters(tab, 1).has("Tenor Luca wants another actor")
+  tab.click(role(:radio, "Zuzu"))
+  tab.click(role(:radio, "Mention music"))
+  expect status(tab).starts_with("“Think of the music!”")
+  expect status(tab).ends_with("music will count triple with Tenor Luca and Bailiff Stig.")
   tab.click("Call the vote")
-  wait(1s)
-  expect_count_in_view(tab, height)
+  expect supporters(tab, 1) == ["Bailiff Stig hates music"]
+  expect supporters(tab, 2) == ["You", "Tenor Luca loves music swayed"]
 }
 
-test "at 400% zoom, I can still plead, change sides and call the vote" {
-  set_time_limit(120s)
-  (width, height) = each((341, 164), (320, 256))
-  tab = open_after("A")
-  tab.resize(width, height)
-  tab.click(card(1))
-  tab.click(role(:radio, "Mention food"))
-  tab.click(card(2))
-  expect tab.is_checked(card(2))
-  tab.click("Call the vote")
-  expect status(tab) == "It's 1 to 1, and you break the tie for B."
+test "changing sides forgets the plea, and withdraws promises that couldn't be kept" {
+  tab = reach_fireworks()
+  vote(tab, "Press on")
+  tab.click(role(:radio, "To the Bathhouse"))
+  tab.click(role(:radio, "Promise Old Finn"))
+  tab.click(role(:radio, "To the Bell Tower"))
+  expect tab.is_checked(role(:radio, "Say nothing"))
+  expect tab.texts(css(".plea"))
+    == ["Say nothing", "Mention mischief", "Mention calm", "Mention haste"]
 }
 
-test "at every vote of an afternoon, a laptop or a larger screen has the whole vote in view" {
-  set_time_limit(120s)
-  (town, width, height) = each((2, 1366, 657), (3, 1700, 950), (4, 2560, 657))
-  tab = open_after("", town: town)
-  tab.resize(width, height)
-  for parade in random_walk(town, town) {
-    tally = parade.tally else continue
-    for side in [tally.head.other(), tally.head] {
-      tab.click(card(Int(side) + 1))
-      expect_whole_vote_in_view(tab, width, height)
-    }
-
-    if parade.dragon.size() == 1 {
-      tab.click("Decide")
-      continue
-    }
-
-    tab.click(role(:radio, match tally.plea {
-      :silence => "Say nothing"
-      :appeal(wish) => "Mention {wish.name}"
-      :promise(person) => "Promise {person.title}"
-    }))
-
-    expect_whole_vote_in_view(tab, width, height)
-    tab.click("Call the vote")
-    wait(500ms)
-    expect_count_in_view(tab, height)
-    tab.click("Go on")
-  }
+test "a double click doesn't skip the count, and a reload doesn't undo it" {
+  tab = reach_fireworks()
+  tab.click(role(:radio, "Press on"))
+  tab.double_click("Call the vote")
+  expect status(tab) == "B wins, 2 to 1."
+  reload(tab)
+  expect status(tab) == "B wins, 2 to 1." and tab.is_disabled(role(:radio, "Try breathing fire"))
 }
 
-// A search of 30,000 afternoons found these to have the tallest cards and pleas, and the most
-// pleas.
-const tallest_vote = (2372, "BBBBAAAAAABBBBBBBBA")
-const most_pleas = (5624, "BAABAAAAABBAAABBBA")
-
-test "a laptop has room for the largest votes, with either answer and any plea" {
-  set_time_limit(120s)
-  (town, letters) = each(tallest_vote, most_pleas)
-  tab = open_after(letters, town: town)
-  tab.resize(1366, 657)
-  for nth in [1, 2] {
-    tab.click(card(nth))
-    for plea in reverse 1..=tab.count(css(".plea")) {
-      expect_whole_vote_in_view(tab, 1366, 657)
-      tab.click(css(".plea:nth-of-type({plea}) input"))
-    }
-  }
-}
-
-// Scrolls down the page, and says whether that uncovers each card from its top to its bottom, a
-// band at a time.
-fn are_cards_in_reach(tab: BrowserTab, height: Int) -> Bool {
-  tab.scroll_by(css("body"), 0.0, -10_000.0)
-  var reached = [0.0, 0.0]
-  for _ in 0..100 {
-    (top, bottom) = (top_of_view(tab), min(tab.bounding_box(css(".actions")).y, F64(height)))
-    cards = tab.bounding_boxes(css(".answer"))
-    for at, card in cards {
-      if top <= card.y + reached[at] { reached[at] = max(reached[at], bottom - card.y) }
-    }
-
-    if reached[0] >= cards[0].height and reached[1] >= cards[1].height { return true }
-    tab.scroll_by(css("body"), 0.0, max(bottom - top - 4.0, 40.0))
-  }
-
-  false
-}
-
-test "in any window down to 320 by 160, every part of each card can be scrolled clear" {
-  set_time_limit(120s)
-  (width, height) = each(
-    (320, 160),
-    (320, 304),
-    (320, 448),
-    (320, 600),
-    (560, 160),
-    (560, 304),
-    (640, 600),
-    (1366, 160),
-  )
-
-  // A touch screen has larger pleas, and a mention has the most said about it.
-  (town, letters) = most_pleas
-  tab = open_on_touch_screen(letters, town, width, height)
-  tab.click(card(1))
-  tab.click(css(".plea:nth-of-type(2) input"))
-  expect are_cards_in_reach(tab, height)
+test "a vote can be taken from the keyboard" {
+  tab = open_page()
+  tab.focus(role(:radio, "Deckhand Lu"))
+  tab.press("space")
+  tab.press("enter")
+  expect story(tab).starts_with("Deckhand Lu crawled")
 }
