@@ -2,7 +2,7 @@
 import test_tabs { BrowserTab, css, role, wait }
 import ./player {
   always_a, answers, card, decide, heading, inside, open_after, open_page, open_save, reach_baths,
-  reach_fireworks, reload, save_after, store_save, stored_save, story, supporters, time, vote,
+  reload, save_after, store_save, stored_save, story, supporters, time, vote,
 }
 import ./rules/diary { current_edition }
 
@@ -123,26 +123,7 @@ test "a save from before the by-laws isn't opened, whether or not it says which 
 fn expect_doorstep(tab: BrowserTab, first_choice: Str) {
   expect tab.texts(role(:alert)) == [notice]
   expect time(tab) == "3:30" and answers(tab).join(" or ") == first_choice
-}
-
-test "the page says so when a save can't be read" {
-  tab = open_save(save_after("AAAAA", town: 8)[..40])
   expect story(tab).starts_with("I made the dragon")
-  expect tab.texts(role(:alert))
-    == ["Your saved afternoon was damaged, and couldn't be opened as you left it."]
-  decide(tab, "Tenor Luca")
-  expect tab.count(role(:alert)) == 0
-}
-
-test "a damaged save starts the afternoon again" {
-  set_time_limit(120s)
-  tab = reach_fireworks()
-  save = each("nonsense", `{"town":0}`, `{"moves":["go_on"]}`)
-  store_save(tab, save.replace("}", ",\"edition\":{current_edition}}"))
-  reload(tab)
-  expect story(tab).starts_with("I made the dragon")
-  decide(tab, "Tenor Luca")
-  expect story(tab).starts_with("Tenor Luca crawled")
 }
 
 test "a save whose moves are damaged starts again in its own town, and goes on from there" {
@@ -171,10 +152,16 @@ test "a save whose town is damaged, or that's cut short, starts again in town 1"
       in_town_25.replace(`"town":25,`, ""),
       in_town_25.replace("25", "0"),
       Text(in_town_25[..40]),
+      Text(save_after("AAAAA", town: 8)[..40]),
+      "nonsense",
+      "\{\"town\":0,\"edition\":{current_edition}}",
+      "\{\"moves\":[\"go_on\"],\"edition\":{current_edition}}",
     )
   )
 
   expect_doorstep(tab, "Deckhand Lu or Tenor Luca")
+  decide(tab, "Tenor Luca")
+  expect tab.count(role(:alert)) == 0 and story(tab).starts_with("Tenor Luca crawled")
 }
 
 // Lists a field as it should be, and then missing, misspelled, and with each value that's wrong.

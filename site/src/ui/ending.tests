@@ -3,10 +3,7 @@ import random
 import test_tabs { BrowserTab, css, role, wait }
 import ../art/camera { Camera }
 import ../art/stage { spacing }
-import ../player {
-  always_a, clock, full_town, inside, light_every_lantern, open_after, open_page, reach_baths,
-  reload, save_after, store_save, story, vote,
-}
+import ../player { always_a, clock, full_town, inside, light_every_lantern, open_after, open_page, reach_baths, reload, save_after, store_save, story, vote }
 import ../rules/diary { Diary, TownNumber }
 import ../rules/people { Person }
 import ../rules/walks { after_votes, last_move, random_walk }

@@ -1,7 +1,5 @@
 import test_tabs { BrowserTab, becomes_true, css }
-import ../player {
-  answers, call_vote, decide, fill_dragon, heading, open_after, open_page, story, time, vote,
-}
+import ../player { answers, call_vote, decide, fill_dragon, heading, open_after, open_page, story, time, vote }
 import ../rules/people { Person }
 
 with test_tabs
