@@ -1,8 +1,28 @@
 // The page as a whole. Each part has its tests beside it, and player.tests has the shared steps.
-import test_tabs
-import ./player { reach_fireworks }
+import test_tabs { css }
+import ./player { open_after, reach_fireworks }
 
 with test_tabs
+
+test "a window 1050 wide has one column, and a wider one has three with the by-laws above them" {
+  tab = open_after("AAAAA")
+  tab.resize(1050, 768)
+  column = ["#story", "#vote", ".by-laws", ".roster"].map(part => tab.bounding_box(css(part)))
+  for at in 1..column.size {
+    (above, below) = (column[at - 1], column[at])
+    expect above.y + above.height <= below.y and above.x == below.x and above.width == below.width
+  }
+
+  tab.resize(1051, 768)
+  row = ["#story", "#vote", ".roster"].map(part => tab.bounding_box(css(part)))
+  for at in 1..row.size {
+    (left, right) = (row[at - 1], row[at])
+    expect left.x + left.width <= right.x and left.y == right.y
+  }
+
+  by_laws = tab.bounding_box(css(".by-laws"))
+  expect by_laws.y + by_laws.height <= row[0].y
+}
 
 test "nothing that a careless player does breaks the page" {
   set_time_limit(120s)

@@ -35,6 +35,18 @@ test "a first visit, a sound save and one with no edition aren't taken for damag
   expect not tab.is_visible(notice)
 }
 
+test "a save opens however it's spaced, and with its fields in any order" {
+  edition = "\"edition\":{current_edition}"
+  tab = open_save(
+    each(
+      in_town_25.replace(",", ", ").replace(":", ": "),
+      in_town_25.replace(",{edition}", "").replace(`"town"`, "{edition},\"town\""),
+    )
+  )
+
+  expect time(tab) == "4:30" and tab.count(role(:alert)) == 0
+}
+
 // The page wrote this, and `save_after` has to write the same for the tests that use it.
 const earlier_save = `{"town":1,"moves":[{"vote":["left","silence"]},"go_on",{"vote":["left","silence"]},"go_on",{"vote":["right","silence"]},"go_on",{"vote":["left","silence"]},"go_on",{"vote":["right","silence"]},"go_on",{"vote":["right","silence"]},"go_on",{"vote":["left","silence"]},"go_on"],"edition":2}`
 
@@ -118,6 +130,13 @@ test "a save from before the by-laws isn't opened, whether or not it says which 
   expect tab.count(css("#story, .vote")) == 0
 }
 
+test "a save from later rules offers its own town, or town 1 if there's no such town now" {
+  (town, offered) = each((25, 25), (20000, 1))
+  tab = open_save(save_after("AABABAA", town: town, edition: current_edition + 1))
+  expect tab.is_visible("The game has changed")
+    and tab.is_visible("Set out again in town {offered}")
+}
+
 // Damaged saves.
 
 fn expect_doorstep(tab: BrowserTab, first_choice: Str) {
@@ -144,7 +163,7 @@ test "a save whose moves are damaged starts again in its own town, and goes on f
   expect stored_save(tab) == save_after("A", town: 25)
 }
 
-test "a save whose town is damaged, or that's cut short, starts again in town 1" {
+test "a save whose town or edition is damaged, or that's cut short, starts again in town 1" {
   set_time_limit(120s)
   tab = open_save(
     each(
@@ -153,6 +172,7 @@ test "a save whose town is damaged, or that's cut short, starts again in town 1"
       in_town_25.replace("25", "0"),
       Text(in_town_25[..40]),
       Text(save_after("AAAAA", town: 8)[..40]),
+      in_town_25.replace("\"edition\":{current_edition}", `"edition":"two"`),
       "nonsense",
       "\{\"town\":0,\"edition\":{current_edition}}",
       "\{\"moves\":[\"go_on\"],\"edition\":{current_edition}}",
@@ -207,6 +227,32 @@ test "a save that has lost or gained a piece reopens as it was left, or the page
     store_save(tab, damaged)
     expect (damaged, story(tab) == as_left) == (damaged, tab.count(role(:alert)) == 0)
   }
+}
+
+test "a move that the rules refuse is skipped, with the notice" {
+  tab = open_save(in_town_25.replace(`"go_on"]`, `"go_on","go_on"]`))
+  expect time(tab) == "4:30" and tab.texts(role(:alert)) == [notice]
+}
+
+test "an open page keeps its afternoon if the save is damaged, and the next vote saves it again" {
+  damaged: Text = each("nonsense", save_after("A", town: 8).replace("moves", "movez"))
+  tab = open_save(in_town_25)
+  store_save(tab, damaged)
+  expect time(tab) == "4:30" and tab.texts(role(:alert)) == [notice]
+  vote(tab, answers(tab)[0])
+  expect stored_save(tab) == save_after("AABABAAA", town: 25) and tab.count(role(:alert)) == 0
+  expect tab.stored(:local, "afternoon.unread") == damaged
+}
+
+test "an open page with no afternoon to keep follows a damaged save's town, until it's erased" {
+  tab = open_page()
+  for save in [in_town_25.replace("moves", "movez"), "nonsense"] {
+    store_save(tab, save)
+    expect_doorstep(tab, "Stoker Yusuf or Noodle Jin")
+  }
+
+  store_save(tab, none)
+  expect answers(tab) == ["Deckhand Lu", "Tenor Luca"] and tab.count(role(:alert)) == 0
 }
 
 // Starting again, and other tabs.

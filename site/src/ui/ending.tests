@@ -3,7 +3,10 @@ import random
 import test_tabs { BrowserTab, css, role, wait }
 import ../art/camera { Camera }
 import ../art/stage { spacing }
-import ../player { always_a, clock, full_town, inside, light_every_lantern, open_after, open_page, reach_baths, reload, save_after, store_save, story, vote }
+import ../player {
+  always_a, answers, clock, full_town, inside, light_every_lantern, open_after, open_page,
+  reach_baths, reload, save_after, store_save, story, vote,
+}
 import ../rules/diary { Diary, TownNumber }
 import ../rules/people { Person }
 import ../rules/walks { after_votes, last_move, random_walk }
@@ -38,6 +41,20 @@ test "a dragon that stops for everything is late and short of legs" {
   tab.click("Try this town again")
   tab.click("Go back")
   expect tab.is_visible(role(:radio, "Deckhand Lu"))
+}
+
+test "an afternoon can end with no lantern" {
+  tab = open_after("AABABABBABBAAAAAABB")
+  expect tab.is_visible("No lanterns, but she's glad that you came")
+  expect tab.texts(css(".results li:not(.lit) b")) == ["6:40", "10 legs", "2 errands"]
+}
+
+test "the town after the last is town 1" {
+  tab = open_after("AABAABBAAAAABBAAABBB", town: 9999)
+  tab.click("On to the next town")
+  expect tab.is_visible("Set out in town 1?")
+  tab.click("Set out")
+  expect answers(tab) == ["Deckhand Lu", "Tenor Luca"]
 }
 
 test "the goals count errands, and say when a promise has been broken" {

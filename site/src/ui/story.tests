@@ -1,5 +1,8 @@
 import test_tabs { BrowserTab, becomes_true, css }
-import ../player { answers, call_vote, decide, fill_dragon, heading, open_after, open_page, story, time, vote }
+import ../player {
+  answers, call_vote, decide, fill_dragon, heading, inside, open_after, open_page, standing, status,
+  story, time, vote, warnings_in,
+}
 import ../rules/people { Person }
 
 with test_tabs
@@ -213,4 +216,75 @@ test "the story so far keeps each stop as its guest told it" {
   tab.click("The story so far")
   chapters = credited(tab, part: "dialog")
   expect chapters.has(firework_shop) and chapters.has(bell_tower)
+}
+
+test "a guest whom the cooks kept for a while is told as outvoted five times running" {
+  tab = open_after("BBAABBBBAAAABAA", town: 9005)
+  expect story(tab)
+    .contains("Diva Rosa, outvoted five times running, went ashore with great dignity.")
+  expect time(tab) == "5:20" and inside(tab) == ["You", "Winnie", "Chef Bruno", "Bosun Ada"]
+}
+
+fn expect_in_order(paragraph: Str, parts: [Str]) {
+  var rest = paragraph
+  for part in parts {
+    expect rest.contains(part)
+    rest = rest.cut_text(part).1 else panic("it has that part")
+  }
+}
+
+fn first_paragraph(tab: BrowserTab) -> Text { tab.texts(css("#story p"))[0] }
+
+test "a by-law whose own motion drives out a mover is adopted and lapses, and promises nothing" {
+  tab = open_after("BABA", town: 258)
+  expect tab.is_visible("The lawyers move “Put it in writing”")
+  call_vote(tab, "Adopt it", plea: "Mention calm")
+  expect status(tab) == "A wins, 2 to 1."
+    and warnings_in(tab) == ["Clerk Hobbs: Outvoted, and leaving"]
+  tab.click("Go on")
+  expect_in_order(first_paragraph(tab), [
+    "“Put it in writing” was adopted.",
+    "Clerk Hobbs, outvoted",
+    "“Put it in writing” had lapsed.",
+  ])
+  expect time(tab) == "3:55" and standing(tab) == []
+  expect inside(tab) == ["You", "Registrar Vale"]
+    and tab.texts(css(".roster .errand")) == ["Bandstand"]
+  expect tab.attribute(css("canvas"), "aria-label") == "A parade dragon on 4 legs"
+}
+
+test "four who leave at once are told in the order that they joined, and then the lapse" {
+  tab = open_after("AABBAAAAABAAABABBA", town: 6512)
+  expect_in_order(first_paragraph(tab), [
+    "Pip, outvoted three times running",
+    "Deckhand Lu, outvoted three times running",
+    "With that, Little Bao thanked us",
+    "With that, Baker Ines thanked us",
+    "“No speeches” had lapsed.",
+  ])
+  expect time(tab) == "5:40" and heading(tab) == "With words from the cooks"
+  expect inside(tab) == ["You", "Saucier Remy"]
+  tab.click("Name the lenders")
+  expect Set.of(tab.texts(css("#story small"))) == Set.of(["(Saucier Remy)"])
+}
+
+test "two by-laws that lapse together are told after the leavings that ended them" {
+  tab = open_after("BAAAABBBAAAAB", town: 637)
+  expect_in_order(first_paragraph(tab), [
+    "Winnie, outvoted",
+    "Counsel Priya had been promised",
+    "“No speeches” had lapsed.",
+    "“Put it in writing” had lapsed.",
+  ])
+  expect time(tab) == "4:50" and standing(tab) == []
+  expect inside(tab) == ["You", "Little Bao", "Judge Okafor"]
+}
+
+test "a head who is alone again tells the story in its own words, and decides alone" {
+  tab = open_after("ABABBBBAA", town: 6847)
+  expect time(tab) == "4:30" and heading(tab) == "In your own words"
+  expect story(tab)
+    .starts_with("Everyone voted, 1 to 1, and the head had the last word. I hurried on")
+  expect tab.count(css("#story mark")) == 0 and not tab.is_visible("Name the lenders")
+  expect tab.texts(css(".vote button")) == ["Decide"]
 }
