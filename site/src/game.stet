@@ -1,20 +1,37 @@
 // The afternoon that's being played, and the vote that the player is getting ready.
 import storage
 import widgets/dialog
-import ./rules/diary { Diary, TownNumber, read_save, read_town }
+import ./rules/diary { Diary, TownNumber }
 import ./rules/parade { Move }
 import ./rules/questions { Side }
+import ./rules/saves { diary_in, read_save }
 import ./rules/voting { Plea, pleas }
 
-// This only reads the save, for the town to start again in if the rest of it can't be read.
-live saved_town = storage.slot("afternoon", TownNumber(1), from_text: read_town)
+const save_key = "afternoon"
+
+// The slot keeps the last diary that it could read. With none, the afternoon starts in this town.
+var starting_town = salvage_town(otherwise: 1)
 
 live saved = storage.slot(
-  "afternoon",
-  Diary(@saved_town.value),
-  from_text: read_save,
+  save_key,
+  Diary(@starting_town),
+  from_text: diary_in,
   on.outside_change: clear_draft(),
 )
+
+// The slot doesn't say when one damaged save takes another's place.
+task follow_damage {
+  loop {
+    await Window.wait_for(["storage"])
+    @starting_town = salvage_town(otherwise: @starting_town)
+  }
+}
+
+// Gives the town that a damaged save still has, or town 1 if nothing is saved.
+fn salvage_town(otherwise: TownNumber) -> TownNumber {
+  text = Storage.get(:local, save_key) else return 1
+  if read_save(text) is :damaged(some(town)) { town } else { otherwise }
+}
 
 pub live diary = @saved.value
 pub live parade = @diary.parade()

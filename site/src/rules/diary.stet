@@ -9,55 +9,14 @@ pub type TownNumber = Int where 1 <= it <= 9999
 // Raise this with any change that could make saved moves play out differently.
 pub const current_edition = 2
 
-// `edition` says which rules the moves were played under. The first edition's saves may not say.
+// `edition` says which rules the moves were played under. The defaults are part of the type that's
+// on record in saved/, and so have to stay, but saves.stet doesn't read a save by them.
 pub data Diary { town: TownNumber = 1, moves: List<Move> = [], edition: Int = 1 }
 pub Diary is Json
 
 pub fn Diary.new(town: TownNumber) -> Diary { Diary { town, edition: current_edition } }
 
 pub fn Diary.is_current(self) -> Bool { @edition == current_edition }
-
-// This is all that's read of a save from other rules, whose moves may mean nothing under these.
-data Cover { town: Int = 1, edition: Int = 1 }
-Cover is Json
-
-// A save from these rules has to have both of these, though a Diary has defaults for them.
-data Essentials { town: TownNumber, moves: List<Move> }
-Essentials is Json
-
-// Returns none if the save is damaged.
-pub fn read_save(text: Str) -> Diary? {
-  // Whatever the text, no move from other rules gets as far as being played again.
-  claim if result is some(diary) { diary.edition == current_edition or diary.moves.is_empty() }
-
-  if json.try_decode<Diary>(text) is some(diary) and diary.is_current() {
-    // A save that's just as the page would write it lacks nothing. `saves_read_back` rests on that.
-    is_whole = text == json.encode(diary) or json.try_decode<Essentials>(text) is not none
-    return if is_whole { diary } else { none }
-  }
-
-  cover = try json.try_decode<Cover>(text)
-  if cover.edition == current_edition { return none }
-  Diary { town: TownNumber.of(cover.town) else 1, moves: [], edition: cover.edition }
-}
-
-data AllButMoves { town: TownNumber, edition: Int }
-AllButMoves is Json
-
-// Gives the town of a save that's sound, apart from its moves.
-pub fn read_town(text: Str) -> TownNumber? {
-  if json.try_decode<AllButMoves>(text) is some(rest) { return rest.town }
-
-  // The moves may not even be JSON, so they're cut out from where the page writes them.
-  (start, some(from_moves)) = text.cut_text(`,"moves":`) else return none
-  (_, some(end)) = from_moves.cut_text(`,"edition":`) else return none
-  json.try_decode<AllButMoves>("{start},\"edition\":{end}")?.town
-}
-
-// What's saved under these rules comes back whole.
-pub proof fn saves_read_back(diary: Diary) {
-  claim if diary.edition == current_edition { read_save(json.encode(diary)) == diary }
-}
 
 // A move that the rules refuse is skipped.
 pub fn Diary.parade(self) -> Parade {

@@ -37,26 +37,3 @@ test "the last chapter is the parade as it was before the vote that's on show" {
 test "the towns go round" {
   expect Diary { town: 1 }.next_town() == 2 and Diary { town: 9999 }.next_town() == 1
 }
-
-test read_save {
-  `{"town":8,"moves":["go_on"],"edition":0}`   => Diary { town: 8, moves: [], edition: 0 }
-  `{"town":20000,"moves":["fly"],"edition":0}` => Diary { town: 1, moves: [], edition: 0 }
-  `{"town":8,"edition":"new"}`                 => none
-  "nonsense"                                   => none
-}
-
-test read_town {
-  `{"town":8,"moves":["fly"],"edition":2}`     => 8
-  `{"town":8,"moves":["go_on],"edition":2}`    => 8
-  `{"town":8,"moves":["fly"],"edition":"new"}` => none
-  `{"town":8,"moves":["go_on],"edition":2`     => none
-}
-
-test "a save that's cut short anywhere can't be read, and gives no town" {
-  save =
-    json.encode(Diary { ..Diary(25), moves: played([(:left, :silence), (:left, :promise(:lu))]) })
-  expect read_town(save) == 25
-  for size in 0..save.size {
-    expect read_save(save[..size]) is none and read_town(save[..size]) is none
-  }
-}

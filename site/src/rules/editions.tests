@@ -3,12 +3,13 @@ import codec
 import json
 import sha256 { Sha256 }
 import ./by_laws { ByLaw }
-import ./diary { Diary, TownNumber, current_edition, read_save }
+import ./diary { Diary, TownNumber, current_edition }
 import ./obstacles { Obstacle }
 import ./outcome { Lantern, is_lit }
 import ./parade { Move, Parade }
 import ./people { Person }
 import ./places { Place }
+import ./saves { diary_in }
 import ./town { Town }
 import ./walks { last_move, random_walk }
 
@@ -82,7 +83,7 @@ test "an afternoon that's saved after any move reopens just as it was left" (
   states = random_walk(town, seed)
   for parade in states[1..] {
     diary.moves.push(last_move(parade))
-    reopened = read_save(json.encode(diary)) else panic("a save can be read")
+    reopened = diary_in(json.encode(diary)) else panic("a save can be read")
     expect reopened.parade() == parade and not reopened.has_refused_move()
   }
 
