@@ -34,11 +34,15 @@ fn salvage_town(otherwise: TownNumber) -> TownNumber {
 }
 
 pub live diary = @saved.value
-pub live parade = @diary.parade()
-pub live is_save_damaged = @saved.is_unreadable or @diary.has_refused_move()
+live replay = @diary.replay()
+pub live parade = @replay.parade
+pub live chapters = @replay.chapters
+pub live is_save_damaged = @saved.is_unreadable or @replay.has_refused_move
 
+// A promise changes its guest as soon as the vote is called. To show who was swayed, the cards need
+// the dragon from before that, which is the one that began the chapter.
 pub live dragon_before_plea =
-  (@diary.chapters().last() else panic("setting out is a chapter")).dragon
+  (@replay.chapters.last() else panic("setting out is a chapter")).dragon
 
 var drafted_side: Side? = none
 var drafted_plea = Plea.silence

@@ -18,32 +18,27 @@ pub fn Diary.new(town: TownNumber) -> Diary { Diary { town, edition: current_edi
 
 pub fn Diary.is_current(self) -> Bool { @edition == current_edition }
 
+pub fn Diary.next_town(self) -> TownNumber { TownNumber.of(@town + 1) else 1 }
+
+pub data Replay {
+  parade: Parade,
+  // This has the parade as it was at the start, and each time that it has gone on since.
+  chapters: List<Parade>,
+  // The page only saves moves that the rules take, so this is a sign of damage.
+  has_refused_move: Bool,
+}
+
 // A move that the rules refuse is skipped.
-pub fn Diary.parade(self) -> Parade {
-  var parade = Parade(Town(@town))
-  for move in @moves { _ = parade.play(move) }
-  parade
-}
-
-// The page only saves moves that the rules take, so this is a sign of damage.
-pub fn Diary.has_refused_move(self) -> Bool {
-  var parade = Parade(Town(@town))
-  for move in @moves {
-    if not parade.play(move) { return true }
-  }
-
-  false
-}
-
-// Lists the parade as it was at the start, and each time that it has gone on since.
-pub fn Diary.chapters(self) -> List<Parade> {
-  var parade = Parade(Town(@town))
+pub fn Diary.replay(self) -> Replay {
+  var parade = Parade(Town(@town)), has_refused_move = false
   var chapters: List<Parade> = [parade]
   for move in @moves {
-    if parade.play(move) and move is :go_on { chapters.push(parade) }
+    if not parade.play(move) {
+      has_refused_move = true
+    } else if move is :go_on {
+      chapters.push(parade)
+    }
   }
 
-  chapters
+  Replay { parade, chapters, has_refused_move }
 }
-
-pub fn Diary.next_town(self) -> TownNumber { TownNumber.of(@town + 1) else 1 }

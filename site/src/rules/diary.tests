@@ -8,8 +8,8 @@ fn played(votes: [(Side, Plea)]) -> List<Move> {
 }
 
 test "a save can't vote twice, or promise anything to someone who is outside" {
-  honest = played([(:right, :silence), (:left, :silence)])
-  forged: List<Move> = [
+  honest = Diary { moves: played([(:right, :silence), (:left, :silence)]) }.replay()
+  moves: List<Move> = [
     :go_on,
     :vote(:right, :silence),
     :vote(:left, :silence),
@@ -20,18 +20,17 @@ test "a save can't vote twice, or promise anything to someone who is outside" {
     :go_on,
   ]
 
-  expect Diary { moves: forged }.parade() == Diary { moves: honest }.parade()
-  expect Diary { moves: forged }.chapters() == Diary { moves: honest }.chapters()
-  expect Diary { moves: forged }.parade().dragon.members() == [:head, :guest(:luca)]
-  expect Diary { moves: forged }.has_refused_move()
-    and not Diary { moves: honest }.has_refused_move()
+  forged = Diary { moves }.replay()
+  expect forged.parade == honest.parade and forged.chapters == honest.chapters
+  expect forged.parade.dragon.members() == [:head, :guest(:luca)]
+  expect forged.has_refused_move and not honest.has_refused_move
 }
 
 test "the last chapter is the parade as it was before the vote that's on show" {
   before = Diary { moves: played([(:right, :silence)]) }
   counted = Diary { moves: before.moves + [Move.vote(:left, :promise(:luca))] }
-  expect counted.parade().dragon.guest(:luca)?.errand == Errand.promised
-  expect counted.chapters().last() == before.parade()
+  expect counted.replay().parade.dragon.guest(:luca)?.errand == Errand.promised
+  expect counted.replay().chapters.last() == before.replay().parade
 }
 
 test "the towns go round" {

@@ -84,8 +84,9 @@ test "an afternoon that's saved after any move reopens just as it was left" (
   for parade in states[1..] {
     diary.moves.push(last_move(parade))
     reopened = diary_in(json.encode(diary)) else panic("a save can be read")
-    expect reopened.parade() == parade and not reopened.has_refused_move()
+    replay = reopened.replay()
+    expect replay.parade == parade and not replay.has_refused_move
   }
 
-  expect diary.chapters() == states.filter(parade => parade.tally is none)
+  expect diary.replay().chapters == states.filter(parade => parade.tally is none)
 }

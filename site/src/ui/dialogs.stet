@@ -13,7 +13,7 @@ import ./words
 pub view WholeStory(on.close) {
   <Reader title="The story so far" on.close={on.close()}>
     <LenderSwitch/>
-    for i, chapter in game.diary.chapters() key i { <Passage paragraphs={passage(chapter)}/> }
+    for i, chapter in game.chapters key i { <Passage paragraphs={passage(chapter)}/> }
   </Reader>
 }
 

@@ -1,5 +1,8 @@
 import test_tabs { css, role }
-import ../player { call_vote, decide, open_page, reach_baths, reach_fireworks, reload, status, story, supporters, vote }
+import ../player {
+  call_vote, decide, open_page, reach_baths, reach_fireworks, reload, status, story, supporters,
+  vote,
+}
 
 with test_tabs
 
