@@ -2,6 +2,7 @@
 import ./by_laws { ByLaw }
 import ./dragon { Dragon, headcount }
 import ./events { Event }
+import ./parade { Parade }
 import ./people { Person }
 import ./promises { in_writing }
 
@@ -16,6 +17,13 @@ pub fn due_motion(dragon: Dragon, moved: [ByLaw]) -> ByLaw? {
   }
 
   ByLaw.all.first_where(by_law => not moved.has(by_law) and has_quorum(by_law, dragon))
+}
+
+// Gives the by-law that this recruit's folk could move with them inside, and not without.
+pub fn by_law_brought_by(recruit: Person, parade: Parade) -> ByLaw? {
+  has_fork_to_come = parade.block() < parade.town.forks.size
+  if not has_fork_to_come or headcount(parade.dragon, recruit.folk) != quorum - 1 { return none }
+  ByLaw.all.first_where(by_law => by_law.folk == recruit.folk and not parade.moved.has(by_law))
 }
 
 // Begins the by-law that has just been adopted, if any, and then lets those lapse that have too few

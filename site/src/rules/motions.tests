@@ -1,7 +1,6 @@
 import ./dragon { Errand }
 import ./events { Parting }
 import ./outcome { is_lost }
-import ./parade { Parade }
 import ./questions { Question }
 import ./walks { after_votes, random_walk, vote_and_go_on }
 
@@ -78,7 +77,7 @@ test "a recruit brings a by-law just if taking them in would make it due at a fo
       var with_them = copy parade.dragon
       with_them.admit(person)
       next = if parade.block() < 6 { due_motion(with_them, parade.moved) } else { none }
-      expect parade.by_law_brought_by(person) == next
+      expect by_law_brought_by(person, parade) == next
     }
   }
 }

@@ -1,4 +1,5 @@
 // How well the afternoon has gone.
+import ./forecast { minutes_to_spare, most_legs }
 import ./parade { Parade }
 import ./places { Place }
 import ./prospects { is_out_of_reach }
@@ -25,8 +26,8 @@ pub fn is_lost(lantern: Lantern, parade: Parade) -> Bool {
   claim result == is_out_of_reach(lantern, parade)
 
   match lantern {
-    :by_dusk => parade.minutes_to_spare() < 0
-    :tall_enough => parade.most_legs() < legs_to_reach_window
+    :by_dusk => minutes_to_spare(parade) < 0
+    :tall_enough => most_legs(parade) < legs_to_reach_window
     :good_neighbor => promises_broken(parade) > 0
   }
 }

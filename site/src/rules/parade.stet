@@ -2,9 +2,9 @@
 import json { Json }
 import ./aftermath { is_settled, settle }
 import ./by_laws { ByLaw, fork_under, minutes_under_sail, stop_under }
-import ./dragon { Dragon, Guest, Member, headcount }
+import ./dragon { Dragon, Guest, Member }
 import ./events { Event, news_has_three_parts }
-import ./motions { amend, due_motion, has_two_inside, promise_in_writing, quorum }
+import ./motions { amend, due_motion, has_two_inside, promise_in_writing }
 import ./obstacles { Obstacle }
 import ./outcome { Lantern }
 import ./people { Person }
@@ -75,35 +75,6 @@ pub fn Parade.news(self) -> [Event] { @events[@news_from..] }
 
 pub fn Parade.is_past_dusk(self) -> Bool { @minutes > minutes_until_dusk }
 
-// Gives the block of the next obstacle, which is also that of the next recruit.
-fn Parade.next_obstacle(self) -> Int {
-  if @step == :recruiting { @block() } else { @block() + 1 }
-}
-
-// Gives the legs that would reach the window if nobody else left.
-pub fn Parade.most_legs(self) -> Int { @dragon.legs().size + 2 * (block_count - @next_obstacle()) }
-
-// This is negative if even the quickest way would be late.
-pub fn Parade.minutes_to_spare(self) -> Int {
-  minutes_until_dusk - @minutes - @least_minutes_left()
-}
-
-// Gives the minutes to the window by the short roads, with no more stops and nobody else leaving.
-// Even with a recruit at each obstacle, the dragon may be too short for some.
-pub fn Parade.least_minutes_left(self) -> Int {
-  claim @minutes + result == earliest_arrival(self)
-
-  if @step == :arrived { return 0 }
-  roads = @town.forks[@block()..].sum(fork => min(fork.left.minutes, fork.right.minutes))
-  var legs = @dragon.legs().size, delays = 0
-  for block in @next_obstacle()..block_count {
-    legs += 2
-    delays += Obstacle.all[block].delay(legs)
-  }
-
-  roads + delays + minutes_from_last_block
-}
-
 pub fn Parade.question(self) -> Question? {
   // The adventure on offer is the one at the place that the dragon last turned to.
   claim if result is some(:adventure(stop)) { @route.last() == stop.place }
@@ -131,13 +102,6 @@ pub fn Parade.question(self) -> Question? {
     }
     :arrived => none
   }
-}
-
-// Gives the by-law that this recruit's folk could move with them inside, and not without.
-pub fn Parade.by_law_brought_by(self, recruit: Person) -> ByLaw? {
-  has_fork_to_come = @block() < @town.forks.size
-  if not has_fork_to_come or headcount(@dragon, recruit.folk) != quorum - 1 { return none }
-  ByLaw.all.first_where(by_law => by_law.folk == recruit.folk and not @moved.has(by_law))
 }
 
 // Returns false, and changes nothing, if the move can't be made now.

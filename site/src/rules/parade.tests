@@ -1,6 +1,6 @@
 import ./dragon { headcount }
 import ./outcome { votes_taken }
-import ./walks { can_light_all, end_of_walk, random_walk, rounds }
+import ./walks { can_light_all, end_of_walk, minutes_at, random_walk, rounds }
 
 test "every afternoon ends at the window, with a recruit from each block" (town: Int, seed: Int) {
   parade = end_of_walk(town, seed)
@@ -36,15 +36,6 @@ test "each block votes on its own bystanders, its own adventure, any motion, and
   expect not ended.play(:go_on) and not ended.play(:vote(:left, :silence))
 }
 
-// Gives the length of a stop that was voted for in one of these states.
-fn minutes_at(place: Place, states: [Parade]) -> Int {
-  asked = states.first_where(parade => parade.step == :stopping and parade.route.last() == place)
-  by_laws = (asked else panic("a stop is voted on")).by_laws
-  place.minutes
-    + (if by_laws.has(:sail) { 5 } else { 0 })
-    - (if by_laws.has(:no_speeches) { 10 } else { 0 })
-}
-
 test "the clock is the sum of the roads, the stops and the delays" (town: Int, seed: Int) {
   states = random_walk(town, seed)
   for parade in states {
@@ -59,33 +50,6 @@ test "the clock is the sum of the roads, the stops and the delays" (town: Int, s
     expect parade.events.count(event => event is :dusk_fell)
       == if parade.minutes > 150 { 1 } else { 0 }
   }
-}
-
-// Nothing is left at the window, so at each move the forecast is the time of the quickest way
-// there.
-test "the earliest arrival slips only by a long road, a stop or someone's leaving" (
-  town: Int,
-  seed: Int,
-) {
-  states = random_walk(town, seed)
-  for at, before in states[..states.size - 1] {
-    after = states[at + 1]
-    slip = after.minutes + after.least_minutes_left() - before.minutes - before.least_minutes_left()
-    news = after.events[before.events.size..]
-    dawdling = news.sum(event => match event {
-      :turned(road, _) => road.minutes - 10
-      :stopped_at(place) => minutes_at(place, states)
-      else => 0
-    })
-
-    if news.any(event => event is :parted(_, _)) {
-      expect slip >= dawdling
-    } else {
-      expect slip == dawdling
-    }
-  }
-
-  expect states.last()?.least_minutes_left() == 0
 }
 
 test "every promise is either kept or paid for with a pair of legs" (town: Int, seed: Int) {

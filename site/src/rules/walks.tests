@@ -1,9 +1,11 @@
 // Builds dragons and plays whole afternoons, for the tests of other files.
 import random
 import ./dragon { Dragon }
+import ./forecast { least_minutes_left }
 import ./outcome { Lantern, is_lit, promises_broken }
 import ./parade { Move, Parade, minutes_until_dusk }
 import ./people { Person }
+import ./places { Place }
 import ./questions { Question, Side }
 import ./town { Town }
 import ./voting { Plea, Tally, pleas, take_vote }
@@ -64,6 +66,15 @@ pub fn rounds(walk: [Parade]) -> List<Round> {
   })
 }
 
+// Gives the length of a stop that was voted for in one of these states.
+pub fn minutes_at(place: Place, states: [Parade]) -> Int {
+  asked = states.first_where(parade => parade.step == :stopping and parade.route.last() == place)
+  by_laws = (asked else panic("a stop is voted on")).by_laws
+  place.minutes
+    + (if by_laws.has(:sail) { 5 } else { 0 })
+    - (if by_laws.has(:no_speeches) { 10 } else { 0 })
+}
+
 // Gives the parade once the head has voted for these letters in turn, without a word.
 pub fn after_votes(town: Int, letters: Str) -> Parade {
   var parade = Parade(Town(town))
@@ -79,7 +90,7 @@ pub fn last_move(parade: Parade) -> Move {
 // Searches for a way to light every lantern, trying the first plea that carries each answer.
 pub fn can_light_all(parade: Parade) -> Bool {
   question = parade.question() else return Lantern.all.all(lantern => is_lit(lantern, parade))
-  is_too_late = parade.minutes + parade.least_minutes_left() > minutes_until_dusk
+  is_too_late = parade.minutes + least_minutes_left(parade) > minutes_until_dusk
   is_too_short = parade.events.count(event => event is :parted(_, _)) > 2
   if is_too_late or is_too_short or promises_broken(parade) > 0 { return false }
   for side in Side.all {

@@ -2,6 +2,7 @@
 import ../art/figures { color_of }
 import ../game
 import ../rules/aftermath { gets_off_under }
+import ../rules/motions { by_law_brought_by }
 import ../rules/people { Person }
 import ../rules/questions { Question, Side }
 import ../rules/town { block_of }
@@ -65,7 +66,7 @@ view Bystander(person: Person) {
     }
     if gets_off_under(game.parade.by_laws, person) { ", and gets off there." } else { "." }
   </span>
-  if game.parade.by_law_brought_by(person) is some(by_law) {
+  if by_law_brought_by(person, game.parade) is some(by_law) {
     <span class="motion">"Could move " <b>"“{by_law.title}”"</b></span>
   }
 }

@@ -1,5 +1,8 @@
 import test_tabs { BrowserTab, css, role }
-import ../player { call_vote, decide, fill_dragon, filling_votes, full_town, open_after, open_page, status, supporters, vote }
+import ../player {
+  call_vote, decide, fill_dragon, filling_votes, full_town, open_after, open_page, status,
+  supporters, vote,
+}
 import ../rules/parade { Parade }
 import ../rules/town { Town }
 import ../rules/voting { pleas }

@@ -1,5 +1,6 @@
 // The time, and how much of the afternoon is left to spend.
 import ../game
+import ../rules/forecast { minutes_to_spare }
 import ../rules/parade { minutes_until_dusk }
 
 const start_of_afternoon = 3 * 60 + 30
@@ -10,7 +11,7 @@ pub fn time_after(minutes: Int) -> Text {
 }
 
 pub view Time() {
-  live spare = game.parade.minutes_to_spare()
+  live spare = minutes_to_spare(game.parade)
 
   <p class="clock" class.late={@spare < 0}>
     <b>{time_after(game.parade.minutes)}</b>
