@@ -1,4 +1,5 @@
 import ./by_laws { stop_under }
+import ./dragon { Errand }
 import ./questions { Pair, Road, Side }
 import ./voting { Ballot }
 

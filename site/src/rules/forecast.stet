@@ -1,7 +1,7 @@
 // The best that the rest of the afternoon could bring, in minutes and in legs.
 import ./obstacles { Obstacle }
 import ./parade { Parade, minutes_from_last_block, minutes_until_dusk }
-import ./prospects { earliest_arrival }
+import ./specs/prospects { earliest_arrival }
 import ./town { block_count }
 
 // Gives the legs that would reach the window if nobody else left.

@@ -4,7 +4,7 @@ import ./dragon { Dragon, headcount }
 import ./events { Event }
 import ./parade { Parade }
 import ./people { Person }
-import ./promises { in_writing }
+import ./specs/promises { in_writing }
 
 // It takes this many of a folk to move their by-law, and to keep it standing.
 pub const quorum = 2

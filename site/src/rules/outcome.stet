@@ -2,7 +2,7 @@
 import ./forecast { minutes_to_spare, most_legs }
 import ./parade { Parade }
 import ./places { Place }
-import ./prospects { is_out_of_reach }
+import ./specs/prospects { is_out_of_reach }
 
 pub const legs_to_reach_window = 12
 pub const errands_for_lantern = 3

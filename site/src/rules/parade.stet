@@ -1,6 +1,6 @@
 // One afternoon's journey, from the doorstep to Grandmother's window.
 import json { Json }
-import ./aftermath { is_settled, settle }
+import ./aftermath { settle }
 import ./by_laws { ByLaw, fork_under, minutes_under_sail, stop_under }
 import ./dragon { Dragon, Guest, Member }
 import ./events { Event, news_has_three_parts }
@@ -9,9 +9,11 @@ import ./obstacles { Obstacle }
 import ./outcome { Lantern }
 import ./people { Person }
 import ./places { Place }
-import ./promises { in_writing, is_honored }
-import ./prospects { earliest_arrival, is_out_of_reach, most_members }
 import ./questions { Question, Road, Side, Stop }
+import ./specs/deeds { is_amended, minutes_for, obeys, recruit_for, stops_at, takes_in }
+import ./specs/fates { is_settled, writing_comes_last }
+import ./specs/promises { is_held, is_honored }
+import ./specs/prospects { arrival_only_slips, earliest_arrival, is_out_of_reach, most_members }
 import ./town { Town, block_count }
 import ./voting { Plea, Tally, pleas, take_vote }
 
@@ -152,7 +154,7 @@ pub fn Parade.play(edit self, move: Move) -> Bool {
   }
 
   claim if result and move is :vote(side, :promise(person)) {
-    promises.is_held(@dragon, person)
+    is_held(@dragon, person)
       and @tally is some(count)
       and count.ballots.any(ballot => ballot.voter == :guest(person) and ballot.side == side)
   }
@@ -220,60 +222,6 @@ pub fn Parade.play(edit self, move: Move) -> Bool {
   }
 
   true
-}
-
-// The dragon does what has won a vote, and nothing that hasn't.
-spec fn obeys(before: Parade, after: Parade, question: Question, winner: Side) -> Bool {
-  takes_in(before.dragon, after.dragon, recruit_for(question, winner), after.by_laws)
-    and (every place: Place {
-      after.news().has(:stopped_at(place)) == stops_at(place, question, winner)
-    })
-    and after.minutes
-      == before.minutes
-        + minutes_for(before, question, winner)
-        + (if after.step == :arrived { 10 } else { 0 })
-    and (question is :turn(_) or after.route == before.route)
-}
-
-spec fn is_amended(before: Parade, after: Parade, question: Question, winner: Side) -> Bool {
-  every by_law: ByLaw {
-    is_moved = question == :motion(by_law)
-    is_voted_in = before.by_laws.has(by_law) or (is_moved and winner == :left)
-    after.moved.has(by_law) == (before.moved.has(by_law) or is_moved)
-      and after.by_laws.has(by_law) == (is_voted_in and has_two_inside(by_law, after.dragon))
-  }
-}
-
-spec fn stops_at(place: Place, question: Question, winner: Side) -> Bool {
-  question is :adventure(stop) and stop.place == place and winner == :left
-}
-
-spec fn recruit_for(question: Question, winner: Side) -> Person? {
-  if question is :recruit(bystanders) { bystanders.on(winner) } else { none }
-}
-
-// Nobody gets in but the recruit, who starts out with no lost votes, and no promise but the
-// lawyers'.
-spec fn takes_in(before: Dragon, after: Dragon, recruit: Person?, by_laws: [ByLaw]) -> Bool {
-  every person: Person {
-    before.has(:guest(person))
-      or after.guest(person)
-        == if recruit == person { in_writing(Guest { person }, by_laws) } else { none }
-  }
-}
-
-// An obstacle is tackled with the recruit's legs, and with those of anyone who is about to leave.
-spec fn minutes_for(before: Parade, question: Question, winner: Side) -> Int {
-  match question {
-    :recruit(bystanders) => {
-      members = before.dragon.size()
-        + if before.dragon.has(:guest(bystanders.on(winner))) { 0 } else { 1 }
-      10 * max(before.obstacle().legs / 2 - members, 0)
-    }
-    :turn(roads) => roads.on(winner).minutes
-    :adventure(stop) => if winner == :left { stop.minutes } else { 0 }
-    :motion(_) => 0
-  }
 }
 
 fn make_promise(edit dragon: Dragon, person: Person) {
@@ -356,7 +304,7 @@ fn Parade.carry_out(edit self, question: Question, tally: Tally) {
   if @is_past_dusk() and not was_past_dusk { @events.push(:dusk_fell) }
   @events.push(next)
   proof news_has_three_parts(@news(), deeds, fates, @news()[deeds.size + fates.size..])
-  proof aftermath.writing_comes_last(
+  proof writing_comes_last(
     old @dragon,
     stayers,
     @dragon,
@@ -366,7 +314,7 @@ fn Parade.carry_out(edit self, question: Question, tally: Tally) {
     old @by_laws,
     @by_laws,
   )
-  proof prospects.arrival_only_slips(old self, self)
+  proof arrival_only_slips(old self, self)
 }
 
 fn Parade.recruit(edit self, person: Person) {

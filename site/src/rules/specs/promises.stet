@@ -1,10 +1,10 @@
 // What a promise means, for the claims of `Parade.play`. None of this is built into the page.
-import ./by_laws { ByLaw }
-import ./dragon { Dragon, Errand, Guest }
-import ./events { Event }
-import ./people { Person }
-import ./questions { Question }
-import ./voting { Tally }
+import ../by_laws { ByLaw }
+import ../dragon { Dragon, Errand, Guest }
+import ../events { Event }
+import ../people { Person }
+import ../questions { Question }
+import ../voting { Tally }
 
 pub spec fn is_held(dragon: Dragon, person: Person) -> Bool {
   dragon.guest(person) is some(guest) and guest.errand == :promised

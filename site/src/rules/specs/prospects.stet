@@ -1,8 +1,8 @@
 // What it means for a lantern to be lost, for the claims. None of this is built into the page.
-import ./obstacles { Obstacle }
-import ./outcome { Lantern }
-import ./parade { Parade }
-import ./questions { Pair, Road }
+import ../obstacles { Obstacle }
+import ../outcome { Lantern }
+import ../parade { Parade }
+import ../questions { Pair, Road }
 
 pub spec fn is_out_of_reach(lantern: Lantern, parade: Parade) -> Bool {
   match lantern {
