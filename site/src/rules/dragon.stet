@@ -120,26 +120,3 @@ pub fn Dragon.update(edit self, changed: Guest) {
   position = @guests.find_where(guest => guest.person == changed.person) else return
   @guests[position] = changed
 }
-
-// Promises every errand that's still wanted on the way, and returns whose they are.
-pub fn Dragon.promise_every_errand(edit self) -> List<Person> {
-  claim @size() == old @size()
-  claim every folk: Folk { headcount(self, folk) == headcount(old self, folk) }
-  claim every person: Person {
-    @guest(person) == match old @guest(person) {
-      some(guest) if guest.is_hopeful() => some(Guest { ..guest, errand: :promised })
-      unchanged => unchanged
-    }
-  }
-
-  hopefuls = @guests.filter(guest => guest.is_hopeful()).map(guest => guest.person)
-  @guests = @guests.map(guest => if guest.is_hopeful() {
-    Guest { ..guest, errand: :promised }
-  } else {
-    guest
-  })
-
-  hopefuls
-}
-
-fn Guest.is_hopeful(self) -> Bool { @errand == :wanted and @person.errand is not none }

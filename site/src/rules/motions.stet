@@ -1,10 +1,9 @@
-// When a by-law is moved, begins and lapses, and the promises that the lawyers' one makes.
+// When a by-law is moved, begins and lapses.
 import ./by_laws { ByLaw }
 import ./dragon { Dragon, headcount }
 import ./events { Event }
 import ./parade { Parade }
 import ./people { Person }
-import ./specs/promises { in_writing }
 
 // It takes this many of a folk to move their by-law, and to keep it standing.
 pub const quorum = 2
@@ -45,24 +44,6 @@ pub fn amend(edit by_laws: List<ByLaw>, adopted: ByLaw?, dragon: Dragon) -> List
   }
 
   lapsed.map(by_law => Event.lapsed(by_law))
-}
-
-// Makes the lawyers' promises if their by-law stands, and returns what there is to tell about that.
-pub fn promise_in_writing(edit dragon: Dragon, by_laws: [ByLaw]) -> List<Event> {
-  claim every person: Person {
-    dragon.guest(person) == in_writing(old dragon.guest(person), by_laws)
-  }
-
-  claim dragon.size() == old dragon.size()
-  claim every by_law: ByLaw {
-    has_two_inside(by_law, dragon) == has_two_inside(by_law, old dragon)
-  }
-
-  claim every event in result { event is :promised_in_writing(_) }
-
-  if not by_laws.has(:in_writing) { return [] }
-  promised = dragon.promise_every_errand()
-  if promised.is_empty() { [] } else { [:promised_in_writing(promised)] }
 }
 
 fn has_quorum(by_law: ByLaw, dragon: Dragon) -> Bool {

@@ -4,15 +4,16 @@ import ./aftermath { settle }
 import ./by_laws { ByLaw, fork_under, minutes_under_sail, stop_under }
 import ./dragon { Dragon, Guest, Member }
 import ./events { Event, news_has_three_parts }
-import ./motions { amend, due_motion, has_two_inside, promise_in_writing }
+import ./motions { amend, due_motion, has_two_inside }
 import ./obstacles { Obstacle }
 import ./outcome { Lantern }
 import ./people { Person }
 import ./places { Place }
+import ./promises { make_promise, promise_in_writing }
 import ./questions { Question, Road, Side, Stop }
 import ./specs/deeds { is_amended, minutes_for, obeys, recruit_for, stops_at, takes_in }
 import ./specs/fates { is_settled, writing_comes_last }
-import ./specs/promises { is_held, is_honored }
+import ./specs/honor { is_held, is_honored }
 import ./specs/prospects { arrival_only_slips, earliest_arrival, is_out_of_reach, most_members }
 import ./town { Town, block_count }
 import ./voting { Plea, Tally, pleas, take_vote }
@@ -222,15 +223,6 @@ pub fn Parade.play(edit self, move: Move) -> Bool {
   }
 
   true
-}
-
-fn make_promise(edit dragon: Dragon, person: Person) {
-  claim every by_law: ByLaw {
-    has_two_inside(by_law, dragon) == has_two_inside(by_law, old dragon)
-  }
-
-  guest = dragon.guest(person) else panic("a promise is only offered to someone inside")
-  dragon.update(Guest { ..guest, errand: :promised })
 }
 
 fn Parade.carry_out(edit self, question: Question, tally: Tally) {

@@ -7,7 +7,7 @@ import ../parade { Parade }
 import ../people { Person }
 import ../places { Place }
 import ../questions { Question, Side }
-import ./promises { in_writing }
+import ./honor { in_writing }
 
 // The dragon does what has won a vote, and nothing that hasn't.
 pub spec fn obeys(before: Parade, after: Parade, question: Question, winner: Side) -> Bool {

@@ -5,7 +5,7 @@ import ../events { Event, Parting }
 import ../people { Person }
 import ../questions { Question }
 import ../voting { Tally }
-import ./promises { errand_in_writing, in_writing, is_held, is_honored }
+import ./honor { errand_in_writing, in_writing, is_held, is_honored }
 
 // An errand is run if the dragon stops there, and missed if it's ruled out. Until then it stays as
 // it was, promised or not.
