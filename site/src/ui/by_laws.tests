@@ -1,5 +1,8 @@
 import test_tabs { BrowserTab, css, role, wait }
-import ../player { answers, call_vote, filling_votes, full_town, inside, open_after, reload, standing, status, story, supporters, time, vote, warnings_in }
+import ../player {
+  answers, call_vote, filling_votes, full_town, inside, open_after, reload, standing, status, story,
+  supporters, time, vote, warnings_in,
+}
 
 with test_tabs
 

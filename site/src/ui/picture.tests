@@ -4,7 +4,10 @@ import ../art/costume { spine }
 import ../art/figures { skin_of }
 import ../art/stage { Stage, spacing }
 import ../art/street { sidewalk }
-import ../player { call_vote, decide, fill_dragon, filling_votes, full_town, open_after, open_page, reach_baths, reach_fireworks, vote }
+import ../player {
+  call_vote, decide, fill_dragon, filling_votes, full_town, open_after, open_page, reach_baths,
+  reach_fireworks, vote,
+}
 import ../rules/by_laws { ByLaw }
 import ../rules/walks { after_votes }
 

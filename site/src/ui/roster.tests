@@ -1,5 +1,8 @@
 import test_tabs { css }
-import ../player { answers, call_vote, decide, fill_dragon, inside, open_after, open_page, reach_baths, reload, standing, story, vote, warnings_in }
+import ../player {
+  answers, call_vote, decide, fill_dragon, inside, open_after, open_page, reach_baths, reload,
+  standing, story, vote, warnings_in,
+}
 
 with test_tabs
 

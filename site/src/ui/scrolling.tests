@@ -1,5 +1,7 @@
 import test_tabs { BrowserTab, css, role, wait }
-import ../player { call_vote, card, filling_votes, full_town, open_after, open_on_touch_screen, status }
+import ../player {
+  call_vote, card, filling_votes, full_town, open_after, open_on_touch_screen, status,
+}
 import ../rules/walks { random_walk }
 
 with test_tabs
