@@ -4,7 +4,9 @@ import ./dragon { Dragon, Guest }
 import ./events { Event, Parting }
 import ./people { Person }
 import ./questions { Question, Side }
-import ./specs/fates { errand_after, is_settled, is_told, losses_after, parting_after }
+import ./specs/fates {
+  Vote, errand_after, is_settled, is_told, is_untouched, losses_after, parting_after,
+}
 import ./voting { Tally }
 
 // A guest who loses this many votes in a row leaves, unless a promise holds them or the last of
@@ -85,80 +87,66 @@ pub fn settle(
   tally: Tally,
   by_laws: [ByLaw],
 ) -> List<Event> {
-  claim every person: Person {
-    is_settled(
-      person,
-      old dragon.guest(person),
-      dragon.guest(person),
-      result,
-      question,
-      tally,
-      by_laws,
-      [],
-    )
-  }
-
+  spec vote = Vote { question, tally, by_laws }
+  claim every person: Person { is_settled(person, old dragon, dragon, vote, result) }
   claim every event in result { event is :ran_errand(_) | :parted(_, _) }
   claim dragon.size() <= old dragon.size()
 
-  spec at_first = dragon
   var events = List<Event>()
   voters = dragon.guests.filter(guest => tally.ballot_of(:guest(guest.person)) is not none)
-  for at, before in voters {
+  for at, voter in voters {
     invariant every person: Person {
-      if voters[..at].any(voter => voter.person == person) {
-        is_settled(
-          person,
-          at_first.guest(person),
-          dragon.guest(person),
-          events,
-          question,
-          tally,
-          by_laws,
-          [],
-        )
+      if voters[..at].any(earlier => earlier.person == person) {
+        is_settled(person, old dragon, dragon, vote, events)
       } else {
-        dragon.guest(person) == at_first.guest(person) and is_told(person, false, none, events)
+        is_untouched(person, old dragon, dragon, events)
       }
     }
 
-    prove voters.count(voter => voter.person == before.person) <= 1
-    prove not voters[..at].any(voter => voter.person == before.person)
-    prove dragon.guest(before.person) == before and is_told(before.person, false, none, events)
-    spec told = events
-    Fate { guest, parting } = fate(before, question, tally, by_laws)
-    dragon.update(guest)
-    if guest.errand == :done and before.errand != :done { events.push(:ran_errand(guest.person)) }
-    prove is_told(before.person, guest.errand == :done and before.errand != :done, none, events)
-    if parting is some(why) {
-      dragon.let_out(guest.person)
-      events.push(:parted(guest.person, why))
-    }
-
-    prove is_told(before.person, guest.errand == :done and before.errand != :done, parting, events)
-    prove is_settled(
-      before.person,
-      before,
-      dragon.guest(before.person),
-      events,
-      question,
-      tally,
-      by_laws,
-      [],
-    )
-    prove every person: Person {
-      person == before.person
-        or events.count(event => event is :ran_errand(who) and who == person)
-          == told.count(event => event is :ran_errand(who) and who == person)
-    }
-
-    prove every person: Person {
-      every why: Parting {
-        person == before.person
-          or events.has(:parted(person, why)) == told.has(:parted(person, why))
-      }
-    }
+    prove voters.count(other => other.person == voter.person) <= 1
+    prove not voters[..at].any(earlier => earlier.person == voter.person)
+    meet_fate(edit dragon, edit events, voter, fate(voter, question, tally, by_laws))
   }
 
   events
+}
+
+// The claims are what the loop of `settle` needs to know about one guest's turn.
+fn meet_fate(edit dragon: Dragon, edit events: List<Event>, before: Guest, outcome: Fate) {
+  proved require dragon.guest(before.person) == before and outcome.guest.person == before.person
+  proved require is_told(before.person, false, none, events)
+  spec has_run_errand = outcome.guest.errand == :done and before.errand != :done
+  claim dragon.guest(before.person)
+    == if outcome.parting is none { some(outcome.guest) } else { none }
+  claim is_told(before.person, has_run_errand, outcome.parting, events)
+  claim dragon.size() <= old dragon.size()
+  claim every event in events {
+    (old events).has(event) or event is :ran_errand(_) | :parted(_, _)
+  }
+
+  // Nothing changes for anyone else.
+  claim every other: Person {
+    other == before.person or dragon.guest(other) == old dragon.guest(other)
+  }
+
+  claim every other: Person {
+    other == before.person
+      or events.count(event => event is :ran_errand(who) and who == other)
+        == (old events).count(event => event is :ran_errand(who) and who == other)
+  }
+
+  claim every other: Person {
+    every why: Parting {
+      other == before.person
+        or events.has(:parted(other, why)) == (old events).has(:parted(other, why))
+    }
+  }
+
+  Fate { guest, parting } = outcome
+  dragon.update(guest)
+  if guest.errand == :done and before.errand != :done { events.push(:ran_errand(guest.person)) }
+  if parting is some(why) {
+    dragon.let_out(guest.person)
+    events.push(:parted(guest.person, why))
+  }
 }

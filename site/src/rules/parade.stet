@@ -10,9 +10,9 @@ import ./outcome { Lantern }
 import ./people { Person }
 import ./places { Place }
 import ./promises { make_promise, promise_in_writing }
-import ./questions { Question, Road, Side, Stop }
-import ./specs/deeds { is_amended, minutes_for, obeys, recruit_for, stops_at, takes_in }
-import ./specs/fates { is_settled, writing_comes_last }
+import ./questions { Question, Side }
+import ./specs/deeds { is_amended, minutes_for, newcomer, obeys, stops_at }
+import ./specs/fates { Vote, meets_fates, writing_comes_last }
 import ./specs/honor { is_held, is_honored }
 import ./specs/prospects { arrival_only_slips, earliest_arrival, is_out_of_reach, most_members }
 import ./town { Town, block_count }
@@ -169,20 +169,8 @@ pub fn Parade.play(edit self, move: Move) -> Bool {
 
   // Everyone who voted meets their fate, so nobody leaves without a reason that's told.
   claim if result and old @tally is some(count) and old @question() is some(asked) {
-    every person: Person {
-      if old @dragon.guest(person) is some(guest) {
-        is_settled(
-          person,
-          guest,
-          @dragon.guest(person),
-          @news(),
-          asked,
-          count,
-          old @by_laws,
-          @by_laws,
-        )
-      }
-    }
+    vote = Vote { question: asked, tally: count, by_laws: old @by_laws }
+    meets_fates(old @dragon, @dragon, vote, @news(), @by_laws)
   }
 
   // A by-law begins just when its motion wins, and stands for just as long as two of its folk are
@@ -225,6 +213,8 @@ pub fn Parade.play(edit self, move: Move) -> Bool {
   true
 }
 
+// The order matters. Whatever comes of a vote follows the by-laws that stood when it was called.
+// Then by-laws begin and lapse, and only then are the lawyers' promises made.
 fn Parade.carry_out(edit self, question: Question, tally: Tally) {
   // These are the claims that `play` makes about going on.
   proved require @tally is none and @step != :arrived and @question() == question
@@ -241,97 +231,90 @@ fn Parade.carry_out(edit self, question: Question, tally: Tally) {
   claim obeys(old self, self, question, tally.winner())
   claim is_amended(old self, self, question, tally.winner())
   claim identical(@events, old @events + @news())
-  claim every person: Person {
-    if old @dragon.guest(person) is some(guest) {
-      is_settled(
-        person,
-        guest,
-        @dragon.guest(person),
-        @news(),
-        question,
-        tally,
-        old @by_laws,
-        @by_laws,
-      )
-    }
-  }
+  spec vote = Vote { question, tally, by_laws: old @by_laws }
+  claim meets_fates(old @dragon, @dragon, vote, @news(), @by_laws)
 
   was_past_dusk = @is_past_dusk()
+  winner = tally.winner()
+  deeds = @act(question, winner)
+  fates = settle(edit @dragon, question, tally, @by_laws)
+  spec stayers = @dragon
+  lapses = amend(edit @by_laws, question.adopts(winner), @dragon)
+  promises = promise_in_writing(edit @dragon, @by_laws)
+  next = @advance(has_turned: question is :turn(_))
+
+  spec parts = ([Event.voted(tally)] + deeds, fates)
   @news_from = @events.size
   @events.push(:voted(tally))
-  match question {
-    :recruit(bystanders) => @recruit(bystanders.on(tally.winner()))
-    :adventure(stop) => if tally.winner() == :left {
-      @stop_at(stop)
-    } else {
-      @events.push(:passed_by(stop.place))
-    }
-    :turn(roads) => @take_road(roads.on(tally.winner()))
-    :motion(by_law) => {
-      @moved.push(by_law)
-      @events.push(if tally.winner() == :left { :adopted(by_law) } else { :rejected(by_law) })
-    }
-  }
-
-  spec deeds = @news()
-
-  // Taking these five in turn keeps the proof quick.
-  prove every event in deeds { event is not :ran_errand(_) | :parted(_, _) }
-  prove @minutes == old @minutes + minutes_for(old self, question, tally.winner())
-  prove every place: Place {
-    deeds.has(:stopped_at(place)) == stops_at(place, question, tally.winner())
-  }
-
-  prove takes_in(old @dragon, @dragon, recruit_for(question, tally.winner()), [])
-  prove @dragon.size() <= old @dragon.size() + if question is :recruit(_) { 1 } else { 0 }
-  settled = settle(edit @dragon, question, tally, @by_laws)
-  spec fates = settled
-  @events.append(settled)
-  spec stayers = @dragon
-  prove takes_in(old @dragon, stayers, recruit_for(question, tally.winner()), [])
-  @events.append(amend(edit @by_laws, question.adopts(tally.winner()), @dragon))
-  @events.append(promise_in_writing(edit @dragon, @by_laws))
-  prove takes_in(old @dragon, @dragon, recruit_for(question, tally.winner()), @by_laws)
-  next = @advance(has_turned: question is :turn(_))
+  @events.append(deeds)
+  @events.append(fates)
+  @events.append(lapses)
+  @events.append(promises)
   if @is_past_dusk() and not was_past_dusk { @events.push(:dusk_fell) }
   @events.push(next)
-  proof news_has_three_parts(@news(), deeds, fates, @news()[deeds.size + fates.size..])
-  proof writing_comes_last(
-    old @dragon,
-    stayers,
-    @dragon,
-    @news(),
-    question,
-    tally,
-    old @by_laws,
-    @by_laws,
-  )
+
+  proof news_has_three_parts(@news(), parts.0, parts.1, @news()[parts.0.size + parts.1.size..])
+  proof writing_comes_last(old @dragon, stayers, @dragon, vote, @news(), @by_laws)
   proof arrival_only_slips(old self, self)
 }
 
-fn Parade.recruit(edit self, person: Person) {
-  proved require @tally is none
+// Does what has won the vote, and returns what there is to tell about that.
+fn Parade.act(edit self, question: Question, winner: Side) -> List<Event> {
+  proved require @tally is none and @question() == question
+  claim identical(self, Parade {
+    ..old self,
+    dragon: @dragon,
+    minutes: @minutes,
+    route: @route,
+    moved: @moved,
+  })
 
-  @dragon.admit(person)
-  @events.push(:joined(person, is_only_guest: @dragon.size() == 2))
+  claim @route
+    == if question is :turn(roads) { old @route + [roads.on(winner).to] } else { old @route }
+  claim every by_law: ByLaw {
+    @moved.has(by_law) == (old @moved.has(by_law) or question == :motion(by_law))
+  }
+
+  claim every event in result { event is not :ran_errand(_) | :parted(_, _) }
+  claim every place: Place {
+    result.has(:stopped_at(place)) == stops_at(place, question, winner)
+  }
+
+  claim @minutes == old @minutes + minutes_for(old self, question, winner)
+  claim @dragon.size() <= old @dragon.size() + if question is :recruit(_) { 1 } else { 0 }
+  claim every person: Person {
+    @dragon.guest(person) == (old @dragon.guest(person) else newcomer(person, question, winner))
+  }
+
+  match question {
+    :recruit(bystanders) => {
+      person = bystanders.on(winner)
+      @dragon.admit(person)
+      joining: Event = :joined(person, is_only_guest: @dragon.size() == 2)
+      [joining, @tackle_obstacle()]
+    }
+    :adventure(stop) if winner == :left => {
+      @minutes += stop.minutes
+      [:stopped_at(stop.place)]
+    }
+    :adventure(stop) => [:passed_by(stop.place)]
+    :turn(roads) => {
+      road = roads.on(winner)
+      @minutes += road.minutes
+      @route.push(road.to)
+      [:turned(road, is_under_sail: @by_laws.has(:sail))]
+    }
+    :motion(by_law) => {
+      @moved.push(by_law)
+      [if winner == :left { :adopted(by_law) } else { :rejected(by_law) }]
+    }
+  }
+}
+
+fn Parade.tackle_obstacle(edit self) -> Event {
   delay = @obstacle().delay(@dragon.legs().size)
   @minutes += delay
-  @events.push(
-    if delay == 0 { :cleared(@obstacle()) } else { :delayed(@obstacle(), minutes: delay) }
-  )
-}
-
-fn Parade.stop_at(edit self, stop: Stop) {
-  @minutes += stop.minutes
-  @events.push(:stopped_at(stop.place))
-}
-
-fn Parade.take_road(edit self, road: Road) {
-  proved require @route.size < @town.forks.size
-
-  @minutes += road.minutes
-  @route.push(road.to)
-  @events.push(:turned(road, is_under_sail: @by_laws.has(:sail)))
+  if delay == 0 { :cleared(@obstacle()) } else { :delayed(@obstacle(), minutes: delay) }
 }
 
 // Moves on to the next step, and returns what the dragon finds there.

@@ -1,7 +1,7 @@
 // What it means for the dragon to do as it has voted, for the claims of `Parade.play`. None of this
 // is built into the page.
 import ../by_laws { ByLaw }
-import ../dragon { Dragon, Guest }
+import ../dragon { Guest }
 import ../motions { has_two_inside }
 import ../parade { Parade }
 import ../people { Person }
@@ -11,7 +11,7 @@ import ./honor { in_writing }
 
 // The dragon does what has won a vote, and nothing that hasn't.
 pub spec fn obeys(before: Parade, after: Parade, question: Question, winner: Side) -> Bool {
-  takes_in(before.dragon, after.dragon, recruit_for(question, winner), after.by_laws)
+  takes_in(before, after, question, winner)
     and (every place: Place {
       after.news().has(:stopped_at(place)) == stops_at(place, question, winner)
     })
@@ -35,17 +35,20 @@ pub spec fn stops_at(place: Place, question: Question, winner: Side) -> Bool {
   question is :adventure(stop) and stop.place == place and winner == :left
 }
 
-pub spec fn recruit_for(question: Question, winner: Side) -> Person? {
-  if question is :recruit(bystanders) { bystanders.on(winner) } else { none }
+// Nobody gets in but the recruit, who has no promise but the lawyers'.
+pub spec fn takes_in(before: Parade, after: Parade, question: Question, winner: Side) -> Bool {
+  every person: Person {
+    before.dragon.has(:guest(person))
+      or after.dragon.guest(person) == in_writing(newcomer(person, question, winner), after.by_laws)
+  }
 }
 
-// Nobody gets in but the recruit, who starts out with no lost votes, and no promise but the
-// lawyers'.
-pub spec fn takes_in(before: Dragon, after: Dragon, recruit: Person?, by_laws: [ByLaw]) -> Bool {
-  every person: Person {
-    before.has(:guest(person))
-      or after.guest(person)
-        == if recruit == person { in_writing(Guest { person }, by_laws) } else { none }
+// A recruit starts out with no lost votes. This gives none for anyone else.
+pub spec fn newcomer(person: Person, question: Question, winner: Side) -> Guest? {
+  if question is :recruit(bystanders) and bystanders.on(winner) == person {
+    Guest { person }
+  } else {
+    none
   }
 }
 

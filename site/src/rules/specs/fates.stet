@@ -7,6 +7,9 @@ import ../questions { Question }
 import ../voting { Tally }
 import ./honor { errand_in_writing, in_writing, is_held, is_honored }
 
+// A vote that has been counted, with the by-laws that stood when it was called.
+pub spec data Vote { question: Question, tally: Tally, by_laws: [ByLaw] }
+
 // An errand is run if the dragon stops there, and missed if it's ruled out. Until then it stays as
 // it was, promised or not.
 pub spec fn errand_after(guest: Guest, question: Question, tally: Tally) -> Errand {
@@ -52,30 +55,14 @@ pub spec fn parting_after(
   }
 }
 
-// Someone who voted is inside afterward just if their fate has no parting, and the events tell that
-// fate. Nothing happens to anyone else. Their fate follows `by_laws`, and then the lawyers'
-// promises follow `by_laws_after`.
-pub spec fn is_settled(
-  person: Person,
-  before: Guest?,
-  after: Guest?,
-  events: [Event],
-  question: Question,
-  tally: Tally,
-  by_laws: [ByLaw],
-  by_laws_after: [ByLaw],
-) -> Bool {
-  if before is some(guest) and tally.ballot_of(:guest(person)) is not none {
-    parting = parting_after(guest, question, tally, by_laws)
-    is_told(person, runs_errand(guest, question, tally), parting, events) and match after {
-      none => parting is not none
-      some(stayer) => parting is none
-        and stayer.errand
-          == errand_in_writing(person, errand_after(guest, question, tally), by_laws_after)
-        and stayer.losses == losses_after(guest, question, tally)
-    }
-  } else {
-    after == before and is_told(person, false, none, events)
+// A guest is still inside just if their fate has no parting, and then has their lost votes counted.
+// The events tell that fate. This leaves out their errand, which the lawyers may go on to promise.
+spec fn has_met_fate(guest: Guest, after: Guest?, vote: Vote, events: [Event]) -> Bool {
+  Vote { question, tally, by_laws } = vote
+  parting = parting_after(guest, question, tally, by_laws)
+  is_told(guest.person, runs_errand(guest, question, tally), parting, events) and match after {
+    none => parting is not none
+    some(stayer) => parting is none and stayer.losses == losses_after(guest, question, tally)
   }
 }
 
@@ -90,19 +77,59 @@ pub spec fn is_told(
     and every why: Parting { events.has(:parted(person, why)) == (parting == why) }
 }
 
+// Someone who voted has met their fate, and the events tell it. Nothing happens to anyone else.
+pub spec fn is_settled(
+  person: Person,
+  before: Dragon,
+  after: Dragon,
+  vote: Vote,
+  events: [Event],
+) -> Bool {
+  if before.guest(person) is some(guest) and vote.tally.ballot_of(:guest(person)) is not none {
+    has_met_fate(guest, after.guest(person), vote, events)
+      and if after.guest(person) is some(stayer) {
+        stayer.errand == errand_after(guest, vote.question, vote.tally)
+      }
+  } else {
+    is_untouched(person, before, after, events)
+  }
+}
+
+pub spec fn is_untouched(person: Person, before: Dragon, after: Dragon, events: [Event]) -> Bool {
+  after.guest(person) == before.guest(person) and is_told(person, false, none, events)
+}
+
+// Everyone who was inside has met their fate, and then has any promise that the lawyers owe them.
+pub spec fn meets_fates(
+  before: Dragon,
+  after: Dragon,
+  vote: Vote,
+  events: [Event],
+  by_laws_after: [ByLaw],
+) -> Bool {
+  every person: Person {
+    if before.guest(person) is some(guest) {
+      errand = errand_after(guest, vote.question, vote.tally)
+      has_met_fate(guest, after.guest(person), vote, events)
+        and if after.guest(person) is some(stayer) {
+          stayer.errand == errand_in_writing(person, errand, by_laws_after)
+        }
+    }
+  }
+}
+
 // The lawyers' promises change nothing else about anyone's fate, so every promise is still honored.
+// `stayers` is the dragon just before they're made.
 pub proof fn writing_comes_last(
   before: Dragon,
   stayers: Dragon,
   after: Dragon,
+  vote: Vote,
   events: [Event],
-  question: Question,
-  tally: Tally,
-  by_laws: [ByLaw],
   by_laws_after: [ByLaw],
 ) {
   require every person: Person {
-    (tally.ballot_of(:guest(person)) is not none) == before.has(:guest(person))
+    (vote.tally.ballot_of(:guest(person)) is not none) == before.has(:guest(person))
   }
 
   require every person: Person {
@@ -110,29 +137,15 @@ pub proof fn writing_comes_last(
   }
 
   require every person: Person {
-    if before.guest(person) is some(guest) {
-      is_settled(person, guest, stayers.guest(person), events, question, tally, by_laws, [])
+    if before.has(:guest(person)) {
+      is_settled(person, before, stayers, vote, events)
     } else {
       not events.has(:parted(person, :promise_broken)) and not is_held(stayers, person)
     }
   }
 
+  claim meets_fates(before, after, vote, events, by_laws_after)
   claim every person: Person {
-    if before.guest(person) is some(guest) {
-      is_settled(
-        person,
-        guest,
-        after.guest(person),
-        events,
-        question,
-        tally,
-        by_laws,
-        by_laws_after,
-      )
-    }
-  }
-
-  claim every person: Person {
-    is_honored(person, before, after, events, question, tally, by_laws_after)
+    is_honored(person, before, after, events, vote.question, vote.tally, by_laws_after)
   }
 }

@@ -22,7 +22,7 @@ pub spec fn in_writing(guest: Guest?, by_laws: [ByLaw]) -> Guest? {
 }
 
 // Says what becomes of someone's promise as the dragon acts on a count. Only the lawyers can make a
-// new one then, and `is_settled` and `takes_in` say to whom.
+// new one then, and `meets_fates` and `takes_in` say to whom.
 pub spec fn is_honored(
   person: Person,
   before: Dragon,
