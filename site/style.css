@@ -1,4 +1,5 @@
 @import "stet/look";
+@import "./scrolling.css";
 
 @palette { color: #c4301f; gray: warm }
 
@@ -19,16 +20,7 @@ h1, h2, h3 { font-family: var(--serif) }
 
 canvas { display: block; width: 100% }
 
-/* On a wide screen the masthead floats in the sky. */
-.masthead {
-  position: absolute;
-  inset: 0 0 auto;
-  display: flex;
-  flex-wrap: wrap;
-  align-items: center;
-  gap: 0.4rem;
-  padding: 0.6rem 1.5rem;
-}
+.masthead { display: flex; flex-wrap: wrap; align-items: center; gap: 0.4rem; padding: 0.5rem 1rem }
 
 .masthead h1 {
   margin: 0 auto 0 0;
@@ -36,7 +28,7 @@ canvas { display: block; width: 100% }
   border-radius: 0.3rem;
   background: var(--red);
   color: var(--paper);
-  font-size: 1.35rem;
+  font-size: 1.1rem;
   line-height: 1.3;
   rotate: -1.5deg;
 }
@@ -49,17 +41,12 @@ aside { display: grid; gap: 0.9rem }
 
 .desk {
   display: grid;
-  grid-template-columns: minmax(0, 5fr) minmax(0, 9fr) minmax(0, 4.6fr);
-  gap: 1.75rem;
+  grid-template-columns: minmax(0, 1fr);
+  gap: 1.25rem;
   align-items: start;
-  max-width: 92rem;
+  max-width: 44rem;
   margin: 0 auto;
-  padding: 1rem 1.5rem 1.5rem;
-}
-
-/* The last chapter is the longest, and has no vote to make room for. */
-@media (min-width: 1051px) {
-  .desk:has(.ending) { grid-template-columns: minmax(0, 7.5fr) minmax(0, 6.5fr) minmax(0, 4.6fr) }
+  padding: 1rem;
 }
 
 .eyebrow {
@@ -75,22 +62,33 @@ aside { display: grid; gap: 0.9rem }
 .wish { display: inline-flex; align-items: center; gap: 0.25rem; font-weight: 600 }
 .wish svg { color: var(--red) }
 
-@media (max-width: 1050px) {
-  .masthead { position: static; padding: 0.5rem 1rem }
-  .masthead h1 { font-size: 1.1rem }
-  .desk { grid-template-columns: minmax(0, 1fr); gap: 1.25rem; max-width: 44rem; padding: 1rem }
+/* Up to this width the page is one column. Past it, the story, the vote and the roster stand side by
+   side. src/ui/scrolling.stet reads `--layout` to tell which. */
+@media (width > 1050px) {
+  :root { --layout: wide }
+
+  /* The masthead floats in the sky. */
+  .masthead { position: absolute; inset: 0 0 auto; padding: 0.6rem 1.5rem }
+  .masthead h1 { font-size: 1.35rem }
+
+  .desk {
+    grid-template-columns: minmax(0, 5fr) minmax(0, 9fr) minmax(0, 4.6fr);
+    gap: 1.75rem;
+    max-width: 92rem;
+    padding: 1rem 1.5rem 1.5rem;
+  }
+
+  /* The last chapter is the longest, and has no vote to make room for. */
+  .desk:has(.ending) { grid-template-columns: minmax(0, 7.5fr) minmax(0, 6.5fr) minmax(0, 4.6fr) }
+
+  /* The by-laws run across the top of the desk. */
+  .by-laws { display: flex; grid-column: 1 / -1; order: -1; align-items: baseline; gap: 1rem; margin: -0.4rem 0 -1.2rem }
+  .by-laws ul { grid-auto-columns: minmax(0, 1fr); grid-auto-flow: column; margin: 0 }
 }
 
 @media (max-width: 640px) {
   .masthead { padding-bottom: 0.2rem }
   .masthead .clock { order: 1; width: 100%; padding: 0 }
-}
-
-/* On a phone the dragon stays in sight, so that the paddles can be seen going up. Its height is the one
-   that picture.stet gives. */
-@media (max-width: 640px) and (min-height: 600px) {
-  :root { --stuck-picture: min(43vh, 50vw) }
-  canvas { position: sticky; top: 0; z-index: 1 }
 }
 
 @media (min-width: 1700px) and (min-height: 950px) {

@@ -30,14 +30,6 @@ input:enabled { cursor: pointer }
 .title strong { font: 700 1.08rem/1.15 var(--serif) }
 .title small { margin-inline-start: auto; white-space: nowrap; color: var(--soft-ink) }
 
-/* A chosen card is scrolled to by its title, with room below for the rest of it and the pleas. */
-.title { scroll-margin-block: 1rem min(21rem, 60vh) }
-
-/* It also has to clear the picture where that stays in sight. */
-@media (max-width: 640px) and (min-height: 600px) {
-  .title { scroll-margin-block: calc(var(--stuck-picture) + 1rem) min(21rem, 48vh) }
-}
-
 .paddle {
   flex: none;
   display: grid;

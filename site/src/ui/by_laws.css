@@ -9,9 +9,3 @@ li {
 }
 
 b { margin-inline-end: 0.15rem; font: 700 0.95rem/1.2 var(--serif) }
-
-/* In one column they come after the vote. Otherwise they run across the top of the desk. */
-@media (min-width: 1051px) {
-  .by-laws { display: flex; grid-column: 1 / -1; order: -1; align-items: baseline; gap: 1rem; margin: -0.4rem 0 -1.2rem }
-  ul { grid-auto-columns: minmax(0, 1fr); grid-auto-flow: column; margin: 0 }
-}

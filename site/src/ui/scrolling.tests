@@ -231,3 +231,15 @@ test "on a phone, nothing overflows, and going on brings the story and the block
   expect picture.y + picture.height <= tab.bounding_box(css("#story")).y < 400.0
   expect 0.0 <= tab.bounding_box(css("[aria-current]")).x < 200.0
 }
+
+test "the count scrolls back to the dragon just when the page is wide enough for three columns" {
+  width = each(1050, 1051)
+  tab = open_after("AAAAA")
+  tab.resize(width, 657)
+  call_vote(tab, "To the Bathhouse")
+  button = tab.bounding_box("Go on")
+  expect button.y + button.height <= 657.0
+  expect (tab.bounding_box(css("canvas")).y >= 0.0) == (width == 1051)
+  tab.click("Go on")
+  expect tab.bounding_box(css("canvas")).y >= 0.0 and tab.is_focused(css("#story"))
+}

@@ -1,4 +1,4 @@
-.story { outline: none; scroll-margin-top: 100vh }
+.story { outline: none }
 
 p { margin: 0.4rem 0 0.7rem; font: 1.08rem/1.5 var(--serif) }
 

@@ -27,12 +27,6 @@ h2 { margin: 0; font-size: 1.3rem; line-height: 1.1 }
 
 .actions { display: grid; gap: 0.5rem; padding-top: 0.3rem; background: var(--paper) }
 
-/* The pleas and the button stay in view together when the cards are taller than the window, unless
-   it's too short to share. However tall they get, `top` leaves a band for the cards to scroll through. */
-@media (min-height: 28rem), (min-width: 35rem) and (min-height: 19rem) {
-  .actions { position: sticky; top: calc(var(--stuck-picture, 0px) + 4rem); bottom: 0 }
-}
-
 footer {
   display: flex;
   flex-wrap: nowrap;

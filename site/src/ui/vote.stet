@@ -7,11 +7,9 @@ import ../rules/voting { Plea }
 import ../story/script { list_in_words }
 import ./answers { Answer }
 import ./drums
+import ./scrolling
 import ./wishes { WishIcon }
 import ./words
-
-// This is as in style.css.
-const one_column = "(max-width: 1050px)"
 
 pub view Vote(question: Question) {
   live is_alone = game.parade.dragon.size() == 1
@@ -46,38 +44,27 @@ fn submit() {
   if game.parade.tally is none { game.call_vote() } else { game.go_on() }
   if game.parade.tally is some(tally) {
     drums.count(tally)
-    show_count()
+    scrolling.after(:count)
     await sleep(400ms)
   } else {
     drums.march()
-    Window.focus("story")
+    scrolling.after(:going_on)
   }
-}
-
-// A wide page may have scrolled away from the dragon to show the vote, so it goes back for the
-// paddles, as far as "Go on" allows.
-fn show_count() {
-  if not Window.matches_media(one_column) { Window.scroll("html", 0, 0) }
-  Window.scroll_into_view("vote-footer")
 }
 
 view Pleas(side: Side) {
-  // The pleas stick to the foot of the window, but can't rise above the form. So where that's below
-  // the story, the chosen card is scrolled up far enough to show them both.
-  task make_room {
+  task follow_answer {
     restart on side
 
     await next_draw()
-    if Window.matches_media(one_column) { Window.scroll_into_view("title-{side.name}") }
+    scrolling.after(:answer(side))
   }
 
-  // Beside the story there's room for the whole form, and then the pleas cover nothing. Each answer
-  // and plea can change its height.
-  task show_whole_vote {
-    restart on side, game.plea
+  task follow_plea {
+    restart on game.plea
 
     await next_draw()
-    if not Window.matches_media(one_column) { Window.scroll_into_view("vote") }
+    scrolling.after(:plea)
   }
 
   <div class="pleas" role="radiogroup" aria-label="Your plea">
