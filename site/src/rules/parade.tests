@@ -7,6 +7,11 @@ test "every afternoon ends at the window, with a recruit from each block" (town:
   partings = parade.events.count(event => event is :parted(_, _))
   expect parade.step == :arrived and votes_taken(parade) == 19 + parade.moved.size
   expect parade.dragon.legs().size == 2 + 2 * 7 - 2 * partings
+
+  // The story has no ending for a head that arrives alone.
+  last_two = parade.town.bystanders[6]
+  expect parade.dragon.guests.last()?.person is some(last)
+    and [last_two.left, last_two.right].has(last)
 }
 
 test "each block votes on its own bystanders, its own adventure, any motion, and then its own fork" (

@@ -5,6 +5,7 @@ import ./places { Place }
 import ./questions { Pair, Road }
 
 pub const block_count = 7
+pub const minutes_by_short_road = 10
 
 // There's a fork after every block but the last, and it decides which place the next block has.
 pub data Town { number: Int, forks: List<Pair<Road>>, bystanders: List<Pair<Person>> }
@@ -27,7 +28,7 @@ fn lay_roads(edit rng: Rng) -> List<Pair<Road>> {
   var places = Place.all.list(), forks = List<Pair<Road>>()
   rng.shuffle(edit places)
   for two in places.chunks(2) {
-    short = Road { to: two[0], minutes: 10 }
+    short = Road { to: two[0], minutes: minutes_by_short_road }
     long = Road { to: two[1], minutes: 15 + 5 * rng.below(2) }
     is_left_short = rng.below(2) == 0
     forks.push(

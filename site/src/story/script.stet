@@ -1,12 +1,14 @@
 // Writes up the latest events, with gaps for the narrator to fill.
+import ../english { list_in_words }
 import ../rules/by_laws { ByLaw }
 import ../rules/dragon { headcount }
 import ../rules/events { Event, Parting }
 import ../rules/obstacles { Obstacle }
 import ../rules/outcome { adventures, is_lit }
-import ../rules/parade { Parade }
+import ../rules/parade { Parade, minutes_until_dusk }
 import ../rules/people { Folk, Person }
 import ../rules/questions { Pair, Road }
+import ../rules/town { minutes_by_short_road }
 import ../rules/voting { Tally }
 import ./cast
 import ./motions
@@ -103,7 +105,8 @@ fn write(event: Event, parade: Parade) -> Text {
     :came_to_fork(roads) => "{write_sun(parade.minutes)} {write_fork(roads)}"
     :turned(road, true) =>
       "The wind took the sail, and blew [us] all the way to the {road.to.title}."
-    :turned(road, false) if road.minutes > 10 => "[We] [went] the long way, to the {road.to.title}."
+    :turned(road, false) if road.minutes > minutes_by_short_road =>
+      "[We] [went] the long way, to the {road.to.title}."
     :turned(road, false) => "[We] [hurried], by the short way to the {road.to.title}."
     :dusk_fell => "[Alas] [Sun] went down, and the lamps came on along the [street]."
     :arrived => write_arrival(parade)
@@ -172,16 +175,19 @@ fn how_often(times: Int) -> Text {
   if numbers.get(times - 3) is some(number) { "{number} times" } else { "{times} times" }
 }
 
-table write_sun(minutes: Int) -> Str {
-  ..30      => "[Sun] was still high."
-  30..70    => "[Sun] had begun to lean."
-  70..110   => "[Sun] hung just over the chimneys."
-  110..=150 => "[Sun] was sinking, and it wasn't waiting for a vote."
-  else      => "The stars were coming out."
-}
-
-// That's 5:20, when `write_sun` has the sun begin to sink.
+// The sun begins to sink at 5:20.
 const minutes_until_last_light = 110
+
+fn write_sun(minutes: Int) -> Str {
+  if minutes < 30 { return "[Sun] was still high." }
+  if minutes < 70 { return "[Sun] had begun to lean." }
+  if minutes < minutes_until_last_light { return "[Sun] hung just over the chimneys." }
+  if minutes <= minutes_until_dusk {
+    return "[Sun] was sinking, and it wasn't waiting for a vote."
+  }
+
+  "The stars were coming out."
+}
 
 fn write_arrival(parade: Parade) -> Text {
   sight = if is_lit(:by_dusk, parade) {
@@ -211,14 +217,7 @@ fn farewell(parade: Parade) -> Text {
     "[We] handed up {list_in_words(keepsakes)}, and she was [happy]."
   }
 
-  if parade.dragon.size() == 1 {
-    "{gift} “All by yourself?” she asked. “Not all the way,” [we] said."
-  } else {
-    "{gift} “And which of you is the grandchild?” she asked. [We] put it to a vote."
-  }
-}
-
-pub fn list_in_words(items: [Str]) -> Text {
-  last = items.size - 1
-  if last < 1 { items.join("") } else { "{items[..last].join(", ")} and {items[last]}" }
+  // The head is never alone here. The last recruit has no errand on the way, and only one vote to
+  // lose, so they can't have left.
+  "{gift} “And which of you is the grandchild?” she asked. [We] put it to a vote."
 }

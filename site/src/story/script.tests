@@ -193,6 +193,3 @@ test how_often {
   12 => "twelve times"
   13 => "13 times"
 }
-
-expect list_in_words(["a duck"]) == "a duck"
-expect list_in_words(["a duck", "a spear", "a cake"]) == "a duck, a spear and a cake"

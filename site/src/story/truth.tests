@@ -1,5 +1,6 @@
 // Checks the story against what happened. That's worked out here from the parade before and after
 // each vote, and not from the events that the story is written from.
+import ../english { list_in_words }
 import ../rules/by_laws { ByLaw }
 import ../rules/dragon { Errand }
 import ../rules/obstacles { Obstacle }
@@ -13,7 +14,7 @@ import ../rules/walks { end_of_walk, random_walk, rounds }
 import ./cast
 import ./motions
 import ./narrator { Phrase, tell, voices }
-import ./script { list_in_words, passage, tellers }
+import ./script { passage, tellers }
 import ./sights
 
 // Gives the passage in the head's own plain words, whoever lent them.

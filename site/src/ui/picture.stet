@@ -5,8 +5,8 @@ import ../art/brush { Brush }
 import ../art/scene
 import ../art/stage { Stage }
 import ../art/trappings
+import ../english { list_in_words }
 import ../game
-import ../story/script { list_in_words }
 
 var size = fit(Window.size())
 

@@ -1,11 +1,12 @@
 // The narration, in which each borrowed word wears the color of the person who lent it.
 import ../art/figures { color_of }
+import ../english { list_in_words }
 import ../game
 import ../rules/dragon { Dragon }
 import ../rules/parade { Parade }
 import ../rules/people { Folk }
 import ../story/narrator { voices }
-import ../story/script { Paragraph, list_in_words, passage, tellers }
+import ../story/script { Paragraph, passage, tellers }
 
 var is_naming_lenders = false
 

@@ -1,10 +1,10 @@
 // The form in which the player votes, pleads and sees the count.
 import icons { Icon }
+import ../english { list_in_words }
 import ../game
 import ../rules/opinion { cares_about }
 import ../rules/questions { Question, Side }
 import ../rules/voting { Plea }
-import ../story/script { list_in_words }
 import ./answers { Answer }
 import ./drums
 import ./scrolling
