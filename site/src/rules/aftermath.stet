@@ -10,7 +10,8 @@ import ./specs/fates {
 import ./voting { Tally }
 
 // A guest who loses this many votes in a row leaves, unless a promise holds them or the last of
-// those votes runs their errand.
+// those votes runs their errand. The actors' by-law makes it fewer, and under the cooks' nobody
+// does.
 pub const patience = 3
 pub const patience_in_a_show = 2
 
@@ -28,20 +29,10 @@ pub data Fate { guest: Guest, parting: Parting? }
 
 // `by_laws` are those that stood when the vote was called.
 pub fn fate(guest: Guest, question: Question, tally: Tally, by_laws: [ByLaw]) -> Fate {
-  spec is_let_down = question.rules_out(tally.winner(), guest.person.errand)
   claim result.guest.person == guest.person
-
-  // Someone walks out over a promise exactly when they had one and the dragon broke it.
-  claim (result.parting == Parting.promise_broken) == (guest.errand == :promised and is_let_down)
-
   claim result.guest.errand == errand_after(guest, question, tally)
   claim result.guest.losses == losses_after(guest, question, tally)
   claim result.parting == parting_after(guest, question, tally, by_laws)
-
-  // Nobody gives up while they hold a promise, or just after getting their way.
-  claim if result.parting is some(:outvoted(_)) {
-    guest.errand != :promised and not has_won(guest, tally)
-  }
 
   var after = Guest { ..guest, losses: if has_won(guest, tally) { 0 } else { guest.losses + 1 } }
   is_pending = guest.errand is :wanted | :promised

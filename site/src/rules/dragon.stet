@@ -9,7 +9,7 @@ pub type Errand = wanted | promised | done | missed
 pub data Guest {
   key person: Person,
   errand: Errand = :wanted,
-  // This counts the votes that they've lost since they last won one.
+  // This counts the votes that they've lost since they last won one, or had their errand run.
   losses: Int = 0,
 }
 

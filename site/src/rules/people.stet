@@ -53,7 +53,8 @@ claim every person: Person {
   person.loves != person.likes and person.hates != person.loves and person.hates != person.likes
 }
 
-// These people get off where their errand is done. The rest stay on, out of gratitude.
+// These people get off where their errand is done, unless the actors' by-law stands, which
+// `gets_off_under` allows for. The rest stay on, out of gratitude.
 pub fn Person.gets_off(self) -> Bool {
   self is :obi | :finn | :ines | :bao | :zuzu | :hobbs | :kit | :rosa
 }

@@ -24,9 +24,6 @@ pub fn Tally.is_tied(self) -> Bool {
 }
 
 pub fn Tally.winner(self) -> Side {
-  claim @votes_for(result) >= @votes_for(result.other())
-  claim if @is_tied() { result == @head }
-
   // Counting the ballots afresh, the winner has over half of them, or just half and the head's
   // vote.
   spec backers = @ballots.count(ballot => ballot.side == result)

@@ -27,11 +27,6 @@ fn group_size(dragon: Dragon, member: Member) -> Int {
 // Lists the members of the largest group, or of all the groups that tie for largest.
 pub fn voices(dragon: Dragon) -> List<Member> {
   claim not result.is_empty()
-  claim every voice in result { dragon.has(voice) }
-  claim every voice in result {
-    every folk: Folk { group_size(dragon, voice) >= headcount(dragon, folk) }
-  }
-
   claim every member: Member { result.has(member) == is_voice(dragon, member) }
 
   members = dragon.members()
@@ -144,10 +139,6 @@ fn folk_of(member: Member) -> Folk? {
 }
 
 fn word(token: Token, voice: Member, dragon: Dragon) -> Wording {
-  claim if token == :pronoun(:we) {
-    result == :own(if dragon.size() == 1 { "I" } else { "we" })
-  }
-
   match token {
     :fixed(text) => :own(text)
     :pronoun(pronoun) =>

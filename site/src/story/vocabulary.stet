@@ -42,3 +42,6 @@ pub table Pronoun | alone: Str | together: Str {
   our             | "my"       | "our"
   were            | "was"      | "were"
 }
+
+// The narrator's claims say which column a gap is filled from, and this says what that reads as.
+claim Pronoun.we.alone == "I" and Pronoun.we.together == "we"
