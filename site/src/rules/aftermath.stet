@@ -10,8 +10,8 @@ import ./specs/fates {
 import ./voting { Tally }
 
 // A guest who loses this many votes in a row leaves, unless a promise holds them or the last of
-// those votes runs their errand. The actors' by-law makes it fewer, and under the cooks' nobody
-// does.
+// those votes runs their errand. It takes fewer under the actors' by-law, and under the cooks' no
+// number is enough.
 pub const patience = 3
 pub const patience_in_a_show = 2
 
